@@ -1,0 +1,35 @@
+// Inside the amoeba, words lie like bricks in a wall, so each has room for six neighbors.
+
+// Rows count downward, and each one sits half a cell to the right of the one above it.
+pub data Cell { column: Int = 0, row: Int = 0 }
+
+pub table Direction | across: Int | down: Int | label: Str {
+  right             | 1           | 0         | "right"
+  down_right        | 0           | 1         | "down and right"
+  down_left         | -1          | 1         | "down and left"
+  left              | -1          | 0         | "left"
+  up_left           | 0           | -1        | "up and left"
+  up_right          | 1           | -1        | "up and right"
+}
+
+pub fn Cell.step(self, direction: Direction) -> Cell {
+  claim @touches(result)
+
+  Cell { column: @column + direction.across, row: @row + direction.down }
+}
+
+// The fewest steps that lead from one cell to the other.
+pub fn Cell.distance(self, other: Cell) -> Int {
+  (across, down) = (other.column - @column, other.row - @row)
+  max(max(across.abs(), down.abs()), (across + down).abs())
+}
+
+pub fn Cell.touches(self, other: Cell) -> Bool {
+  // Bricks touch if they're side by side, or in neighboring rows and half a brick apart.
+  spec half_bricks = (2 * other.column + other.row) - (2 * @column + @row)
+  spec rows = other.row - @row
+  claim result
+    == ((rows == 0 and half_bricks.abs() == 2) or (rows.abs() == 1 and half_bricks.abs() == 1))
+
+  @distance(other) == 1
+}

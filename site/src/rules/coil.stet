@@ -1,0 +1,107 @@
+// The part of the sentence that's inside the amoeba, and how it's folded.
+import ./cell { Cell, Direction }
+import ./sentence { Word }
+
+// `cells[i]` is where the word `first + i` lies, so a coil has no way to skip or reorder words.
+pub type Coil { pub readonly first: Int = 0, pub readonly cells: List<Cell> = [] }
+  claim 0 <= @first and @first + @cells.size <= sentence.length
+  // The sentence is never torn, and no word lies on top of another.
+  claim every i in 1..@cells.size { @cells[i - 1].touches(@cells[i]) }
+  claim every later in 0..@cells.size {
+    every earlier in 0..later { @cells[earlier] != @cells[later] }
+  }
+
+pub fn Coil.new() -> Coil { Coil {} }
+
+// The position just past the newest word, which is also how many have left the sign.
+pub fn Coil.end(self) -> Int { @first + @cells.size }
+
+pub fn Coil.words(self) -> List<Word> { sentence.span(@first, @end()) }
+
+pub fn Coil.holds(self, word: Int) -> Bool { @first <= word < @end() }
+
+pub fn Coil.cell_of(self, word: Int) -> Cell? {
+  if @holds(word) { @cells[word - @first] } else { none }
+}
+
+pub fn Coil.are_touching(self, a: Word, b: Word) -> Bool {
+  @holds(a) and @holds(b) and @cells[a - @first].touches(@cells[b - @first])
+}
+
+// How much membrane it takes to wrap the coil, at one unit for every two bare sides. A word has six
+// sides, and each pair of words that touch covers two, so a tighter coil needs less.
+pub fn Coil.stretch(self) -> Int {
+  var contacts = 0
+  for i, cell in @cells {
+    contacts += @cells[..i].count(earlier => earlier.touches(cell))
+  }
+
+  3 * @cells.size - contacts
+}
+
+// Lays the sign's next word beside the newest one. It's none if there's no such word, or no room.
+pub fn Coil.swallowing(self, direction: Direction) -> Coil? {
+  claim if result is some(coil) {
+    coil.first == @first and coil.end() == @end() + 1 and coil.cells[..@cells.size] == @cells
+  }
+
+  target = if @cells.last() is some(newest) { newest.step(direction) } else { Cell {} }
+  if @end() == sentence.length or @cells.has(target) { return none }
+  Coil { first: @first, cells: @cells + [target] }
+}
+
+// Cuts the coil after its oldest `count` words, and leaves every word where it lay.
+pub fn Coil.cut(self, count: Int) -> (Coil, Coil) {
+  require 0 <= count <= @cells.size
+  claim result.0.cells + result.1.cells == @cells and result.0.cells.size == count
+  claim result.0.first == @first and result.1.first == @first + count
+
+  (
+    Coil { first: @first, cells: @cells[..count] },
+    Coil { first: @first + count, cells: @cells[count..] },
+  )
+}
+
+// Moves a word one step into an empty cell. It has to stay in touch with the sentence on one side,
+// and the other side trails after it like a rope.
+pub fn Coil.tugging(self, word: Word, direction: Direction) -> Coil? {
+  claim if result is some(coil) { coil.first == @first and coil.end() == @end() }
+  claim if result is some(coil) {
+    @holds(word) and coil.cells[word - @first] == @cells[word - @first].step(direction)
+  }
+
+  target = (try @cell_of(word)).step(direction)
+  if @cells.has(target) { return none }
+
+  at = word - @first
+  if at == 0 or @cells[at - 1].touches(target) {
+    Coil { first: @first, cells: @trail_newer(at, target) }
+  } else if at == @cells.size - 1 or target.touches(@cells[at + 1]) {
+    Coil { first: @first, cells: @trail_older(at, target) }
+  } else {
+    none
+  }
+}
+
+// Each newer word slides into the cell of the one before it, until one is still in touch.
+fn Coil.trail_newer(self, at: Int, target: Cell) -> List<Cell> {
+  var cells = copy @cells
+  cells[at] = target
+  for i in at + 1..cells.size {
+    if cells[i - 1].touches(cells[i]) { break }
+    cells[i] = @cells[i - 1]
+  }
+
+  cells
+}
+
+fn Coil.trail_older(self, at: Int, target: Cell) -> List<Cell> {
+  var cells = copy @cells
+  cells[at] = target
+  for i in reverse 0..at {
+    if cells[i].touches(cells[i + 1]) { break }
+    cells[i] = @cells[i + 1]
+  }
+
+  cells
+}

@@ -1,0 +1,49 @@
+import ./helpers { coiled }
+
+fn places(coil: Coil?) -> List<(Int, Int)> {
+  (coil else panic("the move was refused")).cells.map(it => (it.column, it.row))
+}
+
+test "a fold presses words together, and saves membrane" {
+  straight = coiled([:right, :right, :right])
+  folded = coiled([:right, :down_left, :left])
+  expect not straight.are_touching(0, 3) and straight.stretch() == 9
+  expect folded.are_touching(0, 3) and folded.stretch() == 7
+}
+
+test "a word can't be laid on another, or come from past the sign's end" {
+  expect coiled([:right]).swallowing(:left) is none
+  whole = coiled(List.filled(29, Direction.right))
+  expect whole.end() == 30 and whole.swallowing(:right) is none
+}
+
+test "tugging either end of a straight sentence drags all of it" {
+  line = coiled([:right, :right])
+  expect places(line.tugging(0, :left)) == [(-1, 0), (0, 0), (1, 0)]
+  expect places(line.tugging(2, :down_right)) == [(1, 0), (2, 0), (2, 1)]
+}
+
+test "a tug only drags words until the slack is taken up" {
+  kinked = coiled([:right, :down_right, :up_right, :right])
+  expect places(kinked.tugging(4, :right)) == [(0, 0), (1, 0), (2, 0), (3, 0), (4, 0)]
+}
+
+test "a tug is refused if it would tear both sides, hit a word or move one that isn't there" {
+  hairpin = coiled([:right, :down_left])
+  expect hairpin.tugging(1, :right) is none
+  expect hairpin.tugging(0, :right) is none
+  expect hairpin.tugging(3, :right) is none
+}
+
+test "the stretch is half of the bare sides" (
+  laid: List<Direction>,
+  tugs: List<(Word, Direction)>,
+) {
+  var coil = coiled(laid)
+  for (word, direction) in tugs {
+    if coil.tugging(word, direction) is some(tugged) { coil = tugged }
+  }
+
+  bare = coil.cells.sum(it => Direction.all.count(side => not coil.cells.has(it.step(side))))
+  expect coil.stretch() * 2 == bare
+}
