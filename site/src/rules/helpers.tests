@@ -1,5 +1,6 @@
 import ./cell { Direction }
 import ./coil { Coil }
+import ./tale { Move, Tale }
 
 // YOU, and then a word in each of these directions that has room for one.
 pub fn coiled(directions: [Direction]) -> Coil {
@@ -9,4 +10,20 @@ pub fn coiled(directions: [Direction]) -> Coil {
   }
 
   laid
+}
+
+pub fn played(take tale: Tale, moves: [Move]) -> Tale {
+  for move in moves { tale = tale.after(move) else panic("a move was refused") }
+
+  tale
+}
+
+// A tale that has swallowed YOU, and then a word in each of these directions.
+pub fn fed(directions: [Direction]) -> Tale {
+  played(Tale(), [Move.swallow(:right)] + directions.map(direction => Move.swallow(direction)))
+}
+
+// YOU ARE THE ONE lies over WIN TO CUSTOMER MILLIONTH, and the rotifers are waiting.
+pub fn at_the_toll() -> Tale {
+  fed([:right, :right, :right, :down_left, :left, :left, :left])
 }

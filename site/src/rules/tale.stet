@@ -1,0 +1,136 @@
+// One amoeba's life, and every move that can change it.
+import ./belief { Belief }
+import ./cell { Direction }
+import ./coil { Coil }
+import ./encounter { Choice, Encounter, Keeper }
+import ./ending { Ending }
+import ./sentence { Word }
+
+const newborn_membrane = 14
+
+pub const belief_in_division = Belief.half_everything
+
+pub type Move =
+  | swallow(Direction)
+  | tug(word: Word, direction: Direction)
+  | choose(Choice)
+  | let_go
+  | divide
+
+// Once there's an ending, `coil` is the last shape that the amoeba had. `gifts` says who was given
+// each of the words that came before the coil's first.
+pub type Tale {
+  pub readonly coil: Coil = Coil(),
+  pub readonly membrane: Int = newborn_membrane,
+  pub readonly gifts: List<Keeper> = [],
+  pub readonly choices: List<Choice> = [],
+  pub readonly ending: Ending? = none,
+}
+  claim @gifts.size == @coil.first
+  claim (@ending == :burst) == (@coil.stretch() > @membrane)
+
+pub fn Tale.new() -> Tale {
+  claim result.ending is none
+
+  Tale {}
+}
+
+pub fn Tale.slack(self) -> Int { @membrane - @coil.stretch() }
+
+pub fn Tale.next_encounter(self) -> Encounter? {
+  if @ending is none { Encounter.all.get(@choices.size) } else { none }
+}
+
+// Whoever is waiting for an answer. The amoeba can refold meanwhile, but it can't swallow.
+pub fn Tale.encounter(self) -> Encounter? {
+  next = try @next_encounter()
+  if @coil.end() >= next.after { next } else { none }
+}
+
+// The tale as this move would leave it, or none if the move isn't allowed.
+pub fn Tale.after(self, move: Move) -> Tale? {
+  claim if @ending is not none { result is none }
+
+  // An answer is open exactly when it's asked for, and the amoeba holds any belief that it needs.
+  claim if move is :choose(choice) {
+    (result is not none)
+      == (@encounter() == choice.encounter
+        and (if choice.needs is some(needed) { needed.is_held_by(@coil) }))
+  }
+
+  claim if move == :divide and @ending is none {
+    (result is not none) == belief_in_division.is_held_by(@coil)
+  }
+
+  // Nobody is ever cornered into bursting.
+  claim if move == :let_go and @ending is none and @coil.end() > 0 {
+    result is some(next) and next.ending == :let_go
+  }
+
+  if @ending is not none { return none }
+  match move {
+    :swallow(direction) if @encounter() is none => @refolded(try @coil.swallowing(direction))
+    :tug(word, direction) => @refolded(try @coil.tugging(word, direction))
+    :choose(choice) if @is_open(choice) => @answered(choice)
+    :let_go if @coil.end() > 0 => Tale { ..self, ending: :let_go }
+    :divide if belief_in_division.is_held_by(@coil) => Tale { ..self, ending: :divided }
+    else => none
+  }
+}
+
+pub fn Tale.allows(self, move: Move) -> Bool { @after(move) is not none }
+
+pub fn Tale.would_burst(self, move: Move) -> Bool {
+  claim result == (@after(move) is some(next) and next.coil.stretch() > next.membrane)
+
+  @after(move) is some(next) and next.ending == :burst
+}
+
+// Like `after`, but it also refuses a move that the player has to be warned about.
+pub fn Tale.safely_after(self, move: Move) -> Tale? {
+  claim if result is some(next) { next.ending != :burst }
+  claim result == (if @would_burst(move) { none } else { @after(move) })
+
+  next = try @after(move)
+  if next.ending == :burst { none } else { next }
+}
+
+fn Tale.is_open(self, choice: Choice) -> Bool {
+  if @encounter() != choice.encounter { return false }
+  needed = choice.needs else return true
+  needed.is_held_by(@coil)
+}
+
+fn Tale.refolded(self, take coil: Coil) -> Tale {
+  proved require coil.first == @coil.first
+
+  ending = fate(coil, @membrane)
+  Tale { ..self, coil, ending }
+}
+
+fn Tale.answered(self, choice: Choice) -> Tale {
+  proved require @ending is none
+
+  chosen = Tale { ..self, choices: @choices + [choice] }
+  match choice.outcome {
+    :thicken(amount) => chosen.with_membrane(@membrane + amount)
+    :thin(amount) => chosen.with_membrane(@membrane - amount)
+    :trade(keeper, words, amount) => chosen.traded(keeper, words, @membrane + amount)
+    :end(ending) => Tale { ..chosen, ending }
+  }
+}
+
+fn Tale.with_membrane(self, membrane: Int) -> Tale {
+  Tale { ..self, membrane, ending: fate(@coil, membrane) }
+}
+
+// Even a gift can burst the giver, since words that leave the middle of a coil lay it bare.
+fn Tale.traded(self, keeper: Keeper, words: Size, membrane: Int) -> Tale {
+  (_, coil) = @coil.cut(words)
+  ending = fate(coil, membrane)
+  Tale { ..self, coil, membrane, gifts: @gifts + List.filled(words, keeper), ending }
+}
+
+fn fate(coil: Coil, membrane: Int) -> Ending? {
+  if coil.stretch() > membrane { :burst } else { none }
+}
