@@ -1,4 +1,5 @@
 import ./helpers { at_the_toll, fed, played }
+import ./walkthroughs { moves_to }
 
 // Each place that has any words, with those words.
 fn accounts(tale: Tale) -> List<Text> {
@@ -23,4 +24,20 @@ test "letting go leaves the words on the sill, and nobody to believe them" {
 test "the word that bursts the amoeba is spilled with the rest" {
   tale = fed([:right, :right, :right, :right, :right, :right])
   expect accounts(tale) == ["gutter: YOU ARE THE ONE MILLIONTH CUSTOMER TO"]
+}
+
+test "gifts are the oldest words, and stay with whoever got them" {
+  listed = accounts(played(Tale(), moves_to(:telling)))
+  expect listed[..2] == ["rotifers: YOU ARE THE ONE", "moth: MILLIONTH"]
+  expect listed.size == 3 and listed[2].starts_with("inside: CUSTOMER TO WIN")
+}
+
+test "each half knows half, and a belief that spanned the cut is lost" {
+  tale = played(Tale(), moves_to(:divided))
+  expect accounts(tale) == [
+    "elder: YOU ARE THE ONE MILLIONTH CUSTOMER TO WIN NOTHING LESS",
+    "younger: THAN EVERYTHING WE NEVER LOVED ENOUGH FREE OR HALF",
+  ]
+  expect Belief.win_everything.is_held_by(tale.coil) and not beliefs(tale).has(:win_everything)
+  expect beliefs(tale).has(:you_win) and beliefs(tale).has(:half_everything)
 }
