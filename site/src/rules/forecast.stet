@@ -1,0 +1,34 @@
+// What a move would do, worked out so that it can be shown before it's made.
+import ./belief { Belief }
+import ./ledger
+import ./tale { Move, Tale }
+
+pub data Forecast { next: Tale, gained: List<Belief>, lost: List<Belief> }
+
+pub fn of(tale: Tale, move: Move) -> Forecast? {
+  claim (result is not none) == tale.allows(move)
+  claim (result is some(forecast) and forecast.bursts()) == tale.would_burst(move)
+
+  between(tale, try tale.after(move))
+}
+
+pub fn between(tale: Tale, take next: Tale) -> Forecast {
+  (before, after) = (ledger.beliefs(tale), ledger.beliefs(next))
+  Forecast {
+    next,
+    gained: after.filter(held => not before.has(held)),
+    lost: before.filter(held => not after.has(held)),
+  }
+}
+
+pub fn Forecast.bursts(self) -> Bool { @next.ending == :burst }
+
+pub fn Forecast.summary(self) -> Text {
+  var text = "Stretch {@next.coil.stretch()} of {@next.membrane}."
+  if @bursts() { return "{text} This would burst you." }
+  if not @gained.is_empty() { text.add(" Gain {phrases(@gained)}.") }
+  if not @lost.is_empty() { text.add(" Lose {phrases(@lost)}.") }
+  text
+}
+
+pub fn phrases(beliefs: [Belief]) -> Text { beliefs.map(held => held.phrase).join(", ") }

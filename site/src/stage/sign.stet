@@ -1,0 +1,42 @@
+// The fascia, which slides along so that the next word hangs over the amoeba.
+import ../rules/sentence { Word }
+import ./camera
+import ./neon
+
+pub const middle_y = 82.0
+
+const word_gap = 70.0
+
+// How far along the block the middle of a word is.
+fn along(word: Word) -> F64 {
+  sentence.span(0, word).sum(earlier => neon.width_on_sign(earlier) + word_gap)
+    + neon.width_on_sign(word) / 2.0
+}
+
+// The tubes run from pink through violet to blue, which shows a coil's order at a glance.
+pub fn hue(word: Word) -> Int { 332 - word * 5 }
+
+pub view Sign(swallowed: Int) {
+  live shift = camera.width / 2.0 - along(min(swallowed, sentence.length - 1))
+
+  <g class="sign" style.transform="translate({@shift}px, {middle_y}px)">
+    for word in sentence.span(max(swallowed - 6, 0), min(swallowed + 7, sentence.length)) {
+      <g
+        class.eaten={word < swallowed}
+        class.next={word == swallowed}
+        class.distant={word > swallowed}
+        style.--hue={hue(word)}
+        transform="translate({along(word)} 0)"
+      >
+        <Tube path={neon.on_sign[word]}/>
+      </g>
+    }
+  </g>
+}
+
+// The glow is a few wide, faint strokes, which cost far less to redraw than a blur.
+pub view Tube(path: Str) {
+  <path class="tube haze" d={path}/>
+  <path class="tube glow" d={path}/>
+  <path class="tube core" d={path}/>
+}
