@@ -1,5 +1,6 @@
 @import "stet/look";
 @import "./styles/stage.css";
+@import "./styles/vitals.css";
 
 @palette { color: #ff5fa8; gray: cool }
 
@@ -19,6 +20,8 @@ body { background: var(--night) }
 
 .epic {
   display: grid;
+  grid-template-rows: minmax(0, 1fr) auto;
   height: 100dvh;
+  background: var(--night);
   color: var(--ink);
 }

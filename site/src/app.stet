@@ -1,5 +1,7 @@
 import widgets/dialog
+import widgets/tooltips
 import ./game
+import ./panel/vitals { Vitals }
 import ./stage/stage { Stage }
 
 // Whatever control makes a move, it can't burst the amoeba until the player has agreed to that.
@@ -8,6 +10,8 @@ claim before game.advance(next) { next.ending != :burst or dialog.confirm return
 view Page() {
   <main class="epic dark">
     <Stage/>
+    <Vitals/>
+    <tooltips.Tooltips/>
     <dialog.ConfirmDialog/>
   </main>
 }

@@ -11,6 +11,7 @@
   width: 100%;
   height: 100%;
   outline: none;
+  will-change: transform;
 }
 
 /* Neon */
@@ -33,6 +34,35 @@
 .sign .distant :is(.glow, .core) { stroke-opacity: 0 }
 .sign .eaten :is(.haze, .glow) { display: none }
 .sign .eaten .core { stroke: #3a3352; stroke-dasharray: 1 11 }
+
+/* The amoeba */
+
+.amoeba { --skin: var(--alive) }
+.amoeba.taut { --skin: var(--alarm) }
+.aura { fill: none; stroke: var(--skin); stroke-width: 26; stroke-opacity: 0.08 }
+
+.membrane {
+  fill: color-mix(in srgb, var(--skin) 13%, #07131cc8);
+  stroke: var(--skin);
+  stroke-opacity: 0.85;
+  transition: stroke-width 0.6s, stroke 0.6s, fill 0.6s;
+}
+
+.eyes { animation: staggered 1.3s ease-out }
+.eyes .white { fill: #eafff7; stroke: #0b2a26; stroke-width: 1.5 }
+.eyes .pupil { fill: #171029 }
+
+@keyframes staggered { 25% { scale: 1.8 } }
+
+.thread, .bond { fill: none; stroke-linecap: round; stroke-linejoin: round }
+.thread { stroke: #f3c9ff }
+.thread.wide { stroke: #c65cff; stroke-opacity: 0.3 }
+.bond { stroke: var(--gold); stroke-dasharray: 0 9 }
+.bond.wide { stroke-opacity: 0.26; stroke-dasharray: none }
+
+.word rect { fill: hsl(var(--hue) 62% 13%); stroke: hsl(var(--hue) 80% 52%); stroke-width: 1.2 }
+.word.newest rect { fill: hsl(var(--hue) 75% 24%) }
+.word.believed rect { stroke: var(--gold); stroke-width: 2.2 }
 
 /* Places to put a word */
 

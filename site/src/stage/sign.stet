@@ -1,9 +1,7 @@
 // The fascia, which slides along so that the next word hangs over the amoeba.
 import ../rules/sentence { Word }
-import ./camera
+import ./layout
 import ./neon
-
-pub const middle_y = 82.0
 
 const word_gap = 70.0
 
@@ -17,9 +15,9 @@ fn along(word: Word) -> F64 {
 pub fn hue(word: Word) -> Int { 332 - word * 5 }
 
 pub view Sign(swallowed: Int) {
-  live shift = camera.width / 2.0 - along(min(swallowed, sentence.length - 1))
+  live shift = layout.on_sign.x - along(min(swallowed, sentence.length - 1))
 
-  <g class="sign" style.transform="translate({@shift}px, {middle_y}px)">
+  <g class="sign" style.transform="translate({@shift}px, {layout.on_sign.y}px)">
     for word in sentence.span(max(swallowed - 6, 0), min(swallowed + 7, sentence.length)) {
       <g
         class.eaten={word < swallowed}

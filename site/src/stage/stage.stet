@@ -1,33 +1,26 @@
 // The picture: the shopfront, and the amoeba on its glass.
 import ../game
-import ./camera { Camera }
-import ./neon
-import ./sign { Sign, Tube }
+import ../rules/sentence
+import ./amoeba { Bead, Bond, Membranes, Threads }
+import ./camera
+import ./motion
+import ./sign { Sign }
 import ./spots { Spots }
 
 pub view Stage() {
-  live lens = Camera(game.current.coil.cells, camera.glass)
-
   <div class="stage">
-    <svg class="scenery" viewBox="0 0 {camera.width} {camera.height}" aria-hidden="true">
-      <Sign swallowed={game.current.coil.end()}/>
-    </svg>
-    <svg
-      viewBox="0 0 {camera.width} {camera.height}"
-      role="group"
-      aria-label="The amoeba and its coil"
-      tabindex="-1"
-    >
-      for i, word in game.current.coil.words() key word {
-        <g
-          class="word"
-          style.--hue={sign.hue(word)}
-          transform={@lens.pose(game.current.coil.cells[i]).transform()}
-        >
-          <Tube path={neon.in_coil[word]}/>
-        </g>
-      }
-      <Spots lens={@lens}/>
-    </svg>
+    <Layer aria-hidden="true"><Sign swallowed={game.current.coil.end()}/></Layer>
+    <Layer aria-hidden="true"><Membranes/></Layer>
+    <Layer id="coil" role="group" aria-label="The coil" tabindex="-1">
+      <Threads/>
+      for held in game.beliefs { <Bond held={held}/> }
+      for word in sentence.span(0, game.current.coil.end()) { <Bead word={word}/> }
+      <Spots lens={motion.lens}/>
+    </Layer>
   </div>
+}
+
+// The picture is a stack of these, so that what moves doesn't repaint what's still.
+view Layer(children: view(), ...svg) {
+  <svg viewBox="0 0 {camera.width} {camera.height}" ...>children()</svg>
 }

@@ -1,0 +1,32 @@
+import test_tabs { BrowserTab, css, open_tab }
+import ./rules/cell { Direction }
+import ./rules/sentence
+import ./stage/camera { Pose }
+
+// A page on which YOU has been swallowed, and then a word in each of these directions.
+pub fn page_fed(directions: [Direction]) -> BrowserTab {
+  tab = open_tab("/")
+  tab.click("Swallow YOU")
+  for i, direction in directions {
+    tab.click("Swallow {sentence.spell(i + 1)} {direction.label}")
+  }
+
+  tab
+}
+
+// YOU ARE THE ONE lies over WIN TO CUSTOMER MILLIONTH, and the rotifers are waiting.
+pub fn page_at_the_toll() -> BrowserTab {
+  page_fed([:right, :right, :right, :down_left, :left, :left, :left])
+}
+
+pub fn shown_beliefs(tab: BrowserTab) -> List<Text> { tab.texts(css(".beliefs li")) }
+
+pub fn shown_membrane(tab: BrowserTab) -> Text { tab.texts(css(".gauge p")).join("") }
+
+// Where a word is drawn, in the picture's units.
+pub fn drawn_at(tab: BrowserTab, spelling: Str) -> Pose {
+  transform =
+    tab.attribute(css("[data-word={spelling}]"), "transform") else panic("it has no place")
+  (x, y) = transform.replace("translate(", "").cut(')').0.cut(',')
+  Pose { x: x.to_float() else panic("no x"), y: y?.to_float() else panic("no y") }
+}

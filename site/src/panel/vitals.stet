@@ -1,0 +1,49 @@
+// The strip under the picture, which always shows the membrane and the beliefs.
+import ../game
+
+pub view Vitals() {
+  <section class="vitals" aria-label="Vital signs">
+    <Gauge/>
+    <div class="beliefs">
+      <h2>"Beliefs"</h2>
+      if game.beliefs.is_empty() {
+        <p>"None. They form where a fold presses two words together."</p>
+      }
+      <ul>
+        for held in game.beliefs {
+          <li class="belief held" tabindex="0" data-tip={held.creed}>{held.phrase}</li>
+        }
+      </ul>
+    </div>
+  </section>
+}
+
+view Gauge() {
+  live is_relieved = game.current.ending is some(:let_go | :divided)
+  live stretch = game.current.coil.stretch()
+
+  <div class="gauge" class.taut={game.current.slack() <= 1 and not @is_relieved}>
+    <h2>"Membrane"</h2>
+    if @is_relieved {
+      <p>"At ease."</p>
+    } else {
+      <div class="ticks" aria-hidden="true">
+        for tick in 0..game.current.membrane { <span class.used={tick < @stretch}></span> }
+      </div>
+      <p>
+        "Stretched {@stretch} of {game.current.membrane}: "
+        <em>{thinness(game.current.slack())}</em>
+      </p>
+    }
+  </div>
+}
+
+table thinness(slack: Int) -> Str {
+  ..=-1 => "burst"
+  0     => "a rumor"
+  1     => "a soap film"
+  2     => "sheer"
+  3..=4 => "thinning"
+  5..=7 => "supple"
+  else  => "plump"
+}

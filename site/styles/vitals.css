@@ -1,0 +1,55 @@
+.vitals {
+  display: grid;
+  grid-template-columns: 15rem minmax(0, 1fr);
+  gap: 0.4rem 2rem;
+  min-height: 6.6rem;
+  padding: 0.7rem 1.4rem;
+  border-top: 1px solid var(--line);
+}
+
+.vitals h2 {
+  margin: 0 0 0.35rem;
+  color: var(--faint);
+  font: 600 0.7rem var(--font-sans);
+  letter-spacing: 0.16em;
+  text-transform: uppercase;
+}
+
+.vitals p { margin: 0; color: var(--faint); font-size: 0.85rem }
+
+.gauge { --skin: var(--alive) }
+.gauge.taut { --skin: var(--alarm) }
+.gauge em { color: var(--skin) }
+
+.ticks { display: flex; align-items: center; gap: 2px; height: 1.3rem; margin-bottom: 0.35rem }
+
+.ticks span {
+  flex: 1;
+  height: 100%;
+  border-radius: 3px;
+  background: var(--skin);
+  box-shadow: 0 0 8px -1px var(--skin);
+  transition: height 0.5s, background 0.5s;
+}
+
+.ticks .used { height: 2px }
+
+.beliefs ul { display: flex; flex-wrap: wrap; gap: 0.3rem; margin: 0; padding: 0; list-style: none }
+
+.belief {
+  margin: 0;
+  padding: 0.1rem 0.55rem;
+  border: 1px dashed #6d6490;
+  border-radius: 1rem;
+  color: var(--faint);
+  font: 600 0.7rem/1.6 var(--font-sans);
+  letter-spacing: 0.06em;
+  white-space: nowrap;
+}
+
+.belief.held {
+  border: 1px solid var(--gold);
+  background: #ffd36b1c;
+  box-shadow: 0 0 10px -3px var(--gold);
+  color: var(--gold);
+}
