@@ -1,6 +1,7 @@
 @import "stet/look";
 @import "./styles/stage.css";
 @import "./styles/vitals.css";
+@import "./styles/story.css";
 
 @palette { color: #ff5fa8; gray: cool }
 
@@ -20,8 +21,28 @@ body { background: var(--night) }
 
 .epic {
   display: grid;
-  grid-template-rows: minmax(0, 1fr) auto;
+  grid-template:
+    "stage masthead" auto
+    "stage story" minmax(0, 1fr)
+    "vitals story" auto
+    / minmax(0, 1fr) clamp(21rem, 34vw, 34rem);
   height: 100dvh;
   background: var(--night);
   color: var(--ink);
 }
+
+.stage { grid-area: stage }
+.vitals { grid-area: vitals }
+.story { grid-area: story }
+.masthead, .story { border-left: 1px solid var(--line); background: #0f0d20 }
+
+.masthead {
+  grid-area: masthead;
+  display: flex;
+  align-items: center;
+  min-height: 3rem;
+  padding: 0 0.6rem 0 1.5rem;
+  border-bottom: 1px solid var(--line);
+}
+
+.masthead h1 { flex: 1; margin: 0; font: italic 400 1.1rem/1.1 var(--font-serif); letter-spacing: 0 }

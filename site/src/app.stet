@@ -1,6 +1,7 @@
 import widgets/dialog
 import widgets/tooltips
 import ./game
+import ./panel/panel { Panel }
 import ./panel/vitals { Vitals }
 import ./stage/stage { Stage }
 
@@ -9,8 +10,10 @@ claim before game.advance(next) { next.ending != :burst or dialog.confirm return
 
 view Page() {
   <main class="epic dark">
+    <header class="masthead"><h1>"The Amoeba and the Sentence"</h1></header>
     <Stage/>
     <Vitals/>
+    <Panel/>
     <tooltips.Tooltips/>
     <dialog.ConfirmDialog/>
   </main>

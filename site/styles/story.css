@@ -1,0 +1,38 @@
+.story {
+  position: relative;
+  display: flex;
+  flex-direction: column;
+  gap: 0.9rem;
+  padding: 1.1rem 1.5rem 1.5rem;
+  overflow-y: auto;
+  outline: none;
+  scrollbar-color: #4a4370 transparent;
+}
+
+.story :is(p, h2, h3, ul, dl, dd) { margin: 0 }
+.story ul { padding: 0; list-style: none }
+.story section { display: grid; gap: 0.5rem }
+
+.book, .story h3 {
+  color: var(--faint);
+  font: 600 0.7rem/1.4 var(--font-sans);
+  letter-spacing: 0.16em;
+  text-transform: uppercase;
+}
+
+.recital { font-size: 0.8rem; font-weight: 600; line-height: 1.55; letter-spacing: 0.08em; word-spacing: 0.15em }
+.recital:empty { display: none }
+.recital span { color: hsl(var(--hue) 100% 84%); text-shadow: 0 0 10px hsl(var(--hue) 100% 55%) }
+.recital .given { opacity: 0.55; text-shadow: none }
+
+.verse { font: 1.08rem/1.48 var(--font-serif); animation: dawn 0.7s }
+.verse h2 { font: 400 1.95rem/1.12 var(--font-serif); letter-spacing: -0.01em; text-shadow: 0 0 24px #ff5fa880 }
+.lapsed { color: var(--faint); font-style: italic }
+.lapsed del { text-decoration-color: #ff5fa8 }
+
+@keyframes dawn { from { opacity: 0; translate: 0 0.4rem } }
+
+.story .ledger { padding-top: 0.9rem; border-top: 1px solid var(--line); font-size: 0.85rem }
+.ledger dl { display: block }
+.ledger dt { margin: 0; color: var(--ink); font-weight: 400 }
+.story .ledger dd { margin-bottom: 0.4rem; color: var(--faint); font-size: 0.72rem; letter-spacing: 0.06em }
