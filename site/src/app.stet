@@ -1,6 +1,8 @@
 import widgets/dialog
+import widgets/shortcuts
 import widgets/tooltips
 import ./game
+import ./panel/masthead { Masthead }
 import ./panel/panel { Panel }
 import ./panel/vitals { Vitals }
 import ./stage/stage { Stage }
@@ -9,8 +11,15 @@ import ./stage/stage { Stage }
 claim before game.advance(next) { next.ending != :burst or dialog.confirm returned true }
 
 view Page() {
-  <main class="epic dark">
-    <header class="masthead"><h1>"The Amoeba and the Sentence"</h1></header>
+  var listener = shortcuts.Listener()
+
+  <main
+    class="epic dark"
+    on.keydown={
+      if @listener.press(event, masthead.commands) is some(command) { masthead.run(command) }
+    }
+  >
+    <Masthead/>
     <Stage/>
     <Vitals/>
     <Panel/>

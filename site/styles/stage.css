@@ -63,6 +63,11 @@
 .word rect { fill: hsl(var(--hue) 62% 13%); stroke: hsl(var(--hue) 80% 52%); stroke-width: 1.2 }
 .word.newest rect { fill: hsl(var(--hue) 75% 24%) }
 .word.believed rect { stroke: var(--gold); stroke-width: 2.2 }
+.word[role=button] { cursor: grab; outline: none }
+.word[role=button]:hover rect { fill: hsl(var(--hue) 75% 28%) }
+.word:is([aria-pressed=true], :focus-visible) rect { fill: hsl(var(--hue) 75% 32%); stroke: white; stroke-width: 4 }
+
+#coil { touch-action: pinch-zoom }
 
 /* Places to put a word */
 
@@ -79,7 +84,12 @@
 
 .spot text { fill: var(--tone); font-size: 17px; font-weight: 600; text-anchor: middle }
 .spot .promise { font-size: 10px; font-weight: 700; letter-spacing: -0.3px }
+.spot .broken { text-decoration: line-through }
 .spot .cost { font-size: 14px }
+
+.spot.beckons rect { stroke-width: 3; stroke-dasharray: none; animation: beckon 0.9s infinite alternate }
+
+@keyframes beckon { to { stroke-width: 8; stroke-opacity: 0.5 } }
 
 .spot:is(:hover, :focus-visible) rect {
   fill: color-mix(in srgb, var(--tone) 26%, var(--night));

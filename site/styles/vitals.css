@@ -1,9 +1,11 @@
 .vitals {
   display: grid;
-  grid-template-columns: 15rem minmax(0, 1fr);
-  gap: 0.4rem 2rem;
-  min-height: 6.6rem;
-  padding: 0.7rem 1.4rem;
+  grid-template: auto minmax(0, 1fr) / 13.5rem minmax(0, 1fr);
+  gap: 0.5rem 1.8rem;
+
+  /* The height is fixed, so that the picture never shifts in the middle of a drag. */
+  height: 8.8rem;
+  padding: 0.55rem 1.4rem 0.3rem;
   border-top: 1px solid var(--line);
 }
 
@@ -16,6 +18,10 @@
 }
 
 .vitals p { margin: 0; color: var(--faint); font-size: 0.85rem }
+
+.vitals .prompt { grid-column: 1 / -1; color: var(--ink); font: italic 1.08rem/1.3 var(--font-serif); text-align: center }
+.vitals .prompt.alarm { color: var(--alarm) }
+.vitals .news { margin-top: 0.3rem; color: #e6d3a3; font-family: var(--font-serif); line-height: 1.25 }
 
 .gauge { --skin: var(--alive) }
 .gauge.taut { --skin: var(--alarm) }
@@ -34,6 +40,7 @@
 
 .ticks .used { height: 2px }
 
+.beliefs { overflow-y: auto }
 .beliefs ul { display: flex; flex-wrap: wrap; gap: 0.3rem; margin: 0; padding: 0; list-style: none }
 
 .belief {

@@ -1,8 +1,11 @@
 // The strip under the picture, which always shows the membrane and the beliefs.
 import ../game
+import ../rules/forecast { Forecast }
+import ./prompt { Prompt }
 
 pub view Vitals() {
   <section class="vitals" aria-label="Vital signs">
+    <Prompt/>
     <Gauge/>
     <div class="beliefs">
       <h2>"Beliefs"</h2>
@@ -14,8 +17,17 @@ pub view Vitals() {
           <li class="belief held" tabindex="0" data-tip={held.creed}>{held.phrase}</li>
         }
       </ul>
+      <p class="news" role="status">
+        if game.news is some(news) and game.current.ending is none { {report(news)} }
+      </p>
     </div>
   </section>
+}
+
+fn report(news: Forecast) -> Text {
+  var lines = news.gained.map(held => "{held.phrase}! {held.creed}")
+  if not news.lost.is_empty() { lines.push("Lapsed: {forecast.phrases(news.lost)}.") }
+  lines.join(" ")
 }
 
 view Gauge() {

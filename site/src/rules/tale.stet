@@ -95,6 +95,10 @@ pub fn Tale.safely_after(self, move: Move) -> Tale? {
   if next.ending == :burst { none } else { next }
 }
 
+pub fn Tale.is_full(self) -> Bool {
+  Direction.all.all(direction => @safely_after(:swallow(direction)) is none)
+}
+
 fn Tale.is_open(self, choice: Choice) -> Bool {
   if @encounter() != choice.encounter { return false }
   needed = choice.needs else return true

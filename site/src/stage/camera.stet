@@ -17,6 +17,13 @@ pub fn Pose.point(self) -> Text { "{@x.to_fixed(1)},{@y.to_fixed(1)}" }
 pub fn Pose.transform(self) -> Text { "translate({@point()}) scale({@size.to_fixed(3)})" }
 pub fn Pose.distance(self, other: Pose) -> F64 { (@x - other.x).hypot(@y - other.y) }
 
+// The picture is centered in its element, at the largest size that fits.
+pub fn pointed_at(event: PointerEvent) -> Pose {
+  scale = min(event.width / width, event.height / height)
+  from_middle = Pose { x: event.x - event.width / 2.0, y: event.y - event.height / 2.0 }
+  Pose { x: width / 2.0, y: height / 2.0 } + from_middle / scale
+}
+
 // A part of the picture, with its middle at `x` and `y`.
 pub data Area { x: F64, y: F64, width: F64, height: F64 }
 

@@ -1,11 +1,14 @@
 // Eases the words toward where they belong, and the membrane after them.
 import ../game
+import ../hand
 import ../rules/ledger
 import ./camera { Camera, Pose }
 import ./layout
 import ./skin { Skin }
 
-pub live lens = Camera(game.current.coil.cells, layout.area_for(game.current.ending))
+pub live lens =
+  hand.drag?.lens else Camera(game.current.coil.cells, layout.area_for(game.current.ending))
+
 live goals = layout.poses(game.current, @lens)
 
 pub var poses: List<Pose> = @goals

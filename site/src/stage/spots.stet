@@ -1,5 +1,6 @@
 // The empty cells that a word can be put in, each marked with what that would do.
 import ../game
+import ../hand
 import ../rules/cell { Cell, Direction }
 import ../rules/forecast { Forecast }
 import ../rules/sentence { Word }
@@ -8,7 +9,17 @@ import ./camera { Camera, Pose }
 
 data Spot { key direction: Direction, cell: Cell, move: Move, label: Text, forecast: Forecast }
 
-live spots = spots_to_swallow(game.current)
+live spots = if hand.held is some(word) {
+  spots_to_tug(game.current, word)
+} else {
+  spots_to_swallow(game.current)
+}
+
+fn spots_to_tug(tale: Tale, word: Word) -> List<Spot> {
+  Direction.all.filter_map(
+    it => spot(tale, word, it, :tug(word, it), "Tug {sentence.spell(word)} {it.label}")
+  )
+}
 
 fn spots_to_swallow(tale: Tale) -> List<Spot> {
   word = Word.of(tale.coil.end()) else return []
@@ -35,31 +46,46 @@ pub view Spots(lens: Camera) {
 }
 
 view SpotButton(offered: Spot, pose: Pose) {
-  live cost = game.current.slack() - offered.forecast.next.slack()
-
   <g
     class="spot"
     class.bursts={offered.forecast.bursts()}
     class.gains={not offered.forecast.gained.is_empty()}
+    class.beckons={game.current.coil.end() == 0}
     role="button"
     tabindex="0"
     aria-label={offered.label}
     aria-description={offered.forecast.summary()}
     transform={pose.transform()}
-    on.click={game.play(offered.move)}
+    on.click={if event.click_count < 2 { game.play(offered.move) }}
     on.keydown.enter.prevent={game.play(offered.move)}
     on.keydown.space.prevent={game.play(offered.move)}
+    on.pointerenter={hand.consider(offered.move)}
+    on.pointerleave={hand.consider(none)}
+    on.focus={hand.consider(offered.move)}
+    on.blur={hand.consider(none)}
   >
     <rect x="-58" y="-28" width="116" height="56" rx="28"/>
-    if offered.forecast.bursts() {
-      <text y="6">"BURSTS"</text>
-    } else if offered.forecast.gained.first() is some(gained) {
-      <text class="promise" y="-1">{gained.phrase}</text>
-      <text class="cost" y="17">"{"✦".repeat(offered.forecast.gained.size)} {signed(@cost)}"</text>
-    } else {
-      <text y="6">{signed(@cost)}</text>
-    }
+    <Marking foreseen={offered.forecast}/>
   </g>
+}
+
+// There's only room to name one belief, so a star stands for each that would be gained.
+view Marking(foreseen: Forecast) {
+  live cost = signed(game.current.slack() - foreseen.next.slack())
+
+  if game.current.coil.end() == 0 {
+    <text y="6">"Swallow"</text>
+  } else if foreseen.bursts() {
+    <text y="6">"BURSTS"</text>
+  } else if foreseen.gained.first() is some(gained) {
+    <text class="promise" y="-2">{gained.phrase}</text>
+    <text class="cost" y="17">" {"✦".repeat(foreseen.gained.size)} {@cost}"</text>
+  } else if foreseen.lost.first() is some(lost) {
+    <text class="promise broken" y="-2">{lost.phrase}</text>
+    <text class="cost" y="17">" {@cost}"</text>
+  } else {
+    <text y="6">{@cost}</text>
+  }
 }
 
 fn signed(amount: Int) -> Text {

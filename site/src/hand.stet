@@ -1,0 +1,85 @@
+// What the player is doing between moves: holding a word, dragging one, or weighing up a move.
+import ./game
+import ./rules/cell { Direction }
+import ./rules/sentence { Word }
+import ./rules/tale { Move, Tale }
+import ./stage/camera { Camera, Pose }
+
+// The camera holds still during a drag, or the cells would slide about under the pointer. `tale` is
+// as the drag last left it.
+pub data Drag { word: Word, pointer: Int, lens: Camera, tale: Tale }
+
+var picked: Word? = none
+var has_dragged = false
+
+pub var drag: Drag? = none
+pub var considered: Move? = none
+
+pub live held: Word? = if @drag is some(drag) and @has_dragged { drag.word } else { @picked }
+
+// Once the tale has changed, whatever the player had in mind is out of date.
+task follow_tale {
+  restart on game.current
+
+  @picked = none
+  @considered = none
+  if @drag?.tale != game.current { @drag = none }
+}
+
+pub fn consider(move: Move?) { @considered = move }
+
+pub fn put_down() {
+  @picked = none
+  @drag = none
+  @considered = none
+}
+
+pub fn toggle(word: Word) {
+  was_held = @held == word
+  put_down()
+  if not was_held { @picked = word }
+}
+
+// A browser ends a drag with a click, which shouldn't pick the word up again.
+pub fn click(word: Word) {
+  if @has_dragged { @has_dragged = false } else { toggle(word) }
+}
+
+pub fn grab(word: Word, event: PointerEvent, lens: Camera) {
+  if event.button != 0 { return }
+  @drag = Drag { word, pointer: event.id, lens, tale: game.current }
+  @has_dragged = false
+}
+
+pub fn release(event: PointerEvent) {
+  if @drag?.pointer == event.id { @drag = none }
+}
+
+// Tugs the dragged word after the pointer, as far as it can safely go.
+pub fn follow(event: PointerEvent) {
+  while @drag is some(drag) and drag.pointer == event.id {
+    move = tug_toward(drag, camera.pointed_at(event)) else return
+    next = game.current.safely_after(move) else return consider(move)
+    game.advance(next, is_same_step: @has_dragged)
+    @has_dragged = true
+    @drag = Drag { ..drag, tale: next }
+  }
+}
+
+// The tug that brings the word nearest. It has to gain some ground, so that a word doesn't jitter
+// on the line between two cells.
+fn tug_toward(dragged: Drag, pointer: Pose) -> Move? {
+  here = try dragged.tale.coil.cell_of(dragged.word)
+  pose = dragged.lens.pose(here)
+  var nearest = pose.distance(pointer) - 14.0 * pose.size
+  var best: Move? = none
+  for direction in Direction.all {
+    distance = dragged.lens.pose(here.step(direction)).distance(pointer)
+    if distance < nearest and dragged.tale.allows(:tug(dragged.word, direction)) {
+      nearest = distance
+      best = :tug(dragged.word, direction)
+    }
+  }
+
+  best
+}

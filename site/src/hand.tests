@@ -1,0 +1,95 @@
+import test_tabs { BrowserTab, css, wait }
+import ./helpers { drawn_at, page_at_the_toll, page_fed, shown_beliefs, shown_membrane }
+
+with test_tabs
+
+fn prompt(tab: BrowserTab) -> Text { tab.texts(css(".prompt")).join("") }
+
+// Presses on a word, and moves the pointer this many cells without letting go.
+fn start_dragging(tab: BrowserTab, spelling: Str, across: F64, down: F64) {
+  tab.set_frame_rate(2)
+  wait(2s)
+  word = drawn_at(tab, spelling)
+  scale = (drawn_at(tab, "ARE").x - drawn_at(tab, "YOU").x) / camera.cell_width
+  tab.point_at(css("#coil"), word.x, word.y)
+  tab.pointer_down()
+  (x, y) = (across * camera.cell_width * scale, down * camera.cell_height * scale)
+  tab.point_at(css("#coil"), word.x + x, word.y + y)
+}
+
+test "a tug does what its forecast said, and Undo takes it back" {
+  tab = page_at_the_toll()
+  tab.click("Pick up WIN")
+  tab.hover("Tug WIN down and right")
+  expect prompt(tab) == "Stretch 12 of 14. Lose YOU WIN."
+
+  tab.click("Tug WIN down and right")
+  expect shown_beliefs(tab) == ["THE CUSTOMER", "TO YOU"]
+  expect shown_membrane(tab) == "Stretched 12 of 14: sheer"
+  expect tab.texts(css(".news")) == ["Lapsed: YOU WIN."]
+
+  tab.click("Undo")
+  expect shown_beliefs(tab) == ["THE CUSTOMER", "TO YOU", "YOU WIN"]
+}
+
+test "a word is put down by pressing it again, by Escape, or by an Undo that removes it" {
+  tab = page_fed([:right, :right])
+  tab.click("Pick up THE")
+  expect tab.is_visible("Tug THE right") and not tab.is_visible("Swallow ONE right")
+  tab.click("Pick up THE")
+  expect tab.is_visible("Swallow ONE right")
+
+  tab.click("Pick up THE")
+  tab.press("escape")
+  expect tab.is_visible("Swallow ONE right")
+
+  tab.click("Pick up THE")
+  tab.press("ctrl+z")
+  expect tab.is_visible("Swallow THE right")
+}
+
+test "the keyboard alone can tug a word" {
+  tab = page_fed([:right, :right])
+  tab.press_in("Pick up YOU", "enter")
+  expect tab.is_focused("Tug YOU down and right")
+  tab.press("enter")
+  expect tab.is_visible("Swallow ONE right")
+}
+
+test "a word that's walled in says that it's pinned" {
+  tab = page_fed([:right, :down_right, :down_left, :left, :up_left, :right])
+  expect prompt(tab).starts_with("There's no safe room")
+  tab.click("Pick up TO")
+  expect prompt(tab).starts_with("TO is pinned.") and tab.count(css(".spot")) == 0
+}
+
+test "a drag of several cells refolds the coil, and is taken back as one move" {
+  tab = page_at_the_toll()
+  start_dragging(tab, "WIN", 1.0, 2.0)
+  tab.pointer_up()
+
+  // The second tug hauls TO away from YOU, and CUSTOMER away from THE.
+  expect shown_beliefs(tab).is_empty() and shown_membrane(tab) == "Stretched 13 of 14: a soap film"
+  expect tab.count(css(".word[aria-pressed=true]")) == 0
+
+  tab.click("Undo")
+  expect shown_beliefs(tab) == ["THE CUSTOMER", "TO YOU", "YOU WIN"]
+}
+
+test "a drag stops short of bursting, and says why" {
+  tab = page_fed([:right, :right, :right, :right, :right, :down_left])
+  start_dragging(tab, "TO", 0.5, 1.0)
+  expect prompt(tab) == "Stretch 15 of 14. This would burst you."
+  tab.pointer_up()
+  expect shown_membrane(tab) == "Stretched 14 of 14: a rumor"
+}
+
+test "an Undo in the middle of a drag ends it" {
+  tab = page_at_the_toll()
+  start_dragging(tab, "WIN", 0.5, 1.0)
+  expect shown_beliefs(tab).size == 2
+  tab.press("ctrl+z")
+  tab.point_at(css("#coil"), 300.0, 600.0)
+  tab.pointer_up()
+  expect shown_beliefs(tab).size == 3
+}

@@ -1,0 +1,48 @@
+// One line that says what the player can do next, or what the move under the pointer would do.
+import ../game
+import ../hand
+import ../rules/cell { Direction }
+import ../rules/forecast
+import ../rules/sentence { Word }
+import ../rules/tale { Tale }
+
+pub view Prompt() {
+  live foreseen = if hand.considered is some(move) { forecast.of(game.current, move) } else { none }
+
+  <p class="prompt" class.alarm={@foreseen?.bursts() == true}>
+    if @foreseen is some(foreseen) {
+      {foreseen.summary()}
+    } else if hand.held is some(word) {
+      {while_holding(game.current, word)}
+    } else {
+      {next_step(game.current)}
+    }
+  </p>
+}
+
+fn while_holding(tale: Tale, word: Word) -> Text {
+  if Direction.all.any(direction => tale.allows(:tug(word, direction))) {
+    "Choose where to tug {sentence.spell(word)}, or press it again to put it down."
+  } else {
+    "{sentence.spell(word)} is pinned. Try a word nearer the edge, or press it again to put it down."
+  }
+}
+
+fn next_step(tale: Tale) -> Text {
+  if tale.ending is not none { return "The tale is told." }
+  if tale.encounter() is not none {
+    return "Give your answer, or drag words about to change what you believe."
+  }
+
+  if tale.is_full() {
+    return "There's no safe room for the next word. Drag words about to make some."
+  }
+
+  word = sentence.spell(tale.coil.end())
+  match tale.coil.end() {
+    0 => "Press the amoeba to swallow the first word."
+    1..=4 => "Choose a place for {word}. Its number is how much that stretches you."
+    5..=7 => "Choose a place for {word}. A gold one presses out a belief."
+    else => "Choose a place for {word}, or drag any word to refold."
+  }
+}
