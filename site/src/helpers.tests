@@ -30,3 +30,9 @@ pub fn drawn_at(tab: BrowserTab, spelling: Str) -> Pose {
   (x, y) = transform.replace("translate(", "").cut(')').0.cut(',')
   Pose { x: x.to_float() else panic("no x"), y: y?.to_float() else panic("no y") }
 }
+
+pub fn offer(label: Str) -> Text { css(".offer strong", text: label) }
+
+pub fn open_answers(tab: BrowserTab) -> List<Text> {
+  tab.texts(css(".answers button:enabled strong"))
+}

@@ -32,7 +32,41 @@
 
 @keyframes dawn { from { opacity: 0; translate: 0 0.4rem } }
 
-.story .ledger { padding-top: 0.9rem; border-top: 1px solid var(--line); font-size: 0.85rem }
+.telling { display: grid; gap: 0.9rem }
+.scene { font: 1.02rem/1.42 var(--font-serif); animation: dawn 0.7s }
+.scene h3 { color: var(--alive) }
+
+.offers { display: grid; gap: 0.35rem }
+.offer { position: relative; margin: 0 }
+
+.offer > .plain {
+  display: flex;
+  flex-wrap: wrap;
+  align-items: center;
+  justify-content: start;
+  gap: 0.15rem 0.6rem;
+  width: 100%;
+  padding: 0.4rem 0.75rem;
+  border: 1px solid #6c5fa8;
+  border-radius: 0.6rem;
+  background: #221c44;
+  text-align: left;
+  transition: background 0.3s, border-color 0.3s;
+}
+
+.offer > .plain:has(.held) { border-color: #b3924a }
+.offer > .plain:enabled:hover { background: #352b68 }
+.offer > .plain:disabled { border-color: var(--line); background: none; color: var(--faint); opacity: 1 }
+.offer.bursts > .plain { border-color: var(--alarm); background: #35141f }
+.offer strong { flex-basis: 100%; font: 400 1.02rem/1.2 var(--font-serif) }
+.offer small { color: var(--faint); font: 0.75rem var(--font-sans) }
+.offer.bursts small { color: var(--alarm) }
+.offer .belief { padding-block: 0; font-size: 0.65rem }
+.belief.forfeit { text-decoration: line-through }
+
+.omen p { display: flex; flex-wrap: wrap; align-items: center; gap: 0.35rem; color: var(--faint) }
+
+.story :is(.omen, .ledger) { padding-top: 0.9rem; border-top: 1px solid var(--line); font-size: 0.85rem }
 .ledger dl { display: block }
 .ledger dt { margin: 0; color: var(--ink); font-weight: 400 }
 .story .ledger dd { margin-bottom: 0.4rem; color: var(--faint); font-size: 0.72rem; letter-spacing: 0.06em }

@@ -1,6 +1,7 @@
 // The column of text beside the picture.
 import ../game
 import ../story/verses
+import ./choices { Aftermath, Omen, Scene }
 import ./reading { Faith, Ledger, Recital }
 
 pub view Panel() {
@@ -16,9 +17,18 @@ pub view Panel() {
   <article id="story" class="story" tabindex="-1">
     <p class="book">{verses.book(@swallowed)}</p>
     <Recital/>
-    <div aria-live="polite">
+    <div class="telling" aria-live="polite">
       <Faith key={@swallowed} swallowed={@swallowed}/>
+      if game.current.encounter() is some(meeting) {
+        <Scene meeting={meeting}/>
+      } else if game.current.choices.last() is some(choice)
+          and choice.encounter.after == @swallowed {
+        <Aftermath choice={choice}/>
+      }
     </div>
+    if game.current.next_encounter() is some(meeting) and 0 < @swallowed < meeting.after {
+      <Omen meeting={meeting}/>
+    }
     <Ledger/>
   </article>
 }

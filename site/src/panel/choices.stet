@@ -1,0 +1,91 @@
+// An encounter: the omen before it, its answers, and what came of the one that was given.
+import ../game
+import ../hand
+import ../rules/belief { Belief }
+import ../rules/encounter { Choice, Encounter, Outcome }
+import ../rules/sentence
+import ../rules/tale { Move }
+import ../story/scenes
+
+pub view Scene(meeting: Encounter) {
+  <section class="scene">
+    <h3>{scenes.opening(meeting).title}</h3>
+    <p>{scenes.opening(meeting).telling}</p>
+    <ul class="offers answers">
+      for choice in meeting.choices() {
+        <Offer
+          move={:choose(choice)}
+          label={scenes.answer(choice).title}
+          needs={choice.needs}
+          effect={describe(choice.outcome)}
+        />
+      }
+    </ul>
+  </section>
+}
+
+fn describe(outcome: Outcome) -> Text {
+  match outcome {
+    :thicken(amount) => "Membrane +{amount}"
+    :thin(amount) => "Membrane −{amount}"
+    :trade(_, words, amount) => "Give {words.with_noun("word", "words")}, membrane +{amount}"
+    :end(_) => "An ending"
+  }
+}
+
+// The second half of a double click is ignored, since another button may have moved under it.
+pub view Offer(move: Move, label: Str, needs: Belief?, effect: Str) {
+  live bursts = game.current.would_burst(move)
+
+  <li class="offer" class.bursts={@bursts}>
+    <button
+      class="plain"
+      disabled={not game.current.allows(move)}
+      on.click={if event.click_count < 2 { game.play(move) }}
+      on.pointerenter={hand.consider(move)}
+      on.pointerleave={hand.consider(none)}
+    >
+      <strong>{label}</strong>
+      if needs is some(needed) { <Needed needed={needed}/> }
+      <small>
+        {effect} if @bursts { ". This would burst you" }
+      </small>
+    </button>
+  </li>
+}
+
+// A word that's still on the sign is masked, so that it can come as news.
+view Needed(needed: Belief) {
+  live coil = game.current.coil
+  live words =
+    needed.words().map(word => if word < @coil.end() { sentence.spell(word) } else { "···" })
+
+  <span
+    class="belief"
+    class.held={game.beliefs.has(needed)}
+    class.forfeit={needed.words().any(word => word < @coil.first)}
+  >
+    {@words.join(" ")}
+  </span>
+}
+
+pub view Aftermath(choice: Choice) {
+  <section class="scene">
+    <h3>{scenes.answer(choice).title}</h3>
+    <p>{scenes.answer(choice).telling}</p>
+  </section>
+}
+
+pub view Omen(meeting: Encounter) {
+  live distance = meeting.after - game.current.coil.end()
+
+  <section class="omen">
+    <h3>"In {@distance.with_noun("word", "words")}: {scenes.opening(meeting).title}"</h3>
+    <p>
+      "It would help to believe"
+      for needed in meeting.choices().filter_map(choice => choice.needs) {
+        <Needed needed={needed}/>
+      }
+    </p>
+  </section>
+}

@@ -1,0 +1,58 @@
+import test_tabs { css }
+import ../helpers { offer, open_answers, page_at_the_toll, page_fed, shown_membrane }
+
+with test_tabs
+
+test "the omen counts down, and names only the words that have been swallowed" {
+  tab = page_fed([:right, :right, :right, :down_left, :left])
+  expect tab.texts(css(".omen h3")) == ["In 2 words: The Toll of the Rotifers"]
+  expect tab.texts(css(".omen .belief")) == ["YOU ···", "··· YOU", "THE CUSTOMER", "ONE CUSTOMER"]
+  expect tab.texts(css(".omen .held")) == ["THE CUSTOMER"]
+}
+
+test "answers open and close as the coil is refolded" {
+  tab = page_at_the_toll()
+  others: List<Text> = [
+    "Propose their health",
+    "Ask to see the manager",
+    "Shove through the wheels",
+  ]
+  expect open_answers(tab) == ["Tell them that they win"] + others
+  expect tab.count(css(".spot")) == 0
+
+  tab.click("Pick up WIN")
+  tab.click("Tug WIN down and right")
+  expect open_answers(tab) == others
+
+  tab.click("Pick up WIN")
+  tab.click("Tug WIN up and left")
+  expect open_answers(tab) == ["Tell them that they win"] + others
+}
+
+test "an answer gives the membrane that it promised, once, even if it's clicked twice" {
+  tab = page_at_the_toll()
+  expect tab.texts(css(".answers small")) == [4, 3, 3, 2, 1].map(amount => "Membrane +{amount}")
+  tab.double_click(offer("Tell them that they win"))
+  expect shown_membrane(tab) == "Stretched 11 of 18: supple"
+  expect tab.has_text(css(".scene"), "The wheels stop.") and tab.is_visible("Swallow NOTHING left")
+}
+
+test "an answer that would burst you says so, and asks first" {
+  tab = page_at_the_toll()
+  tab.click(offer("Shove through the wheels"))
+  for place in [
+    "NOTHING down and right",
+    "LESS down and left",
+    "THAN up and left",
+    "EVERYTHING up and left",
+    "WE up and right",
+  ] {
+    tab.click("Swallow {place}")
+  }
+
+  expect tab.texts(css(".offer.bursts small")) == ["Membrane −2. This would burst you"]
+  tab.click(offer("Claim her as part of the prize"))
+  expect tab.is_visible("That would stretch the membrane to 15, when it could bear only 13.")
+  tab.press("escape")
+  expect shown_membrane(tab) == "Stretched 15 of 15: a rumor"
+}
