@@ -1,11 +1,13 @@
 // The tale that's being played. Only this file can change it.
 import extra/undo
 import widgets/dialog
+import ./rules/ending { Ending }
 import ./rules/forecast { Forecast }
 import ./rules/ledger
 import ./rules/tale { Move, Tale }
 
 pub var current = Tale()
+pub var endings_found: List<Ending> = []
 var history = undo.History<Tale>.new()
 
 // What the latest move did.
@@ -20,6 +22,9 @@ pub fn advance(next: Tale, is_same_step: Bool = false) {
   if not is_same_step { @history.record(@current) }
   @news = forecast.between(@current, next)
   @current = next
+  if next.ending is some(outcome) and not @endings_found.has(outcome) {
+    @endings_found.push(outcome)
+  }
 }
 
 pub fn take_back() {
@@ -44,4 +49,22 @@ pub action play(move: Move) {
   }
 
   advance(next)
+}
+
+pub action start_over() {
+  skip if running
+
+  if @current.ending is none {
+    is_sure = await dialog.confirm(
+      "Start over?",
+      detail: "This amoeba will be forgotten. The endings that you've found won't be.",
+      accept: "Forget it",
+      decline: "Keep going",
+    )
+    if not is_sure { return }
+  }
+
+  @current = Tale()
+  @history.clear()
+  @news = none
 }

@@ -1,7 +1,9 @@
 import test_tabs { BrowserTab, css, open_tab }
 import ./rules/cell { Direction }
 import ./rules/sentence
+import ./rules/tale { Move }
 import ./stage/camera { Pose }
+import ./story/scenes
 
 // A page on which YOU has been swallowed, and then a word in each of these directions.
 pub fn page_fed(directions: [Direction]) -> BrowserTab {
@@ -35,4 +37,27 @@ pub fn offer(label: Str) -> Text { css(".offer strong", text: label) }
 
 pub fn open_answers(tab: BrowserTab) -> List<Text> {
   tab.texts(css(".answers button:enabled strong"))
+}
+
+// Makes these moves on a new page, by pressing the controls that a player would.
+pub fn page_after(moves: [Move]) -> BrowserTab {
+  tab = open_tab("/")
+  tab.set_frame_rate(4)
+  for i, move in moves {
+    swallowed = moves[..i].count(earlier => earlier is :swallow(_))
+    tab.click(control_for(move, swallowed))
+  }
+
+  tab
+}
+
+fn control_for(move: Move, swallowed: Int) -> Text {
+  match move {
+    :swallow(_) if swallowed == 0 => "Swallow YOU"
+    :swallow(direction) => "Swallow {sentence.spell(swallowed)} {direction.label}"
+    :tug(_, _) => panic("a tug takes two controls")
+    :choose(choice) => offer(scenes.answer(choice).title)
+    :let_go => offer("Let go, with dignity")
+    :divide => offer("Divide in two")
+  }
 }

@@ -64,6 +64,14 @@
 .offer .belief { padding-block: 0; font-size: 0.65rem }
 .belief.forfeit { text-decoration: line-through }
 
+.story .exits { grid-template-columns: repeat(auto-fit, minmax(10rem, 1fr)); margin-top: auto }
+.exits .offer > .plain { align-content: start; height: 100% }
+.exits .offer > .plain:not(:hover, :has(.held)) { border-color: var(--line); background: none }
+
+.story .finale { gap: 0.9rem }
+.finale .book { color: var(--gold) }
+.finale .row { font: 0.9rem var(--font-sans) }
+
 .omen p { display: flex; flex-wrap: wrap; align-items: center; gap: 0.35rem; color: var(--faint) }
 
 .story :is(.omen, .ledger) { padding-top: 0.9rem; border-top: 1px solid var(--line); font-size: 0.85rem }

@@ -3,6 +3,7 @@ import icons { Icon }
 import widgets/shortcuts
 import ../game
 import ../hand
+import ./endings { Gallery }
 
 pub type Command = undo | put_down
 
@@ -17,12 +18,19 @@ pub fn run(command: Command) {
 }
 
 pub view Masthead() {
+  var shows_endings = false
+
   <header class="masthead">
     <h1>"The Amoeba and the Sentence"</h1>
     <Tool label="Undo" disabled={not game.can_take_back} on.click={run(:undo)}>
       <Icon name={icons.undo_2}/>
     </Tool>
+    <Tool label="Start over" disabled={game.current.coil.end() == 0} on.click={game.start_over()}>
+      <Icon name={icons.refresh_ccw}/>
+    </Tool>
+    <Tool label="Endings" on.click={@shows_endings = true}><Icon name={icons.book_open}/></Tool>
   </header>
+  if @shows_endings { <Gallery on.close={@shows_endings = false}/> }
 }
 
 view Tool(label: Str, children: view(), ...button) {

@@ -26,6 +26,7 @@ pub fn Forecast.bursts(self) -> Bool { @next.ending == :burst }
 pub fn Forecast.summary(self) -> Text {
   var text = "Stretch {@next.coil.stretch()} of {@next.membrane}."
   if @bursts() { return "{text} This would burst you." }
+  if @next.ending is not none { return "This would end the tale." }
   if not @gained.is_empty() { text.add(" Gain {phrases(@gained)}.") }
   if not @lost.is_empty() { text.add(" Lose {phrases(@lost)}.") }
   text

@@ -1,0 +1,57 @@
+// The ways out of the tale, how it ended, and which endings have been found.
+import widgets/dialog
+import ../game
+import ../rules/ending { Ending }
+import ../rules/tale { belief_in_division }
+import ../story/epilogues
+import ./choices { Offer }
+
+pub view Exits() {
+  <ul class="offers exits">
+    <Offer move={:let_go} label="Let go, with dignity" needs={none} effect="An ending"/>
+    if belief_in_division.words().any(word => game.current.coil.holds(word)) {
+      <Offer move={:divide} label="Divide in two" needs={belief_in_division} effect="An ending"/>
+    }
+  </ul>
+}
+
+pub view Finale(outcome: Ending) {
+  live epilogue = epilogues.of(outcome)
+
+  <section class="verse finale">
+    <p class="book">"An ending · {outcome.title}"</p>
+    <h2>"“{@epilogue.faith}”"</h2>
+    <p>{@epilogue.event}</p>
+    <p>{@epilogue.legacy}</p>
+    <div class="row">
+      <button class="primary" on.click={if event.click_count < 2 { game.start_over() }}>
+        "Be another amoeba"
+      </button>
+      <small>{tally()}</small>
+    </div>
+  </section>
+}
+
+fn tally() -> Text {
+  "{game.endings_found.size} of {Ending.all.size} endings found"
+}
+
+pub view Gallery(on.close) {
+  <dialog.Dialog aria-label="Endings" on.close={on.close()}>
+    <h2>{tally()}</h2>
+    <dl class="gallery">
+      for outcome in Ending.all {
+        is_found = game.endings_found.has(outcome)
+        <div class.found={is_found}>
+          <dt>
+            if is_found { {outcome.title} } else { "Untold" }
+          </dt>
+          <dd>
+            if is_found { "“{epilogues.of(outcome).faith}”" } else { {outcome.clue} }
+          </dd>
+        </div>
+      }
+    </dl>
+    <footer><button on.click={on.close()}>"Close"</button></footer>
+  </dialog.Dialog>
+}

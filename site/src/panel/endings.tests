@@ -1,0 +1,55 @@
+import test_tabs { css, wait }
+import ../helpers { drawn_at, offer, page_after, page_fed, shown_beliefs }
+import ../rules/walkthroughs { moves_to }
+
+with test_tabs
+
+test "every ending can be played to on the page, with all thirty words accounted for" {
+  set_time_limit(120s)
+  outcome = each(Ending.all)
+  tab = page_after(moves_to(outcome))
+  if outcome == :burst { tab.click("Burst anyway") }
+
+  expect tab.texts(css(".finale .book")) == ["An ending · {outcome.title}"]
+  expect tab.count(css(".spot, .offer, .word[role=button]")) == 0
+  counts = tab.texts(css(".ledger dt")).filter_map(line => line.cut_last(' ').1?.to_int())
+  expect counts.sum() == 30
+}
+
+test "dividing draws two creatures, and lists what each one knows" {
+  tab = page_after(moves_to(:divided))
+  wait(2s)
+  expect tab.count(css(".membrane")) == 2
+  expect tab.texts(css(".ledger dt"))
+    == ["In the elder half: 10", "In the younger half: 9", "Still on the sign: 11"]
+  expect drawn_at(tab, "LESS").x < 500.0 < drawn_at(tab, "THAN").x
+  expect not shown_beliefs(tab).has("WIN EVERYTHING")
+
+  tab.click("Undo")
+  wait(2s)
+  expect tab.count(css(".membrane")) == 1 and shown_beliefs(tab).has("WIN EVERYTHING")
+}
+
+test "an ending counts once, and outlives its amoeba" {
+  tab = page_fed([:right])
+  tab.click(offer("Let go, with dignity"))
+  tab.click("Be another amoeba")
+  expect tab.is_disabled("Undo")
+
+  tab.click("Swallow YOU")
+  tab.click(offer("Let go, with dignity"))
+  expect tab.is_visible("1 of 9 endings found")
+  tab.click("Endings")
+  expect tab.texts(css(".found dt")) == ["The Setting Down"]
+}
+
+test "starting over in the middle asks first" {
+  tab = page_fed([:right])
+  tab.click("Start over")
+  tab.click("Keep going")
+  expect tab.count(css(".word")) == 2
+
+  tab.click("Start over")
+  tab.click("Forget it")
+  expect tab.count(css(".word")) == 0
+}
