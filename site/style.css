@@ -1,5 +1,6 @@
 @import "stet/look";
 @import "./styles/stage.css";
+@import "./styles/scenery.css";
 @import "./styles/vitals.css";
 @import "./styles/story.css";
 
@@ -55,3 +56,7 @@ dialog { border: 1px solid #4a4370; background: #151129 }
 .gallery dd { margin: 0.3rem 0 0; color: var(--faint); font-size: 0.8rem }
 .gallery .found { border: 1px solid var(--gold); background: #ffd36b12 }
 .gallery .found dt { color: var(--gold) }
+
+@media (prefers-reduced-motion: reduce) {
+  .epic * { animation: none !important; transition: none !important }
+}

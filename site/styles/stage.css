@@ -31,6 +31,7 @@
 .sign .haze { stroke-width: 30; stroke-opacity: 0.75; filter: url(#mist) }
 .sign .glow { stroke-width: 11; stroke-opacity: 0.9; transition: stroke-opacity 1s 0.5s }
 .sign .core { stroke-width: 4.5; transition: stroke-opacity 1s 0.5s }
+.sign .distant .haze { stroke-opacity: 0.6; filter: url(#fog) }
 .sign .distant :is(.glow, .core) { stroke-opacity: 0 }
 .sign .eaten :is(.haze, .glow) { display: none }
 .sign .eaten .core { stroke: #3a3352; stroke-dasharray: 1 11 }
@@ -67,11 +68,13 @@
 .word[role=button]:hover rect { fill: hsl(var(--hue) 75% 28%) }
 .word:is([aria-pressed=true], :focus-visible) rect { fill: hsl(var(--hue) 75% 32%); stroke: white; stroke-width: 4 }
 
+.glass { fill: transparent }
 #coil { touch-action: pinch-zoom }
 
 /* Places to put a word */
 
 .spot { --tone: #d9d4f2; cursor: pointer; outline: none }
+.spot.beckons { --tone: #ff8cc3 }
 .spot.gains { --tone: var(--gold) }
 .spot.bursts { --tone: var(--alarm) }
 

@@ -36,17 +36,17 @@
 .scene { font: 1.02rem/1.42 var(--font-serif); animation: dawn 0.7s }
 .scene h3 { color: var(--alive) }
 
-.offers { display: grid; gap: 0.35rem }
+.offers { display: grid; grid-template-columns: repeat(auto-fit, minmax(max(10.5rem, 40%), 1fr)); gap: 0.35rem }
 .offer { position: relative; margin: 0 }
 
 .offer > .plain {
   display: flex;
-  flex-wrap: wrap;
-  align-items: center;
-  justify-content: start;
-  gap: 0.15rem 0.6rem;
+  flex-direction: column;
+  align-items: start;
+  gap: 0.2rem;
   width: 100%;
-  padding: 0.4rem 0.75rem;
+  height: 100%;
+  padding: 0.4rem 0.6rem;
   border: 1px solid #6c5fa8;
   border-radius: 0.6rem;
   background: #221c44;
@@ -58,14 +58,13 @@
 .offer > .plain:enabled:hover { background: #352b68 }
 .offer > .plain:disabled { border-color: var(--line); background: none; color: var(--faint); opacity: 1 }
 .offer.bursts > .plain { border-color: var(--alarm); background: #35141f }
-.offer strong { flex-basis: 100%; font: 400 1.02rem/1.2 var(--font-serif) }
-.offer small { color: var(--faint); font: 0.75rem var(--font-sans) }
+.offer strong { font: 400 1rem/1.15 var(--font-serif) }
+.offer small { margin-top: auto; color: var(--faint); font: 0.75rem var(--font-sans) }
 .offer.bursts small { color: var(--alarm) }
 .offer .belief { padding-block: 0; font-size: 0.65rem }
 .belief.forfeit { text-decoration: line-through }
 
-.story .exits { grid-template-columns: repeat(auto-fit, minmax(10rem, 1fr)); margin-top: auto }
-.exits .offer > .plain { align-content: start; height: 100% }
+.story .exits { margin-top: auto }
 .exits .offer > .plain:not(:hover, :has(.held)) { border-color: var(--line); background: none }
 
 .story .finale { gap: 0.9rem }

@@ -40,7 +40,7 @@ fn next_step(tale: Tale) -> Text {
 
   word = sentence.spell(tale.coil.end())
   match tale.coil.end() {
-    0 => "Press the amoeba to swallow the first word."
+    0 => "There is a word up there. Press Swallow."
     1..=4 => "Choose a place for {word}. Its number is how much that stretches you."
     5..=7 => "Choose a place for {word}. A gold one presses out a belief."
     else => "Choose a place for {word}, or drag any word to refold."

@@ -2,15 +2,38 @@
 import ../game
 import ../hand
 import ../rules/sentence { Word }
+import ../rules/tale { Tale }
 import ./amoeba { Bead, Bond, Membranes, Threads }
 import ./camera
+import ./cast { Moth, Props, Rotifers }
 import ./motion
+import ./shopfront { Flood, Rain, Shopfront }
 import ./sign { Sign }
 import ./spots { Spots }
 
 pub view Stage() {
-  <div class="stage">
-    <Layer aria-hidden="true"><Sign swallowed={game.current.coil.end()}/></Layer>
+  live swallowed = game.current.coil.end()
+  live meeting = game.current.encounter()
+
+  <div
+    class="stage"
+    data-ending={game.current.ending?.name}
+    style.--hue={sign.hue(min(@swallowed, sentence.length - 1))}
+  >
+    <Layer class="shopfront" aria-hidden="true"><Shopfront/></Layer>
+    <Layer aria-hidden="true">
+      <Sign swallowed={@swallowed} is_in_reach={@meeting is none and game.current.ending is none}/>
+      if @swallowed == sentence.length and game.current.ending != :full_stop {
+        <circle class="full-stop" cx="720" cy="114" r="8"/>
+      }
+      if game.current.ending is some(outcome) { <Props outcome={outcome}/> }
+    </Layer>
+    <Rain/>
+    <Layer aria-hidden="true">
+      <Flood level={water_level(game.current)}/>
+      <Rotifers is_speaking={@meeting is some(:toll | :parliament | :corner)}/>
+      <Moth is_speaking={@meeting is some(:prophecy | :despair)}/>
+    </Layer>
     <Layer aria-hidden="true"><Membranes/></Layer>
     <Layer
       id="coil"
@@ -20,8 +43,14 @@ pub view Stage() {
       on.pointermove={hand.follow(event)}
       on.pointerup={hand.release(event)}
       on.pointercancel={hand.release(event)}
-      on.click={if event.target_is_self { hand.put_down() }}
     >
+      <rect
+        class="glass"
+        role="presentation"
+        width={camera.width}
+        height={camera.height}
+        on.click={hand.put_down()}
+      />
       <Threads/>
       for held in game.beliefs { <Bond held={held}/> }
       for word in sentence.span(0, game.current.coil.end()) {
@@ -34,6 +63,17 @@ pub view Stage() {
       <Spots lens={motion.lens}/>
     </Layer>
   </div>
+}
+
+// The gutter creeps up with each word, until the flood comes and goes.
+fn water_level(tale: Tale) -> Int {
+  if tale.ending == :sea { return 130 }
+  if tale.encounter() == :flood { return 365 }
+  if tale.choices.any(choice => choice.encounter == :flood) {
+    785
+  } else {
+    785 - 4 * tale.coil.end()
+  }
 }
 
 // The empty on.pointermove has the word keep the pointer, even once that has left the picture.

@@ -39,7 +39,7 @@ pub table opening(meeting: Encounter) -> Passage {
   :flood      => Passage {
     title: "The Flood",
     telling: """
-      The drain chokes, the night bus passes, and the whole street stands up. It is brown and
+      The drain chokes, the night bus passes, and the whole street stands up. It is black and
       ancient and four feet high, and at its head, as was foretold, there rides a paper cup. It
       has not read the sign.
       """,

@@ -1,0 +1,77 @@
+// The amoeba's neighbors, and the props that its endings call for.
+import ../rules/ending { Ending }
+
+pub view Rotifers(is_speaking: Bool) {
+  <g class="rotifers" class.speaking={is_speaking}>
+    for i, (x, size) in [(20, 0.8), (62, 1.05), (106, 0.72), (144, 0.92), (180, 0.6)] key i {
+      <g transform="translate({x} 0) scale({size})"><Rotifer delay={i * -700}/></g>
+    }
+  </g>
+}
+
+view Rotifer(delay: Int) {
+  <g class="rotifer" style.animation-delay="{delay}ms">
+    <path d="M-7 0l7 -8l7 8M0 -8c-3 -14 -17 -22 -15 -42q1 -9 5 -14l-6 -12h32l-6 12q4 5 5 14c2 20 -12 28 -15 42z"/>
+    <path d="M-6 -22q6 3 12 0M-4 -52q4 4 8 0"/>
+    <ellipse class="gut" cy="-37" rx="6" ry="8"/>
+    for side in [-1, 1] {
+      <ellipse class="wheel" cx={side * 11} cy="-80" rx="10" ry="6"/>
+      <circle class="eyespot" cx={side * 4} cy="-63" r="2"/>
+    }
+  </g>
+}
+
+pub view Moth(is_speaking: Bool) {
+  <g class="moth" class.speaking={is_speaking}>
+    for side in [-1, 1] {
+      <g transform="scale({side} 1)">
+        <g class="wings">
+          <path d="M4 2q46 -2 48 22q-4 22 -26 22q-18 -8 -22 -44z" fill="#8e7fa8"/>
+          <path d="M4 -10q36 -34 76 -28q2 32 -22 48q-28 6 -54 -6z" fill="#c9bbd8"/>
+          <path class="veins" d="M8 -6l62 -26M8 -2l54 4M72 -34q0 24 -18 39M10 10l20 30"/>
+          <circle cx="46" cy="-12" r="10" fill="#2a1d45" stroke="#ffd36b" stroke-width="3"/>
+          <circle cx="44" cy="-15" r="2.5" fill="white"/>
+          <circle cx="32" cy="24" r="4.5" fill="#2a1d45"/>
+        </g>
+        <path class="feeler" d="M2 -22q4 -18 20 -26"/>
+      </g>
+    }
+    <ellipse cy="6" rx="7" ry="25" fill="#e9dff0"/>
+    <circle cy="-18" r="7.5" fill="#f6f0fa"/>
+    <path class="veins" d="M-6 8h12M-6 15h12M-4 22h8"/>
+    for side in [-1, 1] { <circle cx={side * 4} cy="-19" r="2.4" fill="#2a1d45"/> }
+  </g>
+}
+
+pub view Props(outcome: Ending) {
+  <g class="props">
+    match outcome {
+      :moon => {
+        <circle cx="500" cy="380" r="330" fill="#dfe4ff" opacity="0.5" filter="url(#fog)"/>
+        <circle cx="500" cy="380" r="300" fill="#c9cfee"/>
+        for (x, y, radius) in [(360, 230, 44), (650, 210, 28), (700, 330, 50), (430, 610, 36)]
+            key x {
+          <circle cx={x} cy={y} r={radius} fill="#aeb5dc"/>
+        }
+      }
+      :ring => {
+        <ellipse
+          class="halo"
+          cx="500"
+          cy="440"
+          rx="410"
+          ry="245"
+          stroke-width="34"
+          filter="url(#mist)"
+        />
+        <ellipse class="halo current" cx="500" cy="440" rx="410" ry="245" stroke-width="6"/>
+      }
+      :full_stop => {
+        <circle cx="1050" cy="700" r="950" fill="url(#lamplight)"/>
+        <circle cx="500" cy="82" r="70" fill="url(#lamplight)"/>
+      }
+      :burst => <ellipse class="shreds" cx="500" cy="480" rx="470" ry="290"/>
+      else => {}
+    }
+  </g>
+}

@@ -1,0 +1,77 @@
+.fascia { fill: #0c0819 }
+.woodwork { fill: #1f1738; stroke: #40326a; stroke-width: 1.5 }
+.sheen { fill: #c9d2ff; opacity: 0.03 }
+.gilding { fill: #c9a558; opacity: 0.3; font: 24px var(--font-serif); letter-spacing: 7px; text-anchor: middle }
+.full-stop { fill: white; stroke: #6ff2ff88; stroke-width: 12; paint-order: stroke }
+
+#spill stop { stop-color: hsl(var(--hue) 100% 60%) }
+
+.lamp path { fill: #0b091b; stroke: #3b2f60; stroke-width: 1.5 }
+.lamp .bulb { fill: #2d2650; transition: fill 2s }
+.lamp .lamplight { opacity: 0; transition: opacity 3s }
+
+/* The sheet of rain is oversized, so that it still covers the stage as it leans and falls. */
+.stage > .rain {
+  inset: -520px auto auto -25%;
+  width: 150%;
+  max-width: none;
+  height: calc(100% + 640px);
+  stroke: #bcd0ff30;
+  rotate: 7deg;
+  animation: fall 0.7s linear infinite;
+}
+
+@keyframes fall { to { transform: translateY(400px) } }
+
+.flood { transition: transform 1.8s ease-in-out }
+.wave { fill: #123c5c88; stroke: #6fc3e888; stroke-width: 2; animation: roll 5s linear infinite }
+.wave.far { fill: #1b2a5c77; stroke: #8f86e055; translate: 60px -9px; animation: roll 8s linear infinite reverse }
+.cup { animation: sway 1.7s ease-in-out infinite alternate }
+
+@keyframes roll { to { transform: translateX(-200px) } }
+@keyframes sway { from { rotate: -7deg } to { rotate: 8deg } }
+
+.rotifers, .moth { opacity: 0.7; transition: transform 1.4s ease-in-out, opacity 1.4s }
+.rotifers { transform: translate(20px, 798px) scale(0.7) }
+.rotifers.speaking, [data-ending=telling] .rotifers { opacity: 1; transform: translate(10px, 798px) scale(1.6) }
+.rotifer { fill: #8fe3ff30; stroke: #a5e8ff; stroke-width: 1.4; animation: sway 2.2s ease-in-out infinite alternate }
+.rotifer .gut { fill: #ffb35c99; stroke: none }
+.rotifer .eyespot { fill: #ff6b7d; stroke: none }
+.rotifer .wheel { stroke-width: 6; stroke-dasharray: 1 2.2; animation: whirl 2s linear infinite }
+
+@keyframes whirl { to { stroke-dashoffset: 32 } }
+
+.moth { transform: translate(915px, 225px) rotate(-14deg) scale(0.55) }
+.moth.speaking, [data-ending=telling] .moth { opacity: 1; transform: translate(860px, 215px) rotate(-18deg) scale(1.5) }
+.moth .wings { animation: flutter 0.5s ease-in-out infinite alternate }
+.moth .veins { fill: none; stroke: #6f5f8f }
+.moth .feeler { fill: none; stroke: #e9dff0; stroke-width: 7; stroke-dasharray: 1 1.6 }
+
+@keyframes flutter { to { scale: 0.72 1 } }
+
+/* Endings */
+
+.props { animation: appear 2s }
+.shopfront { transition: opacity 2s }
+.halo { fill: none; stroke: var(--gold) }
+.halo.current { stroke: #fff6dc }
+
+.shreds {
+  fill: none;
+  stroke: var(--alarm);
+  stroke-width: 2;
+  stroke-dasharray: 34 50 5 38 70 61 3 29;
+  stroke-linecap: round;
+  transform-origin: 500px 480px;
+  animation: pop 0.5s ease-out;
+}
+
+@keyframes appear { from { opacity: 0 } }
+@keyframes pop { from { scale: 0.5; stroke-width: 40 } }
+
+[data-ending=lamp] .lamp .bulb { fill: #fff3cf }
+[data-ending=lamp] .lamp .lamplight, [data-ending=lamp] .gilding { opacity: 1 }
+[data-ending=let_go] .gilding, [data-ending=burst] .gilding { opacity: 0 }
+[data-ending=moon] .moth { opacity: 1; transform: translate(500px, 245px) scale(2.2) }
+[data-ending=moon] :is(.flood, .rotifers), [data-ending=sea] .moth { opacity: 0 }
+:is([data-ending=moon], [data-ending=sea]) :is(.shopfront, .sign, .rain), [data-ending=full_stop] .rain { opacity: 0 }
