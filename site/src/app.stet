@@ -1,5 +1,6 @@
 import widgets/dialog
 import widgets/shortcuts
+import widgets/toasts
 import widgets/tooltips
 import ./game
 import ./panel/masthead { Masthead }
@@ -23,6 +24,7 @@ view Page() {
     <Stage/>
     <Vitals/>
     <Panel/>
+    <toasts.ToastList/>
     <tooltips.Tooltips/>
     <dialog.ConfirmDialog/>
   </main>

@@ -1,6 +1,9 @@
 // What the player is doing between moves: holding a word, dragging one, or weighing up a move.
 import ./game
+import ./hint
+import ./rules/belief { Belief }
 import ./rules/cell { Direction }
+import ./rules/instinct { Wish }
 import ./rules/sentence { Word }
 import ./rules/tale { Move, Tale }
 import ./stage/camera { Camera, Pose }
@@ -11,11 +14,21 @@ pub data Drag { word: Word, pointer: Int, lens: Camera, tale: Tale }
 
 var picked: Word? = none
 var has_dragged = false
+var pointed_belief: Belief? = none
 
 pub var drag: Drag? = none
 pub var considered: Move? = none
 
-pub live held: Word? = if @drag is some(drag) and @has_dragged { drag.word } else { @picked }
+pub live held: Word? = if @drag is some(drag) and @has_dragged {
+  drag.word
+} else if hint.advice is some(advice) {
+  advice.word
+} else {
+  @picked
+}
+
+// The belief whose words are picked out in the coil.
+pub live sought: Belief? = if @pointed_belief is none { hint.goal } else { @pointed_belief }
 
 // Once the tale has changed, whatever the player had in mind is out of date.
 task follow_tale {
@@ -23,12 +36,22 @@ task follow_tale {
 
   @picked = none
   @considered = none
+  @pointed_belief = none
+  if hint.advice is none { hint.forget() }
   if @drag?.tale != game.current { @drag = none }
 }
 
 pub fn consider(move: Move?) { @considered = move }
 
+pub fn point_at(wanted: Belief?) { @pointed_belief = wanted }
+
+pub fn ask_instinct(wish: Wish) {
+  put_down()
+  hint.ask(wish)
+}
+
 pub fn put_down() {
+  hint.forget()
   @picked = none
   @drag = none
   @considered = none

@@ -64,6 +64,7 @@
 .word rect { fill: hsl(var(--hue) 62% 13%); stroke: hsl(var(--hue) 80% 52%); stroke-width: 1.2 }
 .word.newest rect { fill: hsl(var(--hue) 75% 24%) }
 .word.believed rect { stroke: var(--gold); stroke-width: 2.2 }
+.word.sought rect { fill: #5c4408; stroke: var(--gold); stroke-width: 4; stroke-dasharray: 7 5 }
 .word[role=button] { cursor: grab; outline: none }
 .word[role=button]:hover rect { fill: hsl(var(--hue) 75% 28%) }
 .word:is([aria-pressed=true], :focus-visible) rect { fill: hsl(var(--hue) 75% 32%); stroke: white; stroke-width: 4 }

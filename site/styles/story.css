@@ -62,6 +62,8 @@
 .offer small { margin-top: auto; color: var(--faint); font: 0.75rem var(--font-sans) }
 .offer.bursts small { color: var(--alarm) }
 .offer .belief { padding-block: 0; font-size: 0.65rem }
+.offer .hint { position: absolute; right: 0; bottom: 0; padding: 0.4rem 0.6rem; font: 0.75rem var(--font-sans) }
+.offer:has(.hint) small { padding-right: 1.8rem }
 .belief.forfeit { text-decoration: line-through }
 
 .story .exits { margin-top: auto }

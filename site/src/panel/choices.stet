@@ -3,6 +3,7 @@ import ../game
 import ../hand
 import ../rules/belief { Belief }
 import ../rules/encounter { Choice, Encounter, Outcome }
+import ../rules/instinct { Wish }
 import ../rules/sentence
 import ../rules/tale { Move }
 import ../story/scenes
@@ -37,7 +38,12 @@ fn describe(outcome: Outcome) -> Text {
 pub view Offer(move: Move, label: Str, needs: Belief?, effect: Str) {
   live bursts = game.current.would_burst(move)
 
-  <li class="offer" class.bursts={@bursts}>
+  <li
+    class="offer"
+    class.bursts={@bursts}
+    on.pointerenter={hand.point_at(needs)}
+    on.pointerleave={hand.point_at(none)}
+  >
     <button
       class="plain"
       disabled={not game.current.allows(move)}
@@ -51,6 +57,17 @@ pub view Offer(move: Move, label: Str, needs: Belief?, effect: Str) {
         {effect} if @bursts { ". This would burst you" }
       </small>
     </button>
+    if needs is some(needed)
+        and not game.beliefs.has(needed)
+        and Wish.believe(needed).is_conceivable(game.current.coil) {
+      <button
+        class="link hint"
+        aria-label="Hint for {needed.phrase}"
+        on.click={hand.ask_instinct(:believe(needed))}
+      >
+        "Hint"
+      </button>
+    }
   </li>
 }
 
@@ -84,7 +101,9 @@ pub view Omen(meeting: Encounter) {
     <p>
       "It would help to believe"
       for needed in meeting.choices().filter_map(choice => choice.needs) {
-        <Needed needed={needed}/>
+        <span on.pointerenter={hand.point_at(needed)} on.pointerleave={hand.point_at(none)}>
+          <Needed needed={needed}/>
+        </span>
       }
     </p>
   </section>

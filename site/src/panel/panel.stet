@@ -1,5 +1,6 @@
 // The column of text beside the picture.
 import ../game
+import ../hand
 import ../story/verses
 import ./choices { Aftermath, Omen, Scene }
 import ./endings { Exits, Finale }
@@ -20,6 +21,7 @@ pub view Panel() {
       if game.current.ending is some(outcome) { <Finale outcome={outcome}/> } else { <Episode/> }
     </div>
     if game.current.next_encounter() is some(meeting) and 0 < @swallowed < meeting.after {
+      if game.current.is_full() { <button on.click={hand.ask_instinct(:make_room)}>"Hint: how to make room"</button> }
       <Omen meeting={meeting}/>
     }
     if game.current.allows(:let_go) { <Exits/> }

@@ -1,6 +1,7 @@
 // One line that says what the player can do next, or what the move under the pointer would do.
 import ../game
 import ../hand
+import ../hint
 import ../rules/cell { Direction }
 import ../rules/forecast
 import ../rules/sentence { Word }
@@ -10,8 +11,11 @@ pub view Prompt() {
   live foreseen = if hand.considered is some(move) { forecast.of(game.current, move) } else { none }
 
   <p class="prompt" class.alarm={@foreseen?.bursts() == true}>
-    if @foreseen is some(foreseen) {
+    if @foreseen is some(foreseen) and hand.considered != hint.advice?.move {
       {foreseen.summary()}
+    } else if hint.advice is some(advice) {
+      "Instinct says to tug {sentence.spell(advice.word)} into the flashing place. "
+      "{advice.tugs_left.with_noun("tug", "tugs")} to go."
     } else if hand.held is some(word) {
       {while_holding(game.current, word)}
     } else {

@@ -1,5 +1,6 @@
 // The amoeba: its membrane, the thread of the sentence, and the sparks between believed words.
 import ../game
+import ../hand
 import ../rules/belief { Belief }
 import ../rules/ledger
 import ../rules/sentence { Word }
@@ -60,6 +61,7 @@ pub view Bead(word: Word, ...g) {
   <g
     class="word"
     class.believed={game.beliefs.any(held => held.words().has(word))}
+    class.sought={hand.sought is some(wanted) and wanted.words().has(word)}
     class.newest={word == game.current.coil.end() - 1}
     data-word={sentence.spell(word)}
     style.--hue={sign.hue(word)}

@@ -1,6 +1,7 @@
 // The empty cells that a word can be put in, each marked with what that would do.
 import ../game
 import ../hand
+import ../hint
 import ../rules/cell { Cell, Direction }
 import ../rules/forecast { Forecast }
 import ../rules/sentence { Word }
@@ -46,11 +47,14 @@ pub view Spots(lens: Camera) {
 }
 
 view SpotButton(offered: Spot, pose: Pose) {
+  live is_advised = hint.advice?.move == offered.move
+
   <g
     class="spot"
     class.bursts={offered.forecast.bursts()}
     class.gains={not offered.forecast.gained.is_empty()}
-    class.beckons={game.current.coil.end() == 0}
+    class.beckons={@is_advised or game.current.coil.end() == 0}
+    autofocus={@is_advised}
     role="button"
     tabindex="0"
     aria-label={offered.label}

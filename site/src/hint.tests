@@ -1,0 +1,49 @@
+import test_tabs { BrowserTab, css }
+import ./helpers { offer, open_answers, page_at_the_toll, page_fed, shown_beliefs }
+
+with test_tabs
+
+fn zigzag() -> BrowserTab {
+  page_fed([:down_right, :up_right, :down_right, :right, :up_right, :down_right, :up_right])
+}
+
+test "a hint opens its answer in just as many tugs as it says" {
+  tab = zigzag()
+  tab.click("Hint for YOU WIN")
+  expect tab.count(css(".sought")) == 2 and tab.count(css(".sought[data-word=WIN]")) == 1
+
+  promised = tab.texts(css(".prompt"))[0].split(' ').list().filter_map(part => part.to_int())[0]
+  expect promised > 1
+  for _ in 0..promised {
+    expect not shown_beliefs(tab).has("YOU WIN") and tab.is_focused(css(".beckons"))
+    tab.click(css(".beckons"))
+  }
+
+  expect open_answers(tab).has("Tell them that they win") and tab.count(css(".spot")) == 0
+}
+
+test "a hint is dropped on Escape, or when another word is picked up" {
+  tab = zigzag()
+  tab.click("Hint for YOU WIN")
+  tab.press("escape")
+  expect tab.count(css(".spot")) == 0
+
+  tab.click("Hint for YOU WIN")
+  tab.click("Pick up MILLIONTH")
+  expect tab.count(css(".beckons")) == 0
+}
+
+test "a hint doesn't outlast the encounter" {
+  tab = page_at_the_toll()
+  tab.click("Hint for ONE CUSTOMER")
+  tab.click(offer("Shove through the wheels"))
+  expect tab.count(css(".beckons, .sought")) == 0 and tab.is_visible("Swallow NOTHING left")
+}
+
+test "a hint frees an amoeba that has walled itself in" {
+  tab = page_fed([:right, :down_right, :down_left, :left, :up_left, :right])
+  tab.click("Hint: how to make room")
+  while tab.count(css(".beckons")) == 1 { tab.click(css(".beckons")) }
+
+  expect tab.has_text(css(".prompt"), "Choose a place for WIN")
+}
