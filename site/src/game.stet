@@ -1,4 +1,5 @@
-// The tale that's being played. Only this file can change it.
+// The tale that's being played, and the endings found so far. Only this file can change them.
+import storage
 import extra/undo
 import widgets/dialog
 import ./rules/ending { Ending }
@@ -6,8 +7,11 @@ import ./rules/forecast { Forecast }
 import ./rules/ledger
 import ./rules/tale { Move, Tale }
 
-pub var current = Tale()
-pub var endings_found: List<Ending> = []
+live saved_tale = storage.slot("tale", Tale(), on.outside_change: follow_other_tab())
+live saved_endings = storage.slot("endings", List<Ending>())
+
+// This is kept apart from the slot, so that the tale goes on in a browser that won't save it.
+pub var current: Tale = @saved_tale.value
 var history = undo.History<Tale>.new()
 
 // What the latest move did.
@@ -15,40 +19,46 @@ pub var news: Forecast? = none
 
 pub live beliefs = ledger.beliefs(@current)
 pub live can_take_back = @history.can_undo()
-
-// Every move ends up here, which lets app.stet claim when one may burst the amoeba.
-// The tugs of one drag are all the same step, so they're taken back together.
-pub fn advance(next: Tale, is_same_step: Bool = false) {
-  if not is_same_step { @history.record(@current) }
-  @news = forecast.between(@current, next)
-  @current = next
-  if next.ending is some(outcome) and not @endings_found.has(outcome) {
-    @endings_found.push(outcome)
-  }
-}
-
-pub fn take_back() {
-  @history.undo(edit @current)
-  @news = none
-}
+pub live endings_found = @saved_endings.value
 
 pub action play(move: Move) {
   skip if running
 
-  next = @current.after(move) else return
+  before = copy @current
+  next = before.after(move) else return
   if next.ending == :burst {
-    detail = "That would stretch the membrane to {next.coil.stretch()}, when it could bear only {next.membrane}."
     is_willing = await dialog.confirm(
       "This will burst you",
-      detail: detail,
+      detail: "That would stretch the membrane to {next.coil.stretch()},"
+        + " when it could bear only {next.membrane}.",
       accept: "Burst anyway",
       decline: "Hold together",
       is_destructive: true,
     )
-    if not is_willing { return }
+
+    // Another tab may have moved the tale on while the question was open.
+    if not is_willing or @current != before { return }
   }
 
   advance(next)
+}
+
+// Every move ends up here, which lets app.stet claim when one may burst the amoeba. The tugs of one
+// drag are all the same step, so they're taken back together.
+pub fn advance(next: Tale, is_same_step: Bool = false) {
+  if not is_same_step { @history.record(@current) }
+  @news = forecast.between(@current, next)
+  @current = next
+  @saved_tale.set(next)
+  if next.ending is some(outcome) {
+    @saved_endings.change(found => if not found.has(outcome) { found.push(outcome) })
+  }
+}
+
+pub fn take_back() {
+  if not @history.undo(edit @current) { return }
+  @news = none
+  @saved_tale.set(@current)
 }
 
 pub action start_over() {
@@ -64,7 +74,14 @@ pub action start_over() {
     if not is_sure { return }
   }
 
-  @current = Tale()
+  take_up(Tale())
+  @saved_tale.set(@current)
+}
+
+fn follow_other_tab() { take_up(@saved_tale.value) }
+
+fn take_up(take other: Tale) {
+  @current = other
   @history.clear()
   @news = none
 }

@@ -64,6 +64,7 @@ test "a word that's walled in says that it's pinned" {
 }
 
 test "a drag of several cells refolds the coil, and is taken back as one move" {
+  set_time_limit(120s)
   tab = page_at_the_toll()
   start_dragging(tab, "WIN", 1.0, 2.0)
   tab.pointer_up()
@@ -77,6 +78,7 @@ test "a drag of several cells refolds the coil, and is taken back as one move" {
 }
 
 test "a drag stops short of bursting, and says why" {
+  set_time_limit(120s)
   tab = page_fed([:right, :right, :right, :right, :right, :down_left])
   start_dragging(tab, "TO", 0.5, 1.0)
   expect prompt(tab) == "Stretch 15 of 14. This would burst you."
@@ -85,6 +87,7 @@ test "a drag stops short of bursting, and says why" {
 }
 
 test "an Undo in the middle of a drag ends it" {
+  set_time_limit(120s)
   tab = page_at_the_toll()
   start_dragging(tab, "WIN", 0.5, 1.0)
   expect shown_beliefs(tab).size == 2

@@ -1,7 +1,9 @@
-import test_tabs { BrowserTab, css, open_tab }
+import json
+import test_tabs { BrowserTab, css, open_blank_tab, open_tab }
 import ./rules/cell { Direction }
+import ./rules/helpers { played }
 import ./rules/sentence
-import ./rules/tale { Move }
+import ./rules/tale { Move, Tale }
 import ./stage/camera { Pose }
 import ./story/scenes
 
@@ -48,6 +50,15 @@ pub fn page_after(moves: [Move]) -> BrowserTab {
     tab.click(control_for(move, swallowed))
   }
 
+  tab
+}
+
+// Opens a saved tale in which these moves were made, which is much quicker than pressing them.
+pub fn page_resumed(moves: [Move]) -> BrowserTab {
+  tab = open_blank_tab()
+  tab.set_frame_rate(4)
+  tab.store(:local, "tale", json.encode(played(Tale(), moves)))
+  tab.visit("/")
   tab
 }
 

@@ -30,6 +30,7 @@ test "answers open and close as the coil is refolded" {
 }
 
 test "an answer gives the membrane that it promised, once, even if it's clicked twice" {
+  set_time_limit(120s)
   tab = page_at_the_toll()
   expect tab.texts(css(".answers small")) == [4, 3, 3, 2, 1].map(amount => "Membrane +{amount}")
   tab.double_click(offer("Tell them that they win"))

@@ -21,7 +21,9 @@ pub view Panel() {
       if game.current.ending is some(outcome) { <Finale outcome={outcome}/> } else { <Episode/> }
     </div>
     if game.current.next_encounter() is some(meeting) and 0 < @swallowed < meeting.after {
-      if game.current.is_full() { <button on.click={hand.ask_instinct(:make_room)}>"Hint: how to make room"</button> }
+      if game.current.is_full() {
+        <button on.click={hand.ask_instinct(:make_room)}>"Hint: how to make room"</button>
+      }
       <Omen meeting={meeting}/>
     }
     if game.current.allows(:let_go) { <Exits/> }

@@ -1,7 +1,9 @@
 // Inside the amoeba, words lie like bricks in a wall, so each has room for six neighbors.
+import json { Json }
 
 // Rows count downward, and each one sits half a cell to the right of the one above it.
 pub data Cell { column: Int = 0, row: Int = 0 }
+pub Cell is Json
 
 pub table Direction | across: Int | down: Int | label: Str {
   right             | 1           | 0         | "right"

@@ -1,4 +1,5 @@
 // The part of the sentence that's inside the amoeba, and how it's folded.
+import json { Json }
 import ./cell { Cell, Direction }
 import ./sentence { Word }
 
@@ -10,6 +11,8 @@ pub type Coil { pub readonly first: Int = 0, pub readonly cells: List<Cell> = []
   claim every later in 0..@cells.size {
     every earlier in 0..later { @cells[earlier] != @cells[later] }
   }
+
+pub Coil is Json
 
 pub fn Coil.new() -> Coil { Coil {} }
 

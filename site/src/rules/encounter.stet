@@ -1,4 +1,5 @@
 // Who the amoeba meets along the block, and what each of its answers costs.
+import json { Json }
 import ./belief { Belief }
 import ./ending { Ending }
 
@@ -13,6 +14,7 @@ pub table Encounter | after: Int {
 }
 
 pub type Keeper = rotifers | moth
+pub Keeper is Json
 
 pub type Outcome =
   | thicken(Int)
@@ -51,6 +53,8 @@ pub table Choice  | encounter: Encounter | needs: Belief?     | outcome: Outcome
   gather_them     | :corner              | :come_close        | :end(:telling)
   stop            | :corner              | none               | :end(:full_stop)
 }
+
+pub Choice is Json
 
 pub fn Encounter.choices(self) -> List<Choice> {
   Choice.all.filter(choice => choice.encounter == self)

@@ -1,3 +1,5 @@
+import json { Json }
+
 pub table Ending | title: Str             | clue: Str {
   full_stop      | "The Full Stop"        | "Swallow all thirty words, and stop."
   telling        | "The Telling"          | "Finish the sentence with an invitation."
@@ -9,3 +11,5 @@ pub table Ending | title: Str             | clue: Str {
   let_go         | "The Setting Down"     | "Let go, whenever you like."
   burst          | "The Publication"      | "Ignore a warning."
 }
+
+pub Ending is Json

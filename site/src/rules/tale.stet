@@ -1,4 +1,5 @@
 // One amoeba's life, and every move that can change it.
+import json { Json }
 import ./belief { Belief }
 import ./cell { Direction }
 import ./coil { Coil }
@@ -28,6 +29,8 @@ pub type Tale {
 }
   claim @gifts.size == @coil.first
   claim (@ending == :burst) == (@coil.stretch() > @membrane)
+
+pub Tale is Json
 
 pub fn Tale.new() -> Tale {
   claim result.ending is none

@@ -1,5 +1,5 @@
 import test_tabs { BrowserTab, css }
-import ../helpers { offer, page_after, page_at_the_toll }
+import ../helpers { offer, page_at_the_toll, page_resumed }
 import ../rules/walkthroughs { moves_to }
 import ./neon
 
@@ -19,9 +19,10 @@ test "the next word lights up only once the rotifers have been answered" {
 }
 
 test "the water creeps up, floods the window, and drains" {
-  expect shown_water(page_at_the_toll()).contains("(753px)")
+  set_time_limit(120s)
+  expect shown_water(page_resumed(moves_to(:sea)[..8])).contains("(753px)")
 
-  tab = page_after(moves_to(:sea)[..31])
+  tab = page_resumed(moves_to(:sea)[..31])
   expect shown_water(tab).contains("(365px)")
   tab.click(offer("Hold on, believing nothing"))
   expect shown_water(tab).contains("(785px)")

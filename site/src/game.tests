@@ -1,0 +1,53 @@
+import test_tabs { css, open_tab }
+import ./helpers { offer, page_at_the_toll, page_fed, shown_beliefs, shown_membrane }
+
+with test_tabs
+
+test "a reload keeps the folds, the answers and an Undo" {
+  tab = page_at_the_toll()
+  tab.click(offer("Tell them that they win"))
+  tab.click(offer("Let go, with dignity"))
+  tab.click("Undo")
+  tab.reload()
+  expect shown_beliefs(tab) == ["THE CUSTOMER", "TO YOU", "YOU WIN"]
+  expect shown_membrane(tab) == "Stretched 11 of 18: supple"
+
+  tab.click("Endings")
+  expect tab.texts(css(".found dt")) == ["The Setting Down"]
+}
+
+test "a saved tale that breaks the rules isn't believed" {
+  (from, to) = each(
+    (`"column":2`, `"column":5`),
+    (`"membrane":14`, `"membrane":3`),
+    (`"first":0`, `"first":1`),
+  )
+  tab = page_fed([:right, :right])
+  saved = tab.stored(:local, "tale") else panic("nothing was saved")
+  expect saved.contains(from)
+
+  tab.store(:local, "tale", saved.replace(from, to))
+  tab.reload()
+  expect tab.is_visible("Swallow YOU")
+}
+
+test "a warning doesn't burst a tale that another tab has since changed" {
+  tab = page_fed([:right, :right, :right, :right, :right])
+  other = open_tab("/")
+  tab.click("Swallow TO right")
+  other.click("Swallow TO down and left")
+  tab.click("Burst anyway")
+  for either in [tab, other] {
+    expect shown_membrane(either) == "Stretched 14 of 14: a rumor"
+  }
+
+  expect tab.is_disabled("Undo")
+}
+
+test "the tale goes on when nothing can be saved" {
+  tab = page_fed([])
+  tab.set_storage_full(true)
+  tab.click("Swallow ARE right")
+  tab.click("Swallow THE right")
+  expect tab.texts(css(".recital")) == ["YOU ARE THE"]
+}
