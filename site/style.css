@@ -57,6 +57,30 @@ dialog { border: 1px solid #4a4370; background: #151129 }
 .gallery .found { border: 1px solid var(--gold); background: #ffd36b12 }
 .gallery .found dt { color: var(--gold) }
 
+/* On a narrow screen, the picture and its vital signs stay put while the story scrolls below. */
+@media (max-aspect-ratio: 1), (max-width: 36rem) {
+  .epic { grid-template: "masthead" auto "stage" min(80vw, 46dvh) "vitals" auto "story" minmax(0, 1fr) / minmax(0, 1fr) }
+  .masthead { min-height: 2.6rem; padding: 0 0.2rem 0 0.9rem; border-left: 0 }
+  .masthead h1 { font-size: 0.98rem }
+  .story { padding: 0.8rem 0.9rem; border-top: 1px solid var(--line); border-left: 0 }
+}
+
+@media (max-width: 36rem), (max-height: 32rem) {
+  .vitals { grid-template-columns: 7rem minmax(0, 1fr); gap: 0.2rem 0.8rem; min-height: 6.8rem; padding: 0.35rem 0.9rem 0.1rem }
+  .vitals .prompt { font-size: 0.9rem; line-height: 1.15 }
+  .vitals h2 { margin-bottom: 0.2rem; font-size: 0.6rem }
+  .vitals p { font-size: 0.75rem; line-height: 1.25 }
+  .vitals .belief { padding: 0 0.4rem; font-size: 0.6rem; letter-spacing: 0 }
+  .spot text { font-size: 23px }
+  .spot .promise { display: none }
+  .spot .cost { font-size: 26px; translate: 0 -8px }
+  .ticks { gap: 1px; height: 0.9rem }
+  .telling { gap: 0.5rem }
+  .recital { font-size: 0.68rem }
+  .verse, .scene { font-size: 1rem }
+  .verse h2 { font-size: 1.5rem }
+}
+
 @media (prefers-reduced-motion: reduce) {
   .epic * { animation: none !important; transition: none !important }
 }

@@ -1,4 +1,6 @@
 import test_tabs { css, open_tab }
+import ./helpers { page_resumed }
+import ./rules/walkthroughs { moves_to }
 
 with test_tabs
 
@@ -16,4 +18,32 @@ test "a place that would burst you says so, and asks before it does" {
   tab.click("Swallow TO right")
   tab.click("Burst anyway")
   expect tab.count(css(".spot")) == 0
+}
+
+test "the guide is there at the start, and can be asked for later" {
+  tab = open_tab("/")
+  expect tab.is_visible(css(".guide"))
+  tab.click("Swallow YOU")
+  expect not tab.is_visible(css(".guide"))
+  tab.click("How to play")
+  expect tab.is_visible(css("dialog .guide"))
+}
+
+test "the coil, the beliefs and the membrane stay on a phone's screen as the story scrolls" {
+  set_time_limit(120s)
+  tab = page_resumed(moves_to(:ring)[..35])
+  tab.resize(375, 667)
+  tab.scroll_by(css("#story"), 0.0, 2000.0)
+  expect tab.count(css(".word")) == 30 and not tab.overflows_horizontally(css("html"))
+
+  story_top = tab.bounding_box(css("#story")).y
+  for part in tab.bounding_boxes(css(".word, .membrane, .gauge p, .beliefs li")) {
+    expect part.x >= 0.0 and part.x + part.width <= 375.0
+    expect part.y >= 0.0 and part.y + part.height <= story_top
+  }
+}
+
+test "pressing things at random never breaks the page" {
+  set_time_limit(120s)
+  page_resumed(moves_to(:telling)[..each(0, 8, 19, 31)]).run_random_steps(60)
 }

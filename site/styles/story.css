@@ -73,6 +73,11 @@
 .finale .book { color: var(--gold) }
 .finale .row { font: 0.9rem var(--font-sans) }
 
+.guide { display: grid; gap: 0.6rem; padding: 0; color: #c5bedd; font-size: 0.9rem; list-style: none }
+.story .guide { margin-top: auto }
+.guide li { margin: 0 }
+.guide b { color: var(--alive) }
+
 .omen p { display: flex; flex-wrap: wrap; align-items: center; gap: 0.35rem; color: var(--faint) }
 
 .story :is(.omen, .ledger) { padding-top: 0.9rem; border-top: 1px solid var(--line); font-size: 0.85rem }

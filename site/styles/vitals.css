@@ -1,10 +1,10 @@
 .vitals {
   display: grid;
-  grid-template: auto minmax(0, 1fr) / 13.5rem minmax(0, 1fr);
+  grid-template: auto 1fr / 13.5rem minmax(0, 1fr);
   gap: 0.5rem 1.8rem;
 
-  /* The height is fixed, so that the picture never shifts in the middle of a drag. */
-  height: 8.8rem;
+  /* There's room to spare, so that the picture seldom shifts as beliefs come and go. */
+  min-height: 9rem;
   padding: 0.55rem 1.4rem 0.3rem;
   border-top: 1px solid var(--line);
 }
@@ -40,7 +40,6 @@
 
 .ticks .used { height: 2px }
 
-.beliefs { overflow-y: auto }
 .beliefs ul { display: flex; flex-wrap: wrap; gap: 0.3rem; margin: 0; padding: 0; list-style: none }
 
 .belief {

@@ -1,9 +1,11 @@
 // The title, and the commands that apply to the whole tale.
 import icons { Icon }
+import widgets/dialog
 import widgets/shortcuts
 import ../game
 import ../hand
 import ./endings { Gallery }
+import ./guide { Guide }
 
 pub type Command = undo | put_down
 
@@ -19,6 +21,7 @@ pub fn run(command: Command) {
 
 pub view Masthead() {
   var shows_endings = false
+  var shows_help = false
 
   <header class="masthead">
     <h1>"The Amoeba and the Sentence"</h1>
@@ -29,8 +32,19 @@ pub view Masthead() {
       <Icon name={icons.refresh_ccw}/>
     </Tool>
     <Tool label="Endings" on.click={@shows_endings = true}><Icon name={icons.book_open}/></Tool>
+    <Tool label="How to play" on.click={@shows_help = true}><Icon name={icons.info}/></Tool>
   </header>
+  if @shows_help { <Help on.close={@shows_help = false}/> }
   if @shows_endings { <Gallery on.close={@shows_endings = false}/> }
+}
+
+view Help(on.close) {
+  <dialog.Dialog aria-label="How to play" on.close={on.close()}>
+    <h2>"How to read, if you are an amoeba"</h2>
+    <Guide/>
+    <shortcuts.Sheet commands={commands}/>
+    <footer><button on.click={on.close()}>"Close"</button></footer>
+  </dialog.Dialog>
 }
 
 view Tool(label: Str, children: view(), ...button) {

@@ -4,6 +4,7 @@ import ../hand
 import ../story/verses
 import ./choices { Aftermath, Omen, Scene }
 import ./endings { Exits, Finale }
+import ./guide { Guide }
 import ./reading { Faith, Ledger, Recital }
 
 live swallowed = game.current.coil.end()
@@ -26,6 +27,7 @@ pub view Panel() {
       }
       <Omen meeting={meeting}/>
     }
+    if @swallowed == 0 { <Guide/> }
     if game.current.allows(:let_go) { <Exits/> }
     <Ledger/>
   </article>

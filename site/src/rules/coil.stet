@@ -8,6 +8,7 @@ pub type Coil { pub readonly first: Int = 0, pub readonly cells: List<Cell> = []
   claim 0 <= @first and @first + @cells.size <= sentence.length
   // The sentence is never torn, and no word lies on top of another.
   claim every i in 1..@cells.size { @cells[i - 1].touches(@cells[i]) }
+  // allow(slow-guard): a coil has thirty words at most.
   claim every later in 0..@cells.size {
     every earlier in 0..later { @cells[earlier] != @cells[later] }
   }

@@ -1,0 +1,24 @@
+// How to play, which is shown before the first word and whenever it's asked for.
+
+pub view Guide() {
+  <ul class="guide">
+    <li>
+      <b>"Swallow. "</b>
+      "Lay each word beside the last one, wherever you'd like the sentence to bend."
+    </li>
+    <li>
+      <b>"Believe. "</b>
+      "Certain words become a belief for as long as they touch, side by side or on a slant. "
+      "Beliefs open answers to those you meet."
+    </li>
+    <li>
+      <b>"Hold together. "</b>
+      "A tight coil takes less membrane than a straggling one. "
+      "You'll be warned before anything that would burst you."
+    </li>
+    <li>
+      <b>"Think again. "</b>
+      "Drag a word, or press it and then a place, and the sentence trails after it like a rope."
+    </li>
+  </ul>
+}
