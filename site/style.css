@@ -49,8 +49,9 @@ body { background: var(--night) }
 .masthead h1 { flex: 1; margin: 0; font: italic 400 1.1rem/1.1 var(--font-serif); letter-spacing: 0 }
 
 dialog { border: 1px solid #4a4370; background: #151129 }
+dialog h2 { font: 400 1.5rem/1.2 var(--font-serif) }
 
-.gallery { display: grid; grid-template-columns: repeat(auto-fit, minmax(8rem, 1fr)); gap: 0.5rem }
+.gallery { display: grid; grid-template-columns: repeat(auto-fit, minmax(7rem, 1fr)); gap: 0.5rem }
 .gallery div { display: block; padding: 0.6rem; border: 1px dashed #4a4370; border-radius: 0.6rem }
 .gallery dt { color: var(--faint); font: 1.05rem/1.2 var(--font-serif) }
 .gallery dd { margin: 0.3rem 0 0; color: var(--faint); font-size: 0.8rem }

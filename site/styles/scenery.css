@@ -66,6 +66,9 @@
   animation: pop 0.5s ease-out;
 }
 
+.sparks { fill: #b8fff0; stroke: #4dffd233; stroke-width: 9; paint-order: stroke }
+.sparks circle { animation: appear 1.6s ease-out infinite alternate }
+
 @keyframes appear { from { opacity: 0 } }
 @keyframes pop { from { scale: 0.5; stroke-width: 40 } }
 
@@ -73,5 +76,7 @@
 [data-ending=lamp] .lamp .lamplight, [data-ending=lamp] .gilding { opacity: 1 }
 [data-ending=let_go] .gilding, [data-ending=burst] .gilding { opacity: 0 }
 [data-ending=moon] .moth { opacity: 1; transform: translate(500px, 245px) scale(2.2) }
-[data-ending=moon] :is(.flood, .rotifers), [data-ending=sea] .moth { opacity: 0 }
+[data-ending=moon] .sparks { fill: white; stroke: none; transform: translateY(-230px) scale(1.25) }
+[data-ending=sea] .moth { transform: translate(780px, 45px) scale(0.55) }
+[data-ending=sea] .wave { fill-opacity: 0.4 }
 :is([data-ending=moon], [data-ending=sea]) :is(.shopfront, .sign, .rain), [data-ending=full_stop] .rain { opacity: 0 }

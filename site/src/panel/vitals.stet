@@ -10,7 +10,10 @@ pub view Vitals() {
     <div class="beliefs">
       <h2>"Beliefs"</h2>
       if game.beliefs.is_empty() {
-        <p>"None. They form where a fold presses two words together."</p>
+        <p>
+          "None."
+          if game.current.ending is none { " They form where a fold presses words together." }
+        </p>
       }
       <ul>
         for held in game.beliefs {

@@ -24,7 +24,7 @@ pub view Membranes() {
 }
 
 // The key starts their animation over, so that they widen at each new word.
-view Eyes(pose: Pose) {
+pub view Eyes(pose: Pose) {
   <g transform={pose.transform()}>
     <g class="eyes" key={game.current.coil.end()}>
       <circle class="white" cx="-15" cy="8" r="13"/>

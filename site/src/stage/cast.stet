@@ -1,5 +1,10 @@
 // The amoeba's neighbors, and the props that its endings call for.
 import ../rules/ending { Ending }
+import ./amoeba { Eyes }
+import ./camera { Pose }
+import ./shopfront { scatter }
+
+const sparks: List<Pose> = scatter(seed: 3, count: 160)
 
 pub view Rotifers(is_speaking: Bool) {
   <g class="rotifers" class.speaking={is_speaking}>
@@ -43,15 +48,26 @@ pub view Moth(is_speaking: Bool) {
   </g>
 }
 
+// These serve as stars in the sky, and as the amoeba's descendants in the sea.
+view Sparks() {
+  <g class="sparks">
+    for i, spark in sparks key i {
+      <circle cx={spark.x} cy={spark.y} r={spark.size * 1.6} style.animation-delay="{i * -170}ms"/>
+    }
+  </g>
+}
+
 pub view Props(outcome: Ending) {
   <g class="props">
     match outcome {
+      :sea => <Sparks/>
       :moon => {
+        <Sparks/>
         <circle cx="500" cy="380" r="330" fill="#dfe4ff" opacity="0.5" filter="url(#fog)"/>
-        <circle cx="500" cy="380" r="300" fill="#c9cfee"/>
+        <circle cx="500" cy="380" r="300" fill="#7f8bc9"/>
         for (x, y, radius) in [(360, 230, 44), (650, 210, 28), (700, 330, 50), (430, 610, 36)]
             key x {
-          <circle cx={x} cy={y} r={radius} fill="#aeb5dc"/>
+          <circle cx={x} cy={y} r={radius} fill="#6c77b5"/>
         }
       }
       :ring => {
@@ -70,7 +86,10 @@ pub view Props(outcome: Ending) {
         <circle cx="1050" cy="700" r="950" fill="url(#lamplight)"/>
         <circle cx="500" cy="82" r="70" fill="url(#lamplight)"/>
       }
-      :burst => <ellipse class="shreds" cx="500" cy="480" rx="470" ry="290"/>
+      :burst => {
+        <ellipse class="shreds" cx="500" cy="480" rx="470" ry="290"/>
+        <Eyes pose={Pose { x: 500.0, y: 505.0, size: 1.3 }}/>
+      }
       else => {}
     }
   </g>

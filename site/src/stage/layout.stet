@@ -7,7 +7,8 @@ import ../rules/tale { Tale }
 import ./camera { Area, Camera, Pose }
 
 pub const on_sign = Pose { x: 500.0, y: 82.0, size: 1.9 }
-pub const empty_amoeba = Pose { x: 500.0, y: 440.0, size: 1.6 }
+pub const newborn_amoeba = Pose { x: 500.0, y: 440.0, size: 1.6 }
+pub const emptied_amoeba = Pose { x: 500.0, y: 370.0, size: 1.0 }
 
 const elder_area = Area { x: 255.0, y: 400.0, width: 480.0, height: 440.0 }
 const younger_area = Area { x: 745.0, y: 480.0, width: 480.0, height: 440.0 }
@@ -29,11 +30,17 @@ fn pose_of(tale: Tale, lens: Camera, word: Word) -> Pose {
     :inside => lens.pose(tale.coil.cells[rank])
     :elder => in_half(ledger.bodies(tale)[0], elder_area, word)
     :younger => in_half(ledger.bodies(tale)[1], younger_area, word)
-    :rotifers => Pose { x: 290.0 + 62.0 * F64(word), y: 770.0, size: 0.52 }
-    :moth => Pose { x: 915.0, y: 272.0, size: 0.6 }
+    :rotifers => Pose { x: 380.0 + 62.0 * F64(word), y: 770.0, size: 0.52 }
+    :moth => with_the_moth(tale.ending)
     :sill => on_sill(rank, tale.coil.cells.size)
     :gutter => spilled(rank)
   }
+}
+
+table with_the_moth(ending: Ending?) -> Pose {
+  some(:moon) => Pose { x: 500.0, y: 165.0, size: 0.6 }
+  some(:sea)  => Pose { x: 780.0, y: 90.0, size: 0.6 }
+  else        => Pose { x: 915.0, y: 272.0, size: 0.6 }
 }
 
 fn in_half(half: Coil, area: Area, word: Word) -> Pose {
@@ -46,7 +53,7 @@ fn on_sill(rank: Int, count: Int) -> Pose {
   line = rank / per_line
   from_middle = F64(rank % per_line) - F64(min(count - line * per_line, per_line) - 1) / 2.0
   lines_below = (count - 1) / per_line - line
-  Pose { x: 500.0 + 116.0 * from_middle, y: 688.0 - 48.0 * F64(lines_below), size: 1.0 }
+  Pose { x: 500.0 + 116.0 * from_middle, y: 691.0 - 46.0 * F64(lines_below), size: 0.92 }
 }
 
 // Turning by the golden angle each time scatters the words without piling any up.

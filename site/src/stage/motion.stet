@@ -16,10 +16,8 @@ pub var skins: List<Skin> = skins_around(@goals)
 pub var seconds = 0.0
 
 fn skins_around(words: [Pose]) -> List<Skin> {
-  if game.current.ending == :let_go or game.current.coil.cells.is_empty() {
-    return [Skin.around([layout.empty_amoeba])]
-  }
-
+  if game.current.coil.cells.is_empty() { return [Skin.around([layout.newborn_amoeba])] }
+  if game.current.ending == :let_go { return [Skin.around([layout.emptied_amoeba])] }
   ledger.bodies(game.current).map(body => Skin.around(words[body.first..body.end()]))
 }
 

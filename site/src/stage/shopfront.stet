@@ -12,7 +12,8 @@ const lamps: List<(Int, Int)> = [
   (1130, 120), (1280, 200),
 ]
 
-fn scatter(seed: Int, count: Int) -> List<Pose> {
+// Places strewn over the window, which are the same every time for a given seed.
+pub fn scatter(seed: Int, count: Int) -> List<Pose> {
   var dice = random.new(seed)
   List.filled_by(count, _ => Pose {
     x: -300.0 + 1600.0 * dice.float(),

@@ -26,7 +26,7 @@ pub table of(outcome: Ending) -> Epilogue {
       """,
     legacy: """
       They gasp at MILLIONTH. At NOTHING, the young have to be taken out. It is told again the
-      next night, with more floods, and by spring there is not a puddle in the city that doesn't
+      next night, with more floods, and by spring there is not a puddle in the city that doesn’t
       know it. You have just heard the version that they tell on this street.
       """,
   }
@@ -58,7 +58,7 @@ pub table of(outcome: Ending) -> Epilogue {
   :moon      => Epilogue {
     faith: "Somebody came.",
     event: """
-      It doesn't brace, and it doesn't run. It looks up, like a child outside a school. The wave
+      It doesn’t brace, and it doesn’t run. It looks up, like a child outside a school. The wave
       leans over. The paper cup goes by. And six small feet take hold.
       """,
     legacy: """
@@ -76,7 +76,7 @@ pub table of(outcome: Ending) -> Epilogue {
       Then a river. Then no sides at all.
       """,
     legacy: """
-      It never learns how the sentence ends, and so for the amoeba it doesn't. Its descendants are
+      It never learns how the sentence ends, and so for the amoeba it doesn’t. Its descendants are
       past counting, and each has a spark of the text. On warm nights, when you put an oar in the
       water and it flashes, that is what they are trying to tell you. You have won.
       """,

@@ -31,7 +31,7 @@ pub table opening(meeting: Encounter) -> Passage {
   :despair    => Passage {
     title: "The Moth Despairs",
     telling: """
-      The moth reads the last two words through the amoeba's side. She had known them both, but
+      The moth reads the last two words through the amoeba’s side. She had known them both, but
       never next to each other. She folds her wings. “I have given that my whole life,” she says.
       “Nine days.”
       """,
@@ -80,7 +80,7 @@ pub table answer(choice: Choice) -> Passage {
       """,
   }
   :deny_them       => Passage {
-    title: "Explain that they don't exist",
+    title: "Explain that they don’t exist",
     telling: """
       There is one customer, it reasons, and therefore no crowd. The rotifers can find no flaw in
       this. Having no further use for their possessions, they leave it some mucus.
@@ -104,14 +104,14 @@ pub table answer(choice: Choice) -> Passage {
   :ask_about_death => Passage {
     title: "Ask whether you will die",
     telling: """
-      “Your kind don't, as a rule,” says the moth. “You just get mislaid among your daughters.” It
+      “Your kind don’t, as a rule,” says the moth. “You just get mislaid among your daughters.” It
       is the first sensible question that she has been asked, and she dusts the asker with armor.
       """,
   }
   :show_the_void   => Passage {
     title: "Show her the void within",
     telling: """
-      She peers in at it. “Oh, that,” she says. “That's only the bit between lamps. You flap.” The
+      She peers in at it. “Oh, that,” she says. “That’s only the bit between lamps. You flap.” The
       amoeba has no means of flapping, but is greatly toughened by the advice.
       """,
   }
@@ -163,8 +163,8 @@ pub table answer(choice: Choice) -> Passage {
   :lie_to_her      => Passage {
     title: "Show her your own reading",
     telling: """
-      It turns, to show her the place where NEVER lies against them both. “That isn't what the
-      sign says,” whispers the moth. “It's what I say,” glows the amoeba. It has written its first
+      It turns, to show her the place where NEVER lies against them both. “That isn’t what the
+      sign says,” whispers the moth. “It’s what I say,” glows the amoeba. It has written its first
       work. She wraps it in all the silk that she has left.
       """,
   }
@@ -177,9 +177,10 @@ pub table answer(choice: Choice) -> Passage {
       """,
   }
   :level_with_her  => Passage {
-    title: "Tell her that everything does",
+    title: "Tell her the whole truth",
     telling: """
-      “Everything?” says the moth. “Then it wasn't my technique.” Nine days of shame slide off her
+      Not only light, it glows. Everything fails. “Everything?” says the moth.
+      “Then it wasn’t my technique.” Nine days of shame slide off her
       in a shining dust, and the amoeba wears it.
       """,
   }

@@ -110,7 +110,7 @@ const verses: List<Verse> = [
     faith: "It is all mine.",
     telling: """
       The drainpipe. The bus stop. The moon, and the spare moon in the puddle. It has won the
-      entire contents of the universe, and its first thought, like any heir's, is where to put it.
+      entire contents of the universe, and its first thought, like any heir’s, is where to put it.
       """,
   },
   Verse {
