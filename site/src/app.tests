@@ -1,5 +1,5 @@
 import test_tabs { css, open_tab }
-import ./helpers { page_resumed }
+import ./helpers { page_fed, page_resumed }
 import ./rules/walkthroughs { moves_to }
 
 with test_tabs
@@ -18,6 +18,20 @@ test "a place that would burst you says so, and asks before it does" {
   tab.click("Swallow TO right")
   tab.click("Burst anyway")
   expect tab.count(css(".spot")) == 0
+}
+
+test "a double click can't accept the warning that its first half opened" {
+  set_time_limit(120s)
+  tab = page_fed([:right, :right, :right, :down_right, :down_right])
+  tab.resize(1400, 900)
+  place = tab.bounding_box("Swallow TO right")
+  tab.double_click("Swallow TO right")
+  expect tab.is_visible("This will burst you")
+
+  // This only shows anything if the button really did open under the pointer.
+  button = tab.bounding_box("Burst anyway")
+  expect button.x < place.x + place.width / 2.0 < button.x + button.width
+  expect button.y < place.y + place.height / 2.0 < button.y + button.height
 }
 
 test "the guide is there at the start, and can be asked for later" {

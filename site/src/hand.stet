@@ -75,7 +75,9 @@ pub fn grab(word: Word, event: PointerEvent, lens: Camera) {
 }
 
 pub fn release(event: PointerEvent) {
-  if @drag?.pointer == event.id { @drag = none }
+  if @drag?.pointer != event.id { return }
+  @drag = none
+  @considered = none
 }
 
 // Tugs the dragged word after the pointer, as far as it can safely go.

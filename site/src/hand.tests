@@ -84,6 +84,7 @@ test "a drag stops short of bursting, and says why" {
   expect prompt(tab) == "Stretch 15 of 14. This would burst you."
   tab.pointer_up()
   expect shown_membrane(tab) == "Stretched 14 of 14: a rumor"
+  expect prompt(tab).starts_with("Choose a place for WIN")
 }
 
 test "an Undo in the middle of a drag ends it" {
@@ -95,4 +96,21 @@ test "an Undo in the middle of a drag ends it" {
   tab.point_at(css("#coil"), 300.0, 600.0)
   tab.pointer_up()
   expect shown_beliefs(tab).size == 3
+}
+
+test "a finger's drag that the browser cancels keeps its tugs, and lets go of the word" {
+  set_time_limit(120s)
+  tab = page_at_the_toll()
+  tab.set_frame_rate(2)
+  wait(2s)
+  word = drawn_at(tab, "WIN")
+  tab.finger_down(css("#coil"), word.x, word.y)
+  tab.finger_move(css("#coil"), word.x + 75.0, word.y + 92.0)
+  expect tab.count(css(".word[aria-pressed=true]")) == 1
+
+  tab.cancel_touch()
+  expect shown_beliefs(tab) == ["THE CUSTOMER", "TO YOU"]
+  expect tab.count(css(".word[aria-pressed=true]")) == 0
+  tab.tap("Pick up YOU")
+  expect tab.is_visible("Tug YOU left")
 }

@@ -1,5 +1,6 @@
 import test_tabs { BrowserTab, css }
-import ./helpers { offer, open_answers, page_at_the_toll, page_fed, shown_beliefs }
+import ./helpers { offer, open_answers, page_at_the_toll, page_fed, page_resumed, shown_beliefs }
+import ./rules/walkthroughs { moves_to }
 
 with test_tabs
 
@@ -46,4 +47,18 @@ test "a hint frees an amoeba that has walled itself in" {
   while tab.count(css(".beckons")) == 1 { tab.click(css(".beckons")) }
 
   expect tab.has_text(css(".prompt"), "Choose a place for WIN")
+}
+
+test "instinct says so when it finds no way to a buried word" {
+  set_time_limit(120s)
+  tab = page_resumed(moves_to(:moon)[..31])
+  tab.click("Hint for YOU ARE LIGHT")
+  expect tab.has_text(css(".toast"), "Instinct finds no way") and tab.count(css(".spot")) == 0
+}
+
+test "a belief whose words were given away is struck out, and has no hint" {
+  tab = page_resumed(moves_to(:telling)[..31])
+  expect tab.texts(css(".ledger dd"))[..2] == ["YOU ARE THE ONE", "MILLIONTH"]
+  expect tab.texts(css(".forfeit")) == ["YOU ARE LIGHT"]
+  expect tab.is_visible("Hint for NEVER CLOSE") and not tab.is_visible("Hint for YOU ARE LIGHT")
 }

@@ -34,7 +34,6 @@ fn describe(outcome: Outcome) -> Text {
   }
 }
 
-// The second half of a double click is ignored, since another button may have moved under it.
 pub view Offer(move: Move, label: Str, needs: Belief?, effect: Str) {
   live bursts = game.current.would_burst(move)
 
@@ -47,7 +46,7 @@ pub view Offer(move: Move, label: Str, needs: Belief?, effect: Str) {
     <button
       class="plain"
       disabled={not game.current.allows(move)}
-      on.click={if event.click_count < 2 { game.play(move) }}
+      on.click={game.play(move)}
       on.pointerenter={hand.consider(move)}
       on.pointerleave={hand.consider(none)}
     >

@@ -24,9 +24,7 @@ pub view Finale(outcome: Ending) {
     <p>{@epilogue.event}</p>
     <p>{@epilogue.legacy}</p>
     <div class="row">
-      <button class="primary" on.click={if event.click_count < 2 { game.start_over() }}>
-        "Be another amoeba"
-      </button>
+      <button class="primary" on.click={game.start_over()}>"Be another amoeba"</button>
       <small>{tally()}</small>
     </div>
   </section>

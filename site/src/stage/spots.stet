@@ -46,6 +46,7 @@ pub view Spots(lens: Camera) {
   }
 }
 
+// The second half of a double click is ignored, since by then this stands for the next word.
 view SpotButton(offered: Spot, pose: Pose) {
   live is_advised = hint.advice?.move == offered.move
 

@@ -179,9 +179,8 @@ pub table answer(choice: Choice) -> Passage {
   :level_with_her  => Passage {
     title: "Tell her the whole truth",
     telling: """
-      Not only light, it glows. Everything fails. “Everything?” says the moth.
-      “Then it wasn’t my technique.” Nine days of shame slide off her
-      in a shining dust, and the amoeba wears it.
+      Not only light, it glows. Everything fails. “Everything?” says the moth. “Then it wasn’t my
+      technique.” Nine days of shame slide off her in a shining dust, and the amoeba wears it.
       """,
   }
   :give_her_a_lamp => Passage {
