@@ -16,6 +16,9 @@
   --alarm: #ff7468;
   --font-serif: "Iowan Old Style", "Palatino Linotype", Palatino, Georgia, "Liberation Serif", serif;
   --font-heading: var(--font-serif);
+
+  /* The picture grows with a large window, so the text does too. */
+  font-size: clamp(100%, min(1.1vw, 1.9vh), 150%);
 }
 
 body { background: var(--night) }

@@ -31,7 +31,7 @@ task animate {
       ease(1.0)
     } else {
       @seconds += elapsed
-      ease(1.0 - (-7.0 * elapsed).exp())
+      ease(1.0 - (-5.5 * elapsed).exp())
     }
   }
 }
