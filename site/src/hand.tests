@@ -80,11 +80,13 @@ test "a drag of several cells refolds the coil, and is taken back as one move" {
 test "a drag stops short of bursting, and says why" {
   set_time_limit(120s)
   tab = page_fed([:right, :right, :right, :right, :right, :down_left])
-  start_dragging(tab, "TO", 0.5, 1.0)
+  start_dragging(tab, "TO", 1.5, 3.0)
   expect prompt(tab) == "Stretch 15 of 14. This would burst you."
   tab.pointer_up()
   expect shown_membrane(tab) == "Stretched 14 of 14: a rumor"
-  expect prompt(tab).starts_with("Choose a place for WIN")
+
+  // A drag that moved nothing counts as a press, so the word's places are left on show.
+  expect prompt(tab) == "Choose where to tug TO, or press it again to put it down."
 }
 
 test "an Undo in the middle of a drag ends it" {
