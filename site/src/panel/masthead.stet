@@ -9,7 +9,7 @@ import ./guide { Guide }
 
 pub type Command = undo | put_down
 
-pub const commands: List<shortcuts.Command<Command>> = [
+pub live commands: List<shortcuts.Command<Command>> = [
   shortcuts.Command { id: Command.undo, label: "Take back a move", keys: "mod+z" },
   shortcuts.Command { id: Command.put_down, label: "Put a word down", keys: "escape" },
 ]
@@ -42,7 +42,7 @@ view Help(on.close) {
   <dialog.Dialog aria-label="How to play" on.close={on.close()}>
     <h2>"How to read, if you are an amoeba"</h2>
     <Guide/>
-    <shortcuts.Sheet commands={commands}/>
+    <shortcuts.Sheet commands={@commands}/>
     <footer><button on.click={on.close()}>"Close"</button></footer>
   </dialog.Dialog>
 }

@@ -37,6 +37,8 @@ pub fn Coil.are_touching(self, a: Word, b: Word) -> Bool {
 pub fn Coil.stretch(self) -> Int {
   var contacts = 0
   for i, cell in @cells {
+    invariant 0 <= contacts <= i * sentence.length
+
     contacts += @cells[..i].count(earlier => earlier.touches(cell))
   }
 
