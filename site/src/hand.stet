@@ -35,10 +35,13 @@ task follow_tale {
   restart on game.current
 
   @picked = none
-  @considered = none
   @pointed_belief = none
   if hint.advice is none { hint.forget() }
-  if @drag?.tale != game.current { @drag = none }
+
+  // A drag goes on through the changes that it makes itself.
+  if @drag?.tale == game.current { return }
+  @drag = none
+  @considered = none
 }
 
 pub fn consider(move: Move?) { @considered = move }
@@ -83,7 +86,7 @@ pub fn release(event: PointerEvent) {
 // Tugs the dragged word after the pointer, as far as it can safely go.
 pub fn follow(event: PointerEvent) {
   while @drag is some(drag) and drag.pointer == event.id {
-    move = tug_toward(drag, camera.pointed_at(event)) else return
+    move = tug_toward(drag, camera.pointed_at(event)) else return consider(none)
     next = game.current.safely_after(move) else return consider(move)
     game.advance(next, is_same_step: @has_dragged)
     @has_dragged = true

@@ -89,6 +89,15 @@ test "a drag stops short of bursting, and says why" {
   expect prompt(tab) == "Choose where to tug TO, or press it again to put it down."
 }
 
+test "a drag that pulls the coil taut leaves no warning behind" {
+  set_time_limit(120s)
+  tab = page_fed([:right, :right, :right, :right, :down_left, :left])
+  start_dragging(tab, "TO", 2.5, 5.0)
+  expect prompt(tab) == "Stretch 15 of 14. This would burst you."
+  tab.pointer_up()
+  expect not prompt(tab).contains("burst")
+}
+
 test "an Undo in the middle of a drag ends it" {
   set_time_limit(120s)
   tab = page_at_the_toll()

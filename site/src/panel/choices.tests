@@ -1,5 +1,6 @@
 import test_tabs { css }
-import ../helpers { offer, open_answers, page_at_the_toll, page_fed, shown_membrane }
+import ../helpers { offer, open_answers, page_at_the_toll, page_fed, page_resumed, shown_membrane }
+import ../rules/walkthroughs { moves_to }
 
 with test_tabs
 
@@ -56,4 +57,14 @@ test "an answer that would burst you says so, and asks first" {
   expect tab.is_visible("That would stretch the membrane to 15, when it could bear only 13.")
   tab.press("escape")
   expect shown_membrane(tab) == "Stretched 15 of 15: a rumor"
+}
+
+test "a gift costs the words that it says, and earns the membrane that it says" {
+  tab = page_resumed(moves_to(:telling)[..19])
+  expect tab.texts(css(".answers small"))[0] == "Give 4 words, membrane +3"
+  expect shown_membrane(tab).contains(" of 21:")
+
+  tab.click(offer("Set your first words free"))
+  expect shown_membrane(tab).contains(" of 24:")
+  expect tab.texts(css(".recital .given")) == ["YOU", "ARE", "THE", "ONE"]
 }

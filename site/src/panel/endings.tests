@@ -53,3 +53,11 @@ test "starting over in the middle asks first" {
   tab.click("Forget it")
   expect tab.count(css(".word")) == 0
 }
+
+test "words that are let go lie on the sill in reading order" {
+  tab = page_after(moves_to(:let_go))
+  wait(3s)
+  (you, win) = (drawn_at(tab, "YOU"), drawn_at(tab, "WIN"))
+  expect you.x < drawn_at(tab, "ARE").x < win.x and you.y == win.y
+  expect win.y < drawn_at(tab, "NOTHING").y
+}

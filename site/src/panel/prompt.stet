@@ -16,6 +16,8 @@ pub view Prompt() {
     } else if hint.advice is some(advice) {
       "Instinct says to tug {sentence.spell(advice.word)} into the flashing place. "
       "{advice.tugs_left.with_noun("tug", "tugs")} to go."
+    } else if hand.held is some(word) and hand.drag?.word == word {
+      "The sentence trails after {sentence.spell(word)}."
     } else if hand.held is some(word) {
       {while_holding(game.current, word)}
     } else {
