@@ -17,6 +17,7 @@ pub table Direction | across: i32 | down: i32 | label: Str {
 
 pub fn Cell.step(self, direction: Direction) -> Cell {
   claim @touches(result)
+  claim result.column == @column + direction.across and result.row == @row + direction.down
 
   Cell { column: @column + direction.across, row: @row + direction.down }
 }
@@ -35,4 +36,12 @@ pub fn Cell.touches(self, other: Cell) -> Bool {
     == ((rows == 0 and half_bricks.abs() == 2) or (rows.abs() == 1 and half_bricks.abs() == 1))
 
   @distance(other) == 1
+}
+
+// So a move that may go in every direction can reach every neighboring cell.
+pub proof fn each_neighbor_has_a_direction(cell: Cell, other: Cell) {
+  claim cell.touches(other) == any direction in Direction.all {
+    Int(other.column) - cell.column == direction.across
+      and Int(other.row) - cell.row == direction.down
+  }
 }

@@ -51,9 +51,19 @@ pub fn Coil.swallowing(self, direction: Direction) -> Coil? {
     coil.first == @first and coil.end() == @end() + 1 and coil.cells[..@cells.size] == @cells
   }
 
+  // Any empty cell beside the newest word will do, and the word lies in the one that was chosen.
+  claim (result is not none) == (@end() < sentence.length and has_room_after(self, direction))
+  claim if result is some(coil) and @cells.last() is some(newest) {
+    coil.cells.last() == newest.step(direction)
+  }
+
   target = if @cells.last() is some(newest) { newest.step(direction) } else { Cell {} }
   if @end() == sentence.length or @cells.has(target) { return none }
   Coil { first: @first, cells: @cells + [target] }
+}
+
+spec fn has_room_after(coil: Coil, direction: Direction) -> Bool {
+  if coil.cells.last() is some(newest) { not coil.cells.has(newest.step(direction)) }
 }
 
 // Cuts the coil after its oldest `count` words, and leaves every word where it lay.
@@ -71,9 +81,19 @@ pub fn Coil.cut(self, count: Int) -> (Coil, Coil) {
 // Moves a word one step into an empty cell. It has to stay in touch with the sentence on one side,
 // and the other side trails after it like a rope.
 pub fn Coil.tugging(self, word: Word, direction: Direction) -> Coil? {
+  claim (result is not none)
+    == (@cell_of(word) is some(here) and has_room_for(self, word, here.step(direction)))
   claim if result is some(coil) { coil.first == @first and coil.end() == @end() }
   claim if result is some(coil) {
     @holds(word) and coil.cells[word - @first] == @cells[word - @first].step(direction)
+  }
+
+  claim if result is some(coil) {
+    every i in word - @first + 1..@cells.size { trails(@cells, coil.cells, i, i - 1) }
+  }
+
+  claim if result is some(coil) {
+    every i in 0..word - @first { trails(@cells, coil.cells, i, i + 1) }
   }
 
   target = (try @cell_of(word)).step(direction)
@@ -87,6 +107,19 @@ pub fn Coil.tugging(self, word: Word, direction: Direction) -> Coil? {
   } else {
     none
   }
+}
+
+// Either end of the coil can go to any empty cell, and another word to one beside a neighbor.
+spec fn has_room_for(coil: Coil, word: Word, target: Cell) -> Bool {
+  if coil.cells.has(target) { return false }
+  older = coil.cell_of(word - 1) else return true
+  newer = coil.cell_of(word + 1) else return true
+  target.touches(older) or target.touches(newer)
+}
+
+// A word stays put while it's in touch with its leader, and otherwise takes its leader's old cell.
+spec fn trails(before: [Cell], after: [Cell], at: Int, leader: Int) -> Bool {
+  after[at] == if after[leader].touches(before[at]) { before[at] } else { before[leader] }
 }
 
 // Each newer word slides into the cell of the one before it, until one is still in touch.

@@ -35,6 +35,14 @@ test "a tug is refused if it would tear both sides, hit a word or move one that 
   expect hairpin.tugging(3, :right) is none
 }
 
+test "a coil that has given words away can still be tugged, and still swallow" {
+  (_, kept) = coiled([:right, :right, :right, :right]).cut(2)
+  expect places(kept.tugging(2, :left)) == [(1, 0), (2, 0), (3, 0)]
+  expect places(kept.tugging(3, :up_right)) == [(3, 0), (4, -1), (4, 0)]
+  expect places(kept.swallowing(:down_left)) == [(2, 0), (3, 0), (4, 0), (3, 1)]
+  expect kept.tugging(1, :up_left) is none
+}
+
 test "the stretch is half of the bare sides" (
   laid: List<Direction>,
   tugs: List<(Word, Direction)>,

@@ -54,6 +54,15 @@ pub fn Tale.encounter(self) -> Encounter? {
 pub fn Tale.after(self, move: Move) -> Tale? {
   claim if @ending is not none { result is none }
 
+  // A living amoeba can make any tug that its coil can, and any swallow unless someone is waiting.
+  claim if move is :tug(word, direction) and @ending is none {
+    result?.coil == @coil.tugging(word, direction)
+  }
+
+  claim if move is :swallow(direction) and @ending is none {
+    result?.coil == if @encounter() is none { @coil.swallowing(direction) } else { none }
+  }
+
   // An answer is open exactly when it's asked for, and the amoeba holds any belief that it needs.
   claim if move is :choose(choice) {
     (result is not none)
