@@ -31,7 +31,17 @@ pub table Belief    | phrase: Str         | creed: Str {
 
 const words_by_belief: List<List<Word>> = Belief.all.map(belief => sentence.words_of(belief.phrase))
 
-pub fn Belief.words(self) -> [Word] { words_by_belief[Int(self)] }
+pub fn Belief.words(self) -> [Word] {
+  claim 2 <= result.size <= 3
+
+  words_by_belief[Int(self)]
+}
+
+// The words that have to touch are the very ones that the player reads in the belief.
+const spelled_right: List<Belief> =
+  Belief.all.filter(belief => sentence.quote(belief.words()) == belief.phrase)
+
+claim every belief: Belief { spelled_right.has(belief) }
 
 // Beliefs are never stored. Whatever needs one asks this, so none can outlast its fold.
 pub fn Belief.is_held_by(self, coil: Coil) -> Bool {

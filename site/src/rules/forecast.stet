@@ -7,17 +7,31 @@ pub data Forecast { next: Tale, gained: List<Belief>, lost: List<Belief> }
 
 pub fn of(tale: Tale, move: Move) -> Forecast? {
   claim (result is not none) == tale.allows(move)
+  claim if result is some(forecast) {
+    tale.after(move) == forecast.next and names_every_change(forecast, tale)
+  }
+
   claim (result is some(forecast) and forecast.bursts()) == tale.would_burst(move)
 
   between(tale, try tale.after(move))
 }
 
 pub fn between(tale: Tale, take next: Tale) -> Forecast {
+  claim result.next == next and names_every_change(result, tale)
+
   (before, after) = (ledger.beliefs(tale), ledger.beliefs(next))
   Forecast {
     next,
     gained: after.filter(held => not before.has(held)),
     lost: before.filter(held => not after.has(held)),
+  }
+}
+
+spec fn names_every_change(forecast: Forecast, from: Tale) -> Bool {
+  every held: Belief {
+    (was_held, is_held) = (ledger.beliefs(from).has(held), ledger.beliefs(forecast.next).has(held))
+    forecast.gained.has(held) == (is_held and not was_held)
+      and forecast.lost.has(held) == (was_held and not is_held)
   }
 }
 

@@ -18,14 +18,16 @@ pub table Place | label: Str {
 
 // The coils that are inside a living membrane.
 pub fn bodies(tale: Tale) -> List<Coil> {
-  claim if tale.ending is none { result == [tale.coil] }
+  claim result.is_empty() == (tale.ending is some(:let_go | :burst))
+  claim if tale.ending is not some(:let_go | :burst | :divided) { result == [tale.coil] }
 
-  // The halves share out the words in order, and the elder gets any odd one.
+  // The halves share out the words in order, each where it lay, and the elder gets any odd one.
   claim if tale.ending == :divided {
     result is [elder, younger]
       and elder.first == tale.coil.first
       and elder.end() == younger.first
       and younger.end() == tale.coil.end()
+      and elder.cells + younger.cells == tale.coil.cells
       and 0 <= elder.cells.size - younger.cells.size <= 1
   }
 
@@ -46,9 +48,21 @@ pub fn beliefs(tale: Tale) -> List<Belief> {
   Belief.all.filter(held => living.any(body => held.is_held_by(body)))
 }
 
+// Dividing makes no belief, and breaks only those whose words go to different halves.
+pub proof fn each_half_keeps_its_beliefs(tale: Tale, held: Belief) {
+  claim if tale.after(:divide) is some(next) {
+    beliefs(next).has(held)
+      == (held.is_held_by(tale.coil) and any half in bodies(next) {
+        every word in held.words() { half.holds(word) }
+      })
+  }
+}
+
 pub fn place_of(tale: Tale, word: Word) -> Place {
   claim (result == :sign) == (word >= tale.coil.end())
   claim (result is :inside | :elder | :younger) == any body in bodies(tale) { body.holds(word) }
+  claim (result == :elder) == (bodies(tale) is [elder, _] and elder.holds(word))
+  claim (result == :younger) == (bodies(tale) is [_, younger] and younger.holds(word))
 
   if word >= tale.coil.end() { return :sign }
   if word < tale.coil.first { return place_with(tale.gifts[word]) }
