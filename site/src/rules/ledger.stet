@@ -106,7 +106,9 @@ pub proof fn no_word_goes_astray(tale: Tale, move: Move, word: Word) {
 }
 
 spec fn is_given(move: Move, place: Place) -> Bool {
-  move is :choose(choice) and choice.outcome is :trade(keeper, _, _) and place == place_with(keeper)
+  move is :choose(choice)
+    and choice.outcome is :trade(keeper, _, _)
+    and (keeper, place) is (:rotifers, :rotifers) | (:moth, :moth)
 }
 
 spec fn is_bequeathed(tale: Tale, place: Place) -> Bool {
