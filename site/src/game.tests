@@ -31,6 +31,22 @@ test "a saved tale that breaks the rules isn't believed" {
   expect tab.is_visible("Swallow YOU")
 }
 
+test "a saved tale that no play could reach isn't believed" {
+  (from, to) = each(
+    (`"choices":[]`, `"choices":["stop","stop","stop","stop","stop","stop"]`),
+    (`"membrane":14`, `"membrane":5000`),
+    (`"let_go"`, `"full_stop"`),
+  )
+  tab = page_fed([:right])
+  tab.click(offer("Let go, with dignity"))
+  saved = tab.stored(:local, "tale") else panic("nothing was saved")
+  expect saved.contains(from)
+
+  tab.store(:local, "tale", saved.replace(from, to))
+  tab.reload()
+  expect tab.is_visible("Swallow YOU")
+}
+
 test "a warning doesn't burst a tale that another tab has since changed" {
   tab = page_fed([:right, :right, :right, :right, :right])
   other = open_tab("/")

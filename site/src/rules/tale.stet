@@ -19,7 +19,8 @@ pub type Move =
   | divide
 
 // Once there's an ending, `coil` is the last shape that the amoeba had. `gifts` says who was given
-// each of the words that came before the coil's first.
+// each of the words that came before the coil's first. Every move is proved to keep these claims,
+// and a saved tale that breaks one can't be read.
 pub type Tale {
   pub readonly coil: Coil = Coil(),
   pub readonly membrane: Int = newborn_membrane,
@@ -29,8 +30,65 @@ pub type Tale {
 }
   claim @gifts.size == @coil.first
   claim (@ending == :burst) == (@coil.stretch() > @membrane)
+  // The encounters were answered in turn, each between its own word and the next.
+  claim every i in 0..@choices.size { Int(@choices[i].encounter) == i }
+  claim every meeting in Encounter.all {
+    if Int(meeting) < @choices.size {
+      meeting.after <= @coil.end()
+    } else {
+      @coil.end() <= meeting.after
+    }
+  }
+  // Nothing but those answers has changed the membrane, or given words away.
+  claim @membrane == newborn_membrane + @choices.sum(choice => membrane_from(choice))
+  claim @gifts == @choices.flat_map(choice => gifts_from(choice))
+  claim @coil.first == @choices.sum(choice => words_from(choice))
+  // No answer needed a word that had already been given away.
+  // allow(slow-guard): by the claims above, there are six answers at most.
+  claim every i in 0..@choices.size { has_words_for(@choices[i], @choices[..i]) }
+  // An answer that ends the tale left it just as it was, and no ending came unearned.
+  claim every choice in @choices {
+    if choice.outcome is :end(ending) {
+      @ending == ending and @coil.end() == choice.encounter.after and has_faith_for(@coil, choice)
+    }
+  }
+  claim if @ending is some(ending) { is_earned(ending, @coil, @choices) }
 
 pub Tale is Json
+
+spec fn membrane_from(choice: Choice) -> Int {
+  match choice.outcome {
+    :thicken(amount) | :trade(_, _, amount) => amount
+    :thin(amount) => -amount
+    :end(_) => 0
+  }
+}
+
+spec fn gifts_from(choice: Choice) -> List<Keeper> {
+  if choice.outcome is :trade(keeper, words, _) { List.filled(words, keeper) } else { [] }
+}
+
+spec fn words_from(choice: Choice) -> Int {
+  if choice.outcome is :trade(_, words, _) { words } else { 0 }
+}
+
+spec fn has_words_for(choice: Choice, earlier: [Choice]) -> Bool {
+  if choice.needs is some(needed) {
+    every word in needed.words() { word >= earlier.sum(it => words_from(it)) }
+  }
+}
+
+spec fn has_faith_for(coil: Coil, choice: Choice) -> Bool {
+  if choice.needs is some(needed) { needed.is_held_by(coil) }
+}
+
+spec fn is_earned(ending: Ending, coil: Coil, choices: [Choice]) -> Bool {
+  match ending {
+    :let_go | :burst => coil.end() > 0
+    :divided => belief_in_division.is_held_by(coil)
+    else => choices.last() is some(choice) and choice.outcome == :end(ending)
+  }
+}
 
 pub fn Tale.new() -> Tale {
   claim result.ending is none
@@ -65,9 +123,7 @@ pub fn Tale.after(self, move: Move) -> Tale? {
 
   // An answer is open exactly when it's asked for, and the amoeba holds any belief that it needs.
   claim if move is :choose(choice) {
-    (result is not none)
-      == (@encounter() == choice.encounter
-        and (if choice.needs is some(needed) { needed.is_held_by(@coil) }))
+    (result is not none) == (@encounter() == choice.encounter and has_faith_for(@coil, choice))
   }
 
   claim if move == :divide and @ending is none {
@@ -118,33 +174,33 @@ fn Tale.is_open(self, choice: Choice) -> Bool {
 }
 
 fn Tale.refolded(self, take coil: Coil) -> Tale {
-  proved require coil.first == @coil.first
+  proved require @ending is none and coil.first == @coil.first
+  proved require coil.end() == @coil.end()
+    or (coil.end() == @coil.end() + 1 and @encounter() is none)
 
   ending = fate(coil, @membrane)
   Tale { ..self, coil, ending }
 }
 
 fn Tale.answered(self, choice: Choice) -> Tale {
-  proved require @ending is none
+  proved require @is_open(choice)
 
-  chosen = Tale { ..self, choices: @choices + [choice] }
+  choices = @choices + [choice]
+  var coil = @coil, membrane = @membrane, gifts = @gifts
   match choice.outcome {
-    :thicken(amount) => chosen.with_membrane(@membrane + amount)
-    :thin(amount) => chosen.with_membrane(@membrane - amount)
-    :trade(keeper, words, amount) => chosen.traded(keeper, words, @membrane + amount)
-    :end(ending) => Tale { ..chosen, ending }
+    :thicken(amount) => membrane += amount
+    :thin(amount) => membrane -= amount
+    :trade(keeper, words, amount) => {
+      coil = @coil.cut(words).1
+      gifts += List.filled(words, keeper)
+      membrane += amount
+    }
+    :end(ending) => return Tale { ..self, choices, ending }
   }
-}
 
-fn Tale.with_membrane(self, membrane: Int) -> Tale {
-  Tale { ..self, membrane, ending: fate(@coil, membrane) }
-}
-
-// Even a gift can burst the giver, since words that leave the middle of a coil lay it bare.
-fn Tale.traded(self, keeper: Keeper, words: Size, membrane: Int) -> Tale {
-  (_, coil) = @coil.cut(words)
+  // Even a gift can burst the giver, since words that leave the middle of a coil lay it bare.
   ending = fate(coil, membrane)
-  Tale { ..self, coil, membrane, gifts: @gifts + List.filled(words, keeper), ending }
+  Tale { coil, membrane, gifts, choices, ending }
 }
 
 fn fate(coil: Coil, membrane: Int) -> Ending? {

@@ -1,4 +1,5 @@
-import ./helpers { at_the_toll, fed, played }
+import ./helpers { at_the_toll, coiled, fed, played }
+import ./walkthroughs { moves_to }
 
 test "a newborn holds six words straight, and has to fold for the seventh" {
   tale = fed(List.filled(5, Direction.right))
@@ -42,4 +43,82 @@ test "there's nothing to let go of at first, and nothing to do after an ending" 
 test "every belief opens something" {
   held = each(Belief.all)
   expect held == belief_in_division or Choice.all.any(choice => choice.needs == held)
+}
+
+// A tale as it's saved, but with none of its claims, so that a test can tamper with it.
+data Save { coil: Coil, membrane: Int, gifts: List<Keeper>, choices: List<Choice>, ending: Ending? }
+Save is Json
+
+fn save_of(tale: Tale) -> Save { json.decode<Save>(json.encode(tale)) }
+
+fn save_at(outcome: Ending) -> Save { save_of(played(Tale(), moves_to(outcome))) }
+
+fn is_believed(save: Save) -> Bool { json.try_decode<Tale>(json.encode(save)) is not none }
+
+test "a tale reads back as it was saved, at every step to every ending" {
+  var tale = Tale()
+  for move in moves_to(each(Ending.all)) {
+    tale = played(tale, [move])
+    expect json.try_decode<Tale>(json.encode(save_of(tale))) == tale
+  }
+}
+
+test "a save can't have an ending that wasn't earned" {
+  ending = each(Ending.all)
+  expect not is_believed(Save { ..save_of(Tale()), ending })
+  expect is_believed(Save { ..save_of(fed([:right])), ending }) == (ending == :let_go)
+  expect is_believed(Save { ..save_at(:ring), ending }) == (ending == :ring)
+}
+
+test "a save can't go on from a last answer, or lack the belief that it took" {
+  expect not is_believed(Save { ..save_at(:moon), ending: none })
+
+  stopped = save_at(:full_stop)
+  expect not Belief.you_again.is_held_by(stopped.coil)
+  expect not is_believed(Save {
+    ..stopped,
+    choices: stopped.choices[..5] + [:begin_again],
+    ending: :ring,
+  })
+}
+
+test "a save can't answer an encounter early, twice, out of turn or not at all" {
+  at_toll = save_of(at_the_toll())
+  expect is_believed(Save { ..at_toll, membrane: 15, choices: [:shove_through] })
+  expect not is_believed(Save { ..save_of(fed([:right])), membrane: 15, choices: [:shove_through] })
+  expect not is_believed(Save {
+    ..at_toll,
+    membrane: 16,
+    choices: [:shove_through, :shove_through],
+  })
+
+  expect not is_believed(Save { ..at_toll, membrane: 15, choices: [:nod] })
+
+  past_toll = coiled([:right, :right, :right, :down_left, :left, :left, :left, :left])
+  expect past_toll.stretch() <= 14 and not is_believed(Save { ..at_toll, coil: past_toll })
+}
+
+test "a save has just the membrane and the gifts that its answers gave" {
+  honest = save_at(:telling)
+  expect not is_believed(Save {
+    ..honest,
+    membrane: each(honest.membrane + 1, 5000, Int.max_value()),
+  })
+
+  expect not is_believed(Save { ..honest, gifts: honest.gifts.reversed() })
+
+  young = save_of(fed([:right, :right]))
+  expect not is_believed(Save { ..young, coil: young.coil.cut(1).1, gifts: [:moth] })
+}
+
+test "a save can't have answered with YOU after giving it away" {
+  var save = save_at(:telling)
+  expect save.choices[4] == :link_up
+  save.choices[4] = :open_every_pore
+  save.membrane += 3
+  expect is_believed(save)
+
+  save.choices[4] = :float
+  save.membrane -= 1
+  expect not is_believed(save)
 }
