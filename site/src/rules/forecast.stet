@@ -1,11 +1,13 @@
 // What a move would do, worked out so that it can be shown before it's made.
 import ./belief { Belief }
+import ./cell
 import ./ledger
 import ./tale { Move, Tale }
 
 pub data Forecast { next: Tale, gained: List<Belief>, lost: List<Belief> }
 
 pub fn of(tale: Tale, move: Move) -> Forecast? {
+  claim never panics except [cell.Cell.step]
   claim (result is not none) == tale.allows(move)
   claim if result is some(forecast) {
     tale.after(move) == forecast.next and names_every_change(forecast, tale)

@@ -82,6 +82,7 @@ table place_with(keeper: Keeper) -> Place {
 
 // Each word is listed at just one place, and in the sign's order.
 pub fn words_at(tale: Tale, place: Place) -> List<Word> {
+  claim never panics
   claim every word: Word { result.has(word) == (place_of(tale, word) == place) }
   claim every i in 1..result.size { result[i - 1] < result[i] }
 

@@ -104,12 +104,21 @@ pub fn Tale.next_encounter(self) -> Encounter? {
 
 // Whoever is waiting for an answer. The amoeba can refold meanwhile, but it can't swallow.
 pub fn Tale.encounter(self) -> Encounter? {
+  claim every meeting: Encounter {
+    (result == meeting)
+      == (@ending is none
+        and @coil.end() == meeting.after
+        and every choice in @choices { choice.encounter != meeting })
+  }
+
   next = try @next_encounter()
   if @coil.end() >= next.after { next } else { none }
 }
 
 // The tale as this move would leave it, or none if the move isn't allowed.
 pub fn Tale.after(self, move: Move) -> Tale? {
+  // A step only overflows some two billion cells from where the amoeba began.
+  claim never panics except [cell.Cell.step]
   claim if @ending is not none { result is none }
 
   // A living amoeba can make any tug that its coil can, and any swallow unless someone is waiting.
@@ -128,6 +137,20 @@ pub fn Tale.after(self, move: Move) -> Tale? {
 
   claim if move == :divide and @ending is none {
     (result is not none) == belief_in_division.is_held_by(@coil)
+  }
+
+  // Only an answer is recorded as one, and the amoeba lets go or divides only when it's told to.
+  claim if result is some(next) {
+    next.choices == if move is :choose(choice) { @choices + [choice] } else { @choices }
+  }
+
+  claim if result is some(next) {
+    (next.ending == :let_go) == (move == :let_go) and (next.ending == :divided) == (move == :divide)
+  }
+
+  // Only a tug moves a word that stays in the coil.
+  claim if result is some(next) and move is not :tug(_, _) {
+    every word in next.coil.first..@coil.end() { next.coil.cell_of(word) == @coil.cell_of(word) }
   }
 
   // Nobody is ever cornered into bursting.
