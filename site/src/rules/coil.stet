@@ -35,14 +35,34 @@ pub fn Coil.are_touching(self, a: Word, b: Word) -> Bool {
 // How much membrane it takes to wrap the coil, at one unit for every two bare sides. A word has six
 // sides, and each pair of words that touch covers two, so a tighter coil needs less.
 pub fn Coil.stretch(self) -> Int {
+  claim 2 * result == 6 * @cells.size - covered_sides(@cells, @cells)
+
   var contacts = 0
   for i, cell in @cells {
     invariant 0 <= contacts <= i * sentence.length
+    invariant 2 * contacts == covered_sides(@cells[..i], @cells[..i])
 
+    proof one_more_covers(@cells[..i], @cells[..i + 1])
     contacts += @cells[..i].count(earlier => earlier.touches(cell))
   }
 
   3 * @cells.size - contacts
+}
+
+// How many sides of these cells have one of the others against them.
+spec fn covered_sides(cells: [Cell], others: [Cell]) -> Int {
+  cells.sum(cell => others.count(other => cell.touches(other)))
+}
+
+proof fn one_more_covers(cells: [Cell], others: [Cell]) {
+  require others.size > 0
+
+  spec newest = others[others.size - 1]
+  claim covered_sides(cells, others)
+    == covered_sides(cells, others[..others.size - 1]) + cells.count(cell => cell.touches(newest))
+  claim cells.count(cell => newest.touches(cell)) == cells.count(cell => cell.touches(newest))
+
+  if cells.size > 0 { one_more_covers(cells[..cells.size - 1], others) }
 }
 
 // Lays the sign's next word beside the newest one. It's none if there's no such word, or no room.
