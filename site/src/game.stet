@@ -5,9 +5,12 @@ import widgets/dialog
 import ./rules/ending { Ending }
 import ./rules/forecast { Forecast }
 import ./rules/ledger
+import ./rules/saves
 import ./rules/tale { Move, Tale }
 
-live saved_tale = storage.slot("tale", Tale(), on.outside_change: follow_other_tab())
+live saved_tale =
+  storage.slot("tale", Tale(), from_text: saves.read_tale, on.outside_change: follow_other_tab())
+
 live saved_endings = storage.slot("endings", List<Ending>())
 
 // This is kept apart from the slot, so that the tale goes on in a browser that won't save it.
@@ -19,7 +22,7 @@ pub var news: Forecast? = none
 
 pub live beliefs = ledger.beliefs(@current)
 pub live can_take_back = @history.can_undo()
-pub live endings_found = @saved_endings.value
+pub live endings_found = saves.endings_found(@saved_endings.value)
 
 pub action play(move: Move) {
   skip if running

@@ -47,6 +47,26 @@ test "a saved tale that no play could reach isn't believed" {
   expect tab.is_visible("Swallow YOU")
 }
 
+test "a saved coil may have wandered far, but not to where its next step would overflow" {
+  (cell, control) = each(
+    (`{"column":-5000,"row":5000}`, "Swallow ARE right"),
+    (`{"column":2147483647,"row":0}`, "Swallow YOU"),
+    (`{"column":0,"row":-2147483648}`, "Swallow YOU"),
+  )
+  tab = open_tab("/")
+  tab.store(:local, "tale", `{"coil":{"first":0,"cells":[CELL]}}`.replace("CELL", cell))
+  tab.reload()
+  expect tab.is_visible(control)
+}
+
+test "an ending that was saved three times counts once" {
+  tab = open_tab("/")
+  tab.store(:local, "endings", `["sea","sea","ring","sea"]`)
+  tab.click("Endings")
+  expect tab.texts(css("dialog h2")) == ["2 of 9 endings found"]
+  expect tab.texts(css(".found dt")) == ["The Ring", "The Sea"]
+}
+
 test "a warning doesn't burst a tale that another tab has since changed" {
   tab = page_fed([:right, :right, :right, :right, :right])
   other = open_tab("/")
