@@ -6,10 +6,21 @@ import ./game
 import ./panel/masthead { Masthead }
 import ./panel/panel { Panel }
 import ./panel/vitals { Vitals }
+import ./rules/session { Session }
 import ./stage/stage { Stage }
 
-// Whatever control makes a move, it can't burst the amoeba until the player has agreed to that.
-claim before game.advance(next) { next.ending != :burst or dialog.confirm returned true }
+// Whatever control makes a move, it can't burst the amoeba until the player has agreed to that
+// very burst.
+claim before Session.play(playing, move) {
+  not playing.tale.would_burst(move)
+    or any game.agrees_to_burst(next) returned true { playing.tale.after(move) == next }
+}
+
+// There's no way round that. Every move is made by `advance`, a session can only be swapped for the
+// saved one, and only the tale that's being played is saved.
+claim never uses Session.play except [game.advance]
+claim never uses Session.new except [game.resumed]
+claim never uses Storage.set except [game.save]
 
 view Page() {
   var listener = shortcuts.Listener()

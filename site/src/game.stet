@@ -1,11 +1,10 @@
 // The tale that's being played, and the endings found so far. Only this file can change them.
 import storage
-import extra/undo
 import widgets/dialog
 import ./rules/ending { Ending }
-import ./rules/forecast { Forecast }
 import ./rules/ledger
 import ./rules/saves
+import ./rules/session { Session }
 import ./rules/tale { Move, Tale }
 
 live saved_tale =
@@ -14,14 +13,12 @@ live saved_tale =
 live saved_endings = storage.slot("endings", List<Ending>())
 
 // This is kept apart from the slot, so that the tale goes on in a browser that won't save it.
-pub var current: Tale = @saved_tale.value
-var history = undo.History<Tale>.new()
+var playing = resumed()
 
-// What the latest move did.
-pub var news: Forecast? = none
-
+pub live current = @playing.tale
+pub live news = @playing.news
 pub live beliefs = ledger.beliefs(@current)
-pub live can_take_back = @history.can_undo()
+pub live can_take_back = @playing.can_take_back()
 pub live endings_found = saves.endings_found(@saved_endings.value)
 
 pub action play(move: Move) {
@@ -30,38 +27,39 @@ pub action play(move: Move) {
   before = copy @current
   next = before.after(move) else return
   if next.ending == :burst {
-    is_willing = await dialog.confirm(
-      "This will burst you",
-      detail: "That would stretch the membrane to {next.coil.stretch()},"
-        + " when it could bear only {next.membrane}.",
-      accept: "Burst anyway",
-      decline: "Hold together",
-      is_destructive: true,
-    )
+    is_willing = await agrees_to_burst(next)
 
     // Another tab may have moved the tale on while the question was open.
     if not is_willing or @current != before { return }
   }
 
-  advance(next)
+  advance(move)
 }
 
-// Every move ends up here, which lets app.stet claim when one may burst the amoeba. The tugs of one
-// drag are all the same step, so they're taken back together.
-pub fn advance(next: Tale, is_same_step: Bool = false) {
-  if not is_same_step { @history.record(@current) }
-  @news = forecast.between(@current, next)
-  @current = next
-  @saved_tale.set(next)
-  if next.ending is some(outcome) {
-    @saved_endings.change(found => if not found.has(outcome) { found.push(outcome) })
-  }
+fn agrees_to_burst(next: Tale) -> Bool {
+  claim if result { dialog.confirm(title: "This will burst you") returned true }
+
+  await dialog.confirm(
+    "This will burst you",
+    detail: "That would stretch the membrane to {next.coil.stretch()},"
+      + " when it could bear only {next.membrane}.",
+    accept: "Burst anyway",
+    decline: "Hold together",
+    is_destructive: true,
+  )
+}
+
+// Every move ends up here. The claims in app.stet see to that, and say when one may burst the
+// amoeba.
+pub fn advance(move: Move, is_same_step: Bool = false) {
+  @playing.play(move, is_same_step)
+  save()
 }
 
 pub fn take_back() {
-  if not @history.undo(edit @current) { return }
-  @news = none
-  @saved_tale.set(@current)
+  if not @can_take_back { return }
+  @playing.take_back()
+  save()
 }
 
 pub action start_over() {
@@ -77,14 +75,17 @@ pub action start_over() {
     if not is_sure { return }
   }
 
-  take_up(Tale())
+  @playing.start_over()
+  save()
+}
+
+fn save() {
   @saved_tale.set(@current)
+  if @current.ending is some(outcome) {
+    @saved_endings.change(found => if not found.has(outcome) { found.push(outcome) })
+  }
 }
 
-fn follow_other_tab() { take_up(@saved_tale.value) }
+fn resumed() -> Session { Session(@saved_tale.value) }
 
-fn take_up(take other: Tale) {
-  @current = other
-  @history.clear()
-  @news = none
-}
+fn follow_other_tab() { @playing = resumed() }

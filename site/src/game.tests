@@ -80,6 +80,34 @@ test "a warning doesn't burst a tale that another tab has since changed" {
   expect tab.is_disabled("Undo")
 }
 
+test "one yes is good for one burst" {
+  tab = page_fed([:right, :right, :right, :right, :right])
+  tab.click("Swallow TO right")
+  tab.click("Burst anyway")
+  expect shown_membrane(tab) == "Stretched 15 of 14: burst"
+
+  tab.click("Undo")
+  tab.press_in("Swallow TO right", each("enter", "space"))
+  expect tab.is_visible("This will burst you")
+  tab.click("Hold together")
+  expect shown_membrane(tab) == "Stretched 13 of 14: a soap film"
+}
+
+test "starting over is saved, and clears the news in every tab" {
+  tab = page_at_the_toll()
+  other = open_tab("/")
+  other.click("Pick up WIN")
+  other.click("Tug WIN down and right")
+  expect other.has_text(css(".vitals"), "Lapsed: YOU WIN.")
+
+  other.click("Start over")
+  other.click("Forget it")
+  for either in [tab, other] {
+    expect either.is_visible("Swallow YOU") and either.is_disabled("Undo")
+    expect not either.has_text(css(".vitals"), "YOU WIN")
+  }
+}
+
 test "the tale goes on when nothing can be saved" {
   tab = page_fed([])
   tab.set_storage_full(true)

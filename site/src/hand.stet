@@ -88,7 +88,7 @@ pub fn follow(event: PointerEvent) {
   while @drag is some(drag) and drag.pointer == event.id {
     move = tug_toward(drag, camera.pointed_at(event)) else return consider(none)
     next = game.current.safely_after(move) else return consider(move)
-    game.advance(next, is_same_step: @has_dragged)
+    game.advance(move, is_same_step: @has_dragged)
     @has_dragged = true
     @drag = Drag { ..drag, tale: next }
   }

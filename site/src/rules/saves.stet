@@ -11,7 +11,9 @@ const farthest = 1_000_000_000
 // Reading a Tale also tests its claims.
 pub fn read_tale(text: Str) -> Tale? {
   claim if result is some(believed) {
-    every lying in believed.coil.cells { Int(lying.column).abs() <= farthest and Int(lying.row).abs() <= farthest }
+    every lying in believed.coil.cells {
+      Int(lying.column).abs() <= farthest and Int(lying.row).abs() <= farthest
+    }
   }
 
   saved = try json.try_decode<Tale>(text)
