@@ -29,10 +29,14 @@ pub fn shown_membrane(tab: BrowserTab) -> Text { tab.texts(css(".gauge p")).join
 
 // Where a word is drawn, in the picture's units.
 pub fn drawn_at(tab: BrowserTab, spelling: Str) -> Pose {
-  transform =
-    tab.attribute(css("[data-word={spelling}]"), "transform") else panic("it has no place")
+  pose_of(tab, css("[data-word={spelling}]"))
+}
+
+pub fn pose_of(tab: BrowserTab, target: Str) -> Pose {
+  transform = tab.attribute(target, "transform") else panic("it has no place")
   (x, y) = transform.replace("translate(", "").cut(')').0.cut(',')
-  Pose { x: x.to_float() else panic("no x"), y: y?.to_float() else panic("no y") }
+  size = transform.replace(")", "").cut_text("scale(").1?.to_float() else panic("no size")
+  Pose { x: x.to_float() else panic("no x"), y: y?.to_float() else panic("no y"), size }
 }
 
 pub fn offer(label: Str) -> Text { css(".offer strong", text: label) }

@@ -1,5 +1,8 @@
-import test_tabs { css }
-import ../helpers { page_fed, shown_beliefs }
+import test_tabs { BrowserTab, css, wait }
+import ../helpers { drawn_at, page_fed, page_resumed, pose_of, shown_beliefs, shown_membrane }
+import ../rules/ending { Ending }
+import ../rules/helpers as tales { played }
+import ../rules/walkthroughs { moves_to }
 
 with test_tabs
 
@@ -22,4 +25,78 @@ test "just the tugs that would burst you are red, and they ask first" {
 
   tab.click("Tug TO right")
   expect tab.is_visible("This will burst you") and tab.is_focused("Hold together")
+}
+
+// How a player would describe the way from a word to a place beside it.
+fn way_between(from: Pose, to: Pose) -> Text {
+  side = if to.x < from.x { "left" } else { "right" }
+  if to.y == from.y { return side }
+  if to.y < from.y { "up and {side}" } else { "down and {side}" }
+}
+
+// A sentence such as " Gain YOU WIN.", for the beliefs that are in one list and not in the other.
+fn difference(verb: Str, beliefs: [Text], others: [Text]) -> Text {
+  phrases = beliefs.filter(phrase => not others.has(phrase))
+  if phrases.is_empty() { "" } else { " {verb} {phrases.join(", ")}." }
+}
+
+// Presses a place, holds it to what it promised, and takes the move back.
+fn expect_promise_kept(tab: BrowserTab, place: Str) {
+  promise = tab.attribute(place, "aria-description")
+  is_red = tab.attribute(place, "class")?.contains("bursts")
+  (membrane, before) = (shown_membrane(tab), shown_beliefs(tab))
+
+  tab.press_in(place, "enter")
+  was_warned = tab.is_visible("This will burst you")
+  if was_warned {
+    expect shown_membrane(tab) == membrane
+    tab.press_in("Burst anyway", "enter")
+  }
+
+  expect is_red == was_warned and shown_membrane(tab).ends_with("burst") == was_warned
+  after = shown_beliefs(tab)
+  effect = if was_warned {
+    " This would burst you."
+  } else {
+    difference("Gain", after, before) + difference("Lose", before, after)
+  }
+
+  expect promise == "{shown_membrane(tab).replace("Stretched", "Stretch").cut(':').0}.{effect}"
+  tab.click("Undo")
+  wait(3s)
+}
+
+test "every swallow and tug has a place, which is where it says and does what it says" {
+  set_time_limit(120s)
+
+  // These are a taut coil, one that has given away four words, and one that has given away five.
+  moves = each(
+    moves_to(:burst)[..6].list(),
+    moves_to(:telling)[..20].list(),
+    moves_to(:telling)[..33].list(),
+  )
+  tale = played(Tale(), moves)
+  tab = page_resumed(moves)
+  tab.set_frame_rate(1)
+  newest = tale.coil.end() - 1
+  for direction in Direction.all {
+    place = "Swallow {sentence.spell(newest + 1)} {direction.label}"
+    expect tab.is_visible(place) == tale.allows(:swallow(direction))
+    if not tab.is_visible(place) { continue }
+    expect way_between(drawn_at(tab, sentence.spell(newest)), pose_of(tab, place))
+      == direction.label
+    expect_promise_kept(tab, place)
+  }
+
+  for word in tale.coil.words() {
+    spelling = sentence.spell(word)
+    allowed = Direction.all.filter(direction => tale.allows(:tug(word, direction)))
+    for direction in allowed {
+      tab.press_in("Pick up {spelling}", "enter")
+      expect tab.count(css(".spot")) == allowed.size
+      place = "Tug {spelling} {direction.label}"
+      expect way_between(drawn_at(tab, spelling), pose_of(tab, place)) == direction.label
+      expect_promise_kept(tab, place)
+    }
+  }
 }
