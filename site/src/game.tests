@@ -16,6 +16,16 @@ test "a reload keeps the folds, the answers and an Undo" {
   expect tab.texts(css(".found dt")) == ["The Setting Down"]
 }
 
+test "Undo goes back a move at a time, all the way to the start" {
+  tab = page_fed([:right, :right])
+  for recital in ["YOU ARE THE", "YOU ARE", "YOU"] {
+    expect tab.texts(css(".recital")) == ["{recital}"]
+    tab.click("Undo")
+  }
+
+  expect tab.is_visible("Swallow YOU") and tab.is_disabled("Undo")
+}
+
 test "a saved tale that breaks the rules isn't believed" {
   (from, to) = each(
     (`"column":2`, `"column":5`),

@@ -59,6 +59,17 @@ test "an answer that would burst you says so, and asks first" {
   expect shown_membrane(tab) == "Stretched 15 of 15: a rumor"
 }
 
+test "bracing against the flood is marked, and asks first, if it would burst you" {
+  tab = page_resumed(moves_to(:lamp)[..31])
+  expect tab.texts(css(".offer.bursts small")) == ["Membrane −4. This would burst you"]
+  tab.click(offer("Hold on, believing nothing"))
+  expect tab.is_visible("That would stretch the membrane to 20, when it could bear only 18.")
+
+  tab.click("Burst anyway")
+  tab.reload()
+  expect shown_membrane(tab) == "Stretched 20 of 18: burst"
+}
+
 test "a gift costs the words that it says, and earns the membrane that it says" {
   tab = page_resumed(moves_to(:telling)[..19])
   expect tab.texts(css(".answers small"))[0] == "Give 4 words, membrane +3"

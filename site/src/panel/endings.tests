@@ -1,5 +1,5 @@
 import test_tabs { css, wait }
-import ../helpers { drawn_at, offer, page_after, page_fed, shown_beliefs }
+import ../helpers { drawn_at, offer, page_after, page_fed, page_resumed, shown_beliefs }
 import ../rules/walkthroughs { moves_to }
 
 with test_tabs
@@ -14,6 +14,33 @@ test "every ending can be played to on the page, with all thirty words accounted
   expect tab.count(css(".spot, .offer, .word[role=button]")) == 0
   counts = tab.texts(css(".ledger dt")).filter_map(line => line.cut_last(' ').1?.to_int())
   expect counts.sum() == 30
+
+  expect tab.texts(css(".finale h2")) == ["“{epilogues.of(outcome).faith}”"]
+  tab.click("Endings")
+  expect tab.texts(css(".found dt")) == ["{outcome.title}"]
+}
+
+test "letting go is open at every step, and dividing whenever HALF EVERYTHING is held" {
+  set_time_limit(120s)
+  moves = moves_to(each(Ending.telling, Ending.divided))
+  for count in 1..moves.size {
+    tab = page_resumed(moves[..count])
+    var exits: List<Text> = ["Let go, with dignity"]
+    if shown_beliefs(tab).has("HALF EVERYTHING") { exits.push("Divide in two") }
+    expect tab.texts(css(".exits :enabled strong")) == exits
+    tab.close()
+  }
+}
+
+test "dividing names its belief, says that it's an ending, and can be put off" {
+  tab = page_resumed(moves_to(:divided).filter(move => move != :divide))
+  tab.click("Swallow PRICE up and left")
+  expect tab.texts(css(".exits .held")) == ["HALF EVERYTHING"]
+  tab.hover(offer("Divide in two"))
+  expect tab.texts(css(".prompt")) == ["This would end the tale."]
+
+  tab.click(offer("Divide in two"))
+  expect tab.texts(css(".ledger dt"))[..2] == ["In the elder half: 10", "In the younger half: 10"]
 }
 
 test "dividing draws two creatures, and lists what each one knows" {

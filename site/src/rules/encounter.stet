@@ -2,6 +2,7 @@
 import json { Json }
 import ./belief { Belief }
 import ./ending { Ending }
+import ./sentence
 
 // Each one bars the way once the amoeba has swallowed `after` words.
 pub table Encounter | after: Int {
@@ -62,4 +63,9 @@ pub fn Encounter.choices(self) -> List<Choice> {
 
 test "every encounter has one answer that takes no faith" {
   expect each(Encounter.all).choices().count(choice => choice.needs is none) == 1
+}
+
+test "each encounter comes after the word that its scene was written for" {
+  expect Encounter.all.map(meeting => "{sentence.spell(meeting.after - 1)}")
+    == ["WIN", "WE", "FREE", "FAILS", "FOREVER", "AGAIN"]
 }

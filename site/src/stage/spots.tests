@@ -1,6 +1,5 @@
 import test_tabs { BrowserTab, css, wait }
 import ../helpers { drawn_at, page_fed, page_resumed, pose_of, shown_beliefs, shown_membrane }
-import ../rules/ending { Ending }
 import ../rules/helpers as tales { played }
 import ../rules/walkthroughs { moves_to }
 
@@ -25,6 +24,20 @@ test "just the tugs that would burst you are red, and they ask first" {
 
   tab.click("Tug TO right")
   expect tab.is_visible("This will burst you") and tab.is_focused("Hold together")
+}
+
+test "a place names the belief that it would break" {
+  tab = page_fed([:right, :right, :right, :down_left, :left])
+  tab.click("Pick up CUSTOMER")
+  expect tab.texts(css("[aria-label='Tug CUSTOMER down and right'] .broken")) == ["THE CUSTOMER"]
+}
+
+test "the prompt turns red over just the places that would burst you" {
+  tab = page_fed([:right, :right, :right, :right, :right])
+  tab.hover("Swallow TO down and left")
+  expect tab.texts(css(".prompt:not(.alarm)")) == ["Stretch 14 of 14."]
+  tab.hover("Swallow TO right")
+  expect tab.texts(css(".prompt.alarm")) == ["Stretch 15 of 14. This would burst you."]
 }
 
 // How a player would describe the way from a word to a place beside it.
