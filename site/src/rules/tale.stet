@@ -208,6 +208,9 @@ fn Tale.refolded(self, take coil: Coil) -> Tale {
 fn Tale.answered(self, choice: Choice) -> Tale {
   proved require @is_open(choice)
 
+  // A few answers can't bring the membrane anywhere near overflowing.
+  proof answers_change_little(@choices)
+
   choices = @choices + [choice]
   var coil = @coil, membrane = @membrane, gifts = @gifts
   match choice.outcome {
@@ -224,6 +227,12 @@ fn Tale.answered(self, choice: Choice) -> Tale {
   // Even a gift can burst the giver, since words that leave the middle of a coil lay it bare.
   ending = fate(coil, membrane)
   Tale { coil, membrane, gifts, choices, ending }
+}
+
+proof fn answers_change_little(choices: [Choice]) {
+  claim choices.sum(choice => membrane_from(choice)).abs() <= newborn_membrane * choices.size
+
+  if choices.size > 0 { answers_change_little(choices[..choices.size - 1]) }
 }
 
 fn fate(coil: Coil, membrane: Int) -> Ending? {
