@@ -19,33 +19,49 @@ The tale and the endings that you've found are kept in the browser. Undo goes ba
 
 ## The rules, and how they're kept
 
-The rules are in site/src/rules, which has no vars or views. The proofs cover calls that return, so they don't rule out a panic.
+The rules are in site/src/rules, which has no vars or views. The proofs cover calls that return. Working out a move, its forecast or the ledger is proved not to panic, unless a word is some two billion cells from the start. Nothing else is proved not to.
 
 **A belief is available exactly when its words are touching.**
-- Proved: a belief is listed exactly when its words are inside one living amoeba, each touching the next. An answer is allowed exactly when its encounter is waiting and any belief that it needs is held. Dividing is allowed exactly when HALF EVERYTHING is held, until the tale ends.
-- Only tested: finding a belief's words from its phrase, and when each encounter comes.
+- Proved: a belief is listed exactly when the words of its phrase are inside one living amoeba, each touching the next. A forecast lists exactly the beliefs that its move would gain and lose.
+- Proved: until the tale ends, an encounter waits from when its word is swallowed until it's answered. An answer is allowed exactly when its encounter is waiting and any belief that it needs is held. Dividing is allowed exactly when HALF EVERYTHING is held.
+- Only tested: that words which touch are drawn touching, and that the page shows those beliefs, answers and forecasts. The proofs take the tables of encounters and answers as given.
 
 **Swallowed words keep their order, and none disappears unaccounted for.**
-- Proved: the coil is an unbroken run of the sentence, in which each word touches the next and no two share a place. The ledger lists every word at just one place, in order. A word leaves the sign only by being swallowed in its turn, leaves the amoeba only as a gift or at an ending, and then stays put. Dividing shares out the words in order, and the halves differ by one word at most.
-- Undo and Start over aren't moves. They bring back a whole earlier tale, or a new one.
+- Proved: the coil is an unbroken run of the sentence, in which each word touches the next and no two share a place. The ledger lists every word at just one place, in order. A word leaves the sign only by being swallowed in its turn, leaves the amoeba only as a gift or at an ending, and then stays put.
+- Proved: dividing shares out the words in order, and the halves differ by one word at most. Each keeps its folds, and so loses only the beliefs that spanned the cut.
+- Only tested: the ledger's headings, and the words shown under them.
+- Undo and Start over aren't moves. They bring back a whole earlier tale, or a new one, which is only tested.
+
+**You choose where to fold.**
+- Proved: until the tale ends, the next word can be laid in any empty place beside the last, unless an encounter is waiting. A word can be tugged to any empty place beside it, if it's at an end of the coil or would still touch the word before or after it. No other swallow or tug is allowed.
+- Proved: the word lands where it was put. The others move only in a tug, and only to stay in touch.
+- Only tested: that the page offers a place for each of those moves.
 
 **You're warned before any choice that could burst you.**
-- Proved: the amoeba has burst exactly when its stretch is more than its membrane, and a move's forecast says that it bursts exactly when it would. `game.advance`, which makes every move, is never given a burst unless the player has just said yes in a dialog. From the first word on, a living tale can always end by letting go instead.
-- Only tested: how the stretch is counted, the dialog's wording, and the red markings.
+- Proved: the amoeba has burst exactly when its stretch, which is half of the coil's bare sides, is more than its membrane. A move's forecast says that it bursts exactly when it would. From the first word on, a living tale can always end by letting go instead.
+- Proved of the whole page, on Stet's experimental model of one: no move bursts the amoeba unless the player has just said yes to the warning about that very burst. The tale is inside a `Session`, and only the method that plays a move can end it.
+- Checked by the compiler: only `game.advance` calls that method, only `game.resumed` makes a session, and only `game.save` writes to storage. That those last two load and save the right tale is only tested. No claim stops a view from drawing some other tale than the session's.
+- Only tested: the dialog's figures and buttons, that a yes goes ahead, and the red markings.
 
 **Every ending can be reached.**
 - Proved: the build plays a walkthrough to each ending through the real rules.
 - Only tested: that the same walkthroughs work through the page's controls, and that between them they give every answer.
 
-All that's drawn is only tested, as are dragging, hints, Undo, saving, two open tabs, and keeping the coil, its beliefs and its membrane on a phone's screen.
+**A saved tale has to add up.**
+- Proved of every move, and checked at run time whenever a save is read: the coil is whole, and the encounters were answered in turn, with no word that had been given away. The membrane and the gifts are just what those answers gave, and any ending was earned.
+- A save that fails is replaced by a new tale, as is one that's over a billion cells from the start. So changing what an answer costs would refuse honest saves, and `stet check` stops that until they're dealt with.
+- Proved: an ending counts once, however often it's in the saved list.
+- Not checked: a save has no list of moves, so it can't show that its folds were reached safely, or that an earlier answer's words were touching at the time. The list of endings found is taken on trust.
+
+All that's drawn is only tested, as are dragging, hints, saving, two open tabs, and keeping the coil, its beliefs and its membrane on a phone's screen.
 
 ## The code
 
 | In site/src | What it has |
 |-|-|
-| rules/ | The coil, beliefs, encounters, the tale, its ledger, the search for hints, and the walkthroughs, which are spoilers |
+| rules/ | The coil, beliefs, encounters, the tale, its ledger, the session, reading saves, the search for hints, and the walkthroughs, which are spoilers |
 | story/ | The verses, scenes and epilogues |
-| game.stet, hand.stet, hint.stet | The state: the tale, the gesture in progress, and the hint being followed |
+| game.stet, hand.stet, hint.stet | The state: the session, the gesture in progress, and the hint being followed |
 | stage/ | The picture, including an alphabet of neon tubes |
 | panel/ | The text and controls round the picture |
 
