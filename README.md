@@ -40,7 +40,7 @@ The rules are in site/src/rules, which has no vars or views. The proofs cover ca
 **You're warned before any choice that could burst you.**
 - Proved: the amoeba has burst exactly when its stretch, which is half of the coil's bare sides, is more than its membrane. A move's forecast says that it bursts exactly when it would. From the first word on, a living tale can always end by letting go instead.
 - Proved of the whole page, on Stet's experimental model of one: no move bursts the amoeba unless the player has just said yes to the warning about that very burst. The tale is inside a `Session`, and only the method that plays a move can end it.
-- Checked by the compiler: only `game.advance` calls that method, only `game.resumed` makes a session, and only `game.save` writes to storage. That those last two load and save the right tale is only tested. No claim stops a view from drawing some other tale than the session's.
+- Checked by the compiler: only `game.advance` calls that method, only `game.resumed` makes a session, and only `game.save` writes to storage. The page can call nothing in the session's file that the claims don't cover. That the right tale is loaded and saved is only tested. No claim stops a view from drawing some other tale than the session's.
 - Only tested: the dialog's figures and buttons, that a yes goes ahead, and the red markings.
 
 **Every ending can be reached.**

@@ -16,8 +16,8 @@ claim before Session.play(playing, move) {
     or any game.agrees_to_burst(next) returned true { playing.tale.after(move) == next }
 }
 
-// There's no way round that. Every move is made by `advance`, a session can only be swapped for the
-// saved one, and only the tale that's being played is saved.
+// These close the ways round that, with a line in package.stet. What `resumed` loads and what
+// `save` writes are only tested.
 claim never uses Session.play except [game.advance]
 claim never uses Session.new except [game.resumed]
 claim never uses Storage.set except [game.save]
