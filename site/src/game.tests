@@ -90,6 +90,15 @@ test "a warning doesn't burst a tale that another tab has since changed" {
   expect tab.is_disabled("Undo")
 }
 
+test "a yes to starting over doesn't erase what another tab has since played" {
+  tab = page_fed([])
+  other = open_tab("/")
+  tab.click("Start over")
+  other.click("Swallow ARE right")
+  tab.click("Forget it")
+  for either in [tab, other] { expect either.texts(css(".recital")) == ["YOU ARE"] }
+}
+
 test "one yes is good for one burst" {
   tab = page_fed([:right, :right, :right, :right, :right])
   tab.click("Swallow TO right")
