@@ -22,6 +22,13 @@ claim never uses Session.play except [game.advance]
 claim never uses Session.new except [game.resumed]
 claim never uses Storage.set except [game.save]
 
+// Starting over can't be undone, so an unfinished tale goes only if the player has agreed to forget
+// it just as it stands.
+claim before Session.start_over(playing) {
+  playing.tale.ending is not none
+    or any game.agrees_to_forget(unfinished) returned true { playing.tale == unfinished }
+}
+
 view Page() {
   var listener = shortcuts.Listener()
 

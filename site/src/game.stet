@@ -65,18 +65,26 @@ pub fn take_back() {
 pub action start_over() {
   skip if running
 
-  if @current.ending is none {
-    is_sure = await dialog.confirm(
-      "Start over?",
-      detail: "This amoeba will be forgotten. The endings that you've found won't be.",
-      accept: "Forget it",
-      decline: "Keep going",
-    )
+  before = copy @current
+  if before.ending is none {
+    is_sure = await agrees_to_forget(before)
     if not is_sure { return }
   }
 
   @playing.start_over()
   save()
+}
+
+fn agrees_to_forget(unfinished: Tale) -> Bool {
+  claim if result { dialog.confirm(title: "Start over?") returned true }
+
+  await dialog.confirm(
+    "Start over?",
+    detail: "This amoeba and its {unfinished.coil.cells.size.with_noun("word", "words")}"
+      + " will be forgotten. The endings that you've found won't be.",
+    accept: "Forget it",
+    decline: "Keep going",
+  )
 }
 
 fn save() {
