@@ -68,7 +68,7 @@ pub action start_over() {
   before = copy @current
   if before.ending is none {
     is_sure = await agrees_to_forget(before)
-    if not is_sure { return }
+    if not is_sure or @current != before { return }
   }
 
   @playing.start_over()
