@@ -77,6 +77,13 @@ test "an ending that was saved three times counts once" {
   expect tab.texts(css(".found dt")) == ["The Ring", "The Sea"]
 }
 
+test "an ending that this version doesn't know doesn't cost the others" {
+  tab = page_fed([])
+  tab.store(:local, "endings", `["sea","sequel","ring"]`)
+  tab.click(offer("Let go, with dignity"))
+  expect tab.texts(css(".finale small")) == ["3 of 9 endings found"]
+}
+
 test "a warning doesn't burst a tale that another tab has since changed" {
   tab = page_fed([:right, :right, :right, :right, :right])
   other = open_tab("/")
