@@ -1,3 +1,4 @@
+import json
 import test_tabs { css, open_tab }
 import ./helpers { offer, page_at_the_toll, page_fed, shown_beliefs, shown_membrane }
 
@@ -82,6 +83,19 @@ test "an ending that this version doesn't know doesn't cost the others" {
   tab.store(:local, "endings", `["sea","sequel","ring"]`)
   tab.click(offer("Let go, with dignity"))
   expect tab.texts(css(".finale small")) == ["3 of 9 endings found"]
+}
+
+test "the endings found are just the saved ones and the new one, whatever else is in the list" (
+  entries: List<(Ending?, Text)>,
+) {
+  names = entries.map(((outcome, stranger)) => "{outcome?.name else stranger}")
+  tab = page_fed([])
+  tab.store(:local, "endings", json.encode(names))
+  tab.click(offer("Let go, with dignity"))
+  tab.reload()
+  tab.click("Endings")
+  expect tab.texts(css(".found dt"))
+    == Ending.all.filter(it => it == :let_go or names.has(it.name)).map(it => "{it.title}")
 }
 
 test "a warning doesn't burst a tale that another tab has since changed" {
