@@ -10,7 +10,7 @@ import ./rules/tale { Move, Tale }
 live saved_tale =
   storage.slot("tale", Tale(), from_text: saves.read_tale, on.outside_change: follow_other_tab())
 
-live saved_endings = storage.slot("endings", List<Ending>())
+live saved_endings = storage.slot("endings", List<Ending>(), from_text: saves.read_endings)
 
 // This is kept apart from the slot, so that the tale goes on in a browser that won't save it.
 var playing = resumed()

@@ -20,6 +20,15 @@ pub fn read_tale(text: Str) -> Tale? {
   if saved.coil.cells.all(lying => lying.distance(Cell {}) <= farthest) { saved } else { none }
 }
 
+// A name that isn't an ending's is left out, so that it doesn't cost the player the rest.
+pub fn read_endings(text: Str) -> List<Ending>? {
+  names = try json.try_decode<List<Text>>(text)
+  known = names.filter(name => Ending.from_name(name) is not none)
+
+  // Decoding them as Endings is what has `stet check` stop a change that would lose saved ones.
+  json.try_decode<List<Ending>>(json.encode(known))
+}
+
 pub fn endings_found(saved: [Ending]) -> List<Ending> {
   claim every outcome: Ending { result.has(outcome) == saved.has(outcome) }
   claim result.size == Ending.all.count(outcome => saved.has(outcome))
