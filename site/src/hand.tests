@@ -56,6 +56,14 @@ test "the keyboard alone can tug a word" {
   expect tab.is_visible("Swallow ONE right")
 }
 
+test "holding Enter on a word only picks it up" {
+  tab = page_fed([:right, :right])
+  tab.focus("Pick up YOU")
+  tab.key_down("enter")
+  for _ in 0..3 { tab.key_repeat("enter") }
+  expect tab.texts(css(".recital")) == ["YOU ARE THE"] and tab.is_focused("Tug YOU down and right")
+}
+
 test "a word that's walled in says that it's pinned" {
   tab = page_fed([:right, :down_right, :down_left, :left, :up_left, :right])
   expect prompt(tab).starts_with("There's no safe room")
