@@ -1,5 +1,5 @@
 import test_tabs { css, open_tab }
-import ./helpers { page_fed, page_resumed }
+import ./helpers { controls_of, page_fed, page_resumed }
 import ./rules/walkthroughs { moves_to }
 
 with test_tabs
@@ -32,6 +32,24 @@ test "a double click can't accept the warning that its first half opened" {
   button = tab.bounding_box("Burst anyway")
   expect button.x < place.x + place.width / 2.0 < button.x + button.width
   expect button.y < place.y + place.height / 2.0 < button.y + button.height
+}
+
+test "holding a key on any control does just what pressing it once does" {
+  set_time_limit(120s)
+
+  // These have a place that would burst you, and an encounter's answers.
+  moves = each(moves_to(:burst)[..6].list(), moves_to(:ring)[..8].list())
+  key = each("enter", "space")
+  for control in controls_of(page_resumed(moves)) {
+    (pressed, held) = (page_resumed(moves, browser: "once"), page_resumed(moves, browser: "held"))
+    pressed.press_in(control, key)
+    held.focus(control)
+    held.key_down(key)
+    for _ in 0..3 { held.key_repeat(key) }
+    held.key_up(key)
+    expect held.screen() == pressed.screen()
+    for tab in [pressed, held] { tab.close() }
+  }
 }
 
 test "the guide is there at the start, and can be asked for later" {

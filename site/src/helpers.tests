@@ -45,6 +45,14 @@ pub fn open_answers(tab: BrowserTab) -> List<Text> {
   tab.texts(css(".answers button:enabled strong"))
 }
 
+// A target for each place, word and offer that can be pressed. `screen` writes a control as
+// [Pick up YOU, on] or [Tug YOU left: +1].
+pub fn controls_of(tab: BrowserTab) -> List<Text> {
+  labels = tab.screen().split('[').list().map(part => "{part.cut(']').0.cut(',').0.cut(':').0}")
+  labels.filter(label => label.cut(' ').0 is "Swallow" | "Tug" | "Pick")
+    + tab.texts(css(".offer :enabled strong")).map(label => css(".offer .plain", showing: label))
+}
+
 // Makes these moves on a new page, by pressing the controls that a player would.
 pub fn page_after(moves: [Move]) -> BrowserTab {
   tab = open_tab("/")
@@ -58,8 +66,8 @@ pub fn page_after(moves: [Move]) -> BrowserTab {
 }
 
 // Opens a saved tale in which these moves were made, which is much quicker than pressing them.
-pub fn page_resumed(moves: [Move]) -> BrowserTab {
-  tab = open_blank_tab()
+pub fn page_resumed(moves: [Move], browser: Str = "tab") -> BrowserTab {
+  tab = open_blank_tab(browser: browser)
   tab.set_frame_rate(4)
   tab.store(:local, "tale", json.encode(played(Tale(), moves)))
   tab.visit("/")
