@@ -46,7 +46,8 @@ pub view Spots(lens: Camera) {
   }
 }
 
-// The second half of a double click is ignored, since by then this stands for the next word.
+// The second half of a double click is ignored, as is a key's repeat, since by then this stands for
+// another move. Space acts as it's let go, or that would press a button in the warning.
 view SpotButton(offered: Spot, pose: Pose) {
   live is_advised = hint.advice?.move == offered.move
 
@@ -62,8 +63,9 @@ view SpotButton(offered: Spot, pose: Pose) {
     aria-description={offered.forecast.summary()}
     transform={pose.transform()}
     on.click={if event.click_count < 2 { game.play(offered.move) }}
-    on.keydown.enter.prevent={game.play(offered.move)}
-    on.keydown.space.prevent={game.play(offered.move)}
+    on.keydown.enter.prevent={if not event.repeat { game.play(offered.move) }}
+    on.keydown.space.prevent={}
+    on.keyup.space={game.play(offered.move)}
     on.pointerenter={hand.consider(offered.move)}
     on.pointerleave={hand.consider(none)}
     on.focus={hand.consider(offered.move)}

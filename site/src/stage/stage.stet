@@ -87,8 +87,9 @@ view MovableBead(word: Word) {
     on.pointerdown={hand.grab(word, event, motion.lens)}
     on.pointermove={}
     on.click={hand.click(word)}
-    on.keydown.enter.prevent={pick_by_key(word)}
-    on.keydown.space.prevent={pick_by_key(word)}
+    on.keydown.enter.prevent={if not event.repeat { pick_by_key(word) }}
+    on.keydown.space.prevent={}
+    on.keyup.space={pick_by_key(word)}
   />
 }
 
