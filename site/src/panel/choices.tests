@@ -79,3 +79,9 @@ test "a gift costs the words that it says, and earns the membrane that it says" 
   expect shown_membrane(tab).contains(" of 24:")
   expect tab.texts(css(".recital .given")) == ["YOU", "ARE", "THE", "ONE"]
 }
+
+test "the keyboard can see which beliefs a gift would cost" {
+  tab = page_resumed(moves_to(:telling)[..19])
+  tab.focus(css(".offer .plain", showing: "Set your first words free"))
+  expect tab.texts(css(".prompt")) == ["Stretch 15 of 24. Lose TO YOU, YOU WIN, WE ARE."]
+}

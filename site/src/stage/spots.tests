@@ -40,6 +40,13 @@ test "the prompt turns red over just the places that would burst you" {
   expect tab.texts(css(".prompt.alarm")) == ["Stretch 15 of 14. This would burst you."]
 }
 
+test "a place that keeps the focus after a move forecasts the next one" {
+  tab = page_fed([:right, :right, :right, :right])
+  tab.press_in("Swallow CUSTOMER right", "enter")
+  expect tab.is_focused("Swallow TO right")
+  expect tab.texts(css(".prompt.alarm")) == ["Stretch 15 of 14. This would burst you."]
+}
+
 // How a player would describe the way from a word to a place beside it.
 fn way_between(from: Pose, to: Pose) -> Text {
   side = if to.x < from.x { "left" } else { "right" }
