@@ -1,0 +1,49 @@
+import test_tabs { BrowserTab, css }
+import ../helpers { controls_of, page_resumed }
+import ../rules/walkthroughs { moves_to }
+
+with test_tabs
+
+table Key | keys: Str {
+  enter   | "enter"
+  space   | "space"
+  escape  | "escape"
+  undo    | "ctrl+z"
+}
+
+// What the prompt says when the pointer has only just come to this control.
+fn prompt_on_entering(tab: BrowserTab, control: Str) -> List<Text> {
+  tab.hover(css("h1"))
+  tab.hover(control)
+  tab.texts(css(".prompt"))
+}
+
+test "every control gives the keyboard the forecast that it gives the pointer" {
+  moves = moves_to(:telling)[..each(6, 8, 19, 26, 31)]
+  for control in controls_of(page_resumed(moves)).filter(it => not it.starts_with("Pick up")) {
+    tab = page_resumed(moves, browser: "other")
+    tab.focus(control)
+    expect tab.texts(css(".prompt")) == prompt_on_entering(tab, control)
+    tab.close()
+  }
+}
+
+test "after any keys, the forecast is that of the control with the focus" (
+  presses: [(u8, Key); 6],
+) {
+  set_time_limit(120s)
+  tab = page_resumed(moves_to(:telling)[..6])
+  for (choice, pressed) in presses {
+    controls = controls_of(tab)
+    if controls.is_empty() { break }
+    tab.press_in(controls[Int(choice) % controls.size], pressed.keys)
+    if tab.is_visible("Hold together") { tab.press("escape") }
+  }
+
+  shown = tab.texts(css(".prompt"))
+  if controls_of(tab).first_where(control => tab.is_focused(control)) is some(focused) {
+    expect shown == prompt_on_entering(tab, focused)
+  } else {
+    expect not shown[0].starts_with("Stretch") and not shown[0].starts_with("This would")
+  }
+}
