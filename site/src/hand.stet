@@ -9,15 +9,20 @@ import ./rules/tale { Move, Tale }
 import ./stage/camera { Camera, Pose }
 
 // The camera holds still during a drag, or the cells would slide about under the pointer. `tale` is
-// as the drag last left it.
-pub data Drag { word: Word, pointer: Int, lens: Camera, tale: Tale }
+// as the drag last left it, and `withheld` is the tug that it stopped short of, which would burst.
+pub data Drag { word: Word, pointer: Int, lens: Camera, tale: Tale, withheld: Move? = none }
+
+// A place keeps the pointer and the focus from one move to the next, so it's known by its
+// direction.
+pub type Control = place(Direction) | offer(Move)
 
 var picked: Word? = none
 var has_dragged = false
 var pointed_belief: Belief? = none
+var hovered: Control? = none
+var focused: Control? = none
 
 pub var drag: Drag? = none
-pub var considered: Move? = none
 
 pub live held: Word? = if @drag is some(drag) and @has_dragged {
   drag.word
@@ -25,6 +30,17 @@ pub live held: Word? = if @drag is some(drag) and @has_dragged {
   advice.word
 } else {
   @picked
+}
+
+live aim: Control? = if @focused is none { @hovered } else { @focused }
+
+// The move that the prompt forecasts.
+pub live considered: Move? = match @aim {
+  _ if @drag is some(drag) => drag.withheld
+  some(:place(direction)) if @held is some(word) => Move.tug(word, direction)
+  some(:place(direction)) => Move.swallow(direction)
+  some(:offer(move)) => move
+  none => none
 }
 
 // The belief whose words are picked out in the coil.
@@ -39,12 +55,29 @@ task follow_tale {
   if hint.advice is none { hint.forget() }
 
   // A drag goes on through the changes that it makes itself.
-  if @drag?.tale == game.current { return }
-  @drag = none
-  @considered = none
+  if @drag?.tale != game.current { @drag = none }
 }
 
-pub fn consider(move: Move?) { @considered = move }
+// The pointer takes over from the keyboard, until the focus next moves.
+pub fn hover(control: Control?) {
+  @hovered = control
+  @focused = none
+}
+
+pub fn focus(control: Control?) { @focused = control }
+
+// Each control draws this, since one that's removed isn't told that it has lost the pointer or
+// focus.
+pub view Presence(control: Control) {
+  task forget_when_gone {
+    on_exit(() => {
+      if @hovered == control { @hovered = none }
+      if @focused == control { @focused = none }
+    })
+
+    await sleep(forever)
+  }
+}
 
 pub fn point_at(wanted: Belief?) { @pointed_belief = wanted }
 
@@ -57,7 +90,6 @@ pub fn put_down() {
   hint.forget()
   @picked = none
   @drag = none
-  @considered = none
 }
 
 pub fn toggle(word: Word) {
@@ -78,20 +110,22 @@ pub fn grab(word: Word, event: PointerEvent, lens: Camera) {
 }
 
 pub fn release(event: PointerEvent) {
-  if @drag?.pointer != event.id { return }
-  @drag = none
-  @considered = none
+  if @drag?.pointer == event.id { @drag = none }
 }
 
 // Tugs the dragged word after the pointer, as far as it can safely go.
 pub fn follow(event: PointerEvent) {
   while @drag is some(drag) and drag.pointer == event.id {
-    move = tug_toward(drag, camera.pointed_at(event)) else return consider(none)
-    next = game.current.safely_after(move) else return consider(move)
+    move = tug_toward(drag, camera.pointed_at(event)) else return withhold(none)
+    next = game.current.safely_after(move) else return withhold(move)
     game.advance(move, is_same_step: @has_dragged)
     @has_dragged = true
     @drag = Drag { ..drag, tale: next }
   }
+}
+
+fn withhold(move: Move?) {
+  if edit @drag is some(drag) { drag.withheld = move }
 }
 
 // The tug that brings the word nearest. It has to gain some ground, so that a word doesn't jitter

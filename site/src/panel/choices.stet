@@ -47,8 +47,10 @@ pub view Offer(move: Move, label: Str, needs: Belief?, effect: Str) {
       class="plain"
       disabled={not game.current.allows(move)}
       on.click={game.play(move)}
-      on.pointerenter={hand.consider(move)}
-      on.pointerleave={hand.consider(none)}
+      on.pointerenter={hand.hover(:offer(move))}
+      on.pointerleave={hand.hover(none)}
+      on.focus={hand.focus(:offer(move))}
+      on.blur={hand.focus(none)}
     >
       <strong>{label}</strong>
       if needs is some(needed) { <Needed needed={needed}/> }
@@ -56,6 +58,7 @@ pub view Offer(move: Move, label: Str, needs: Belief?, effect: Str) {
         {effect} if @bursts { ". This would burst you" }
       </small>
     </button>
+    <hand.Presence control={:offer(move)}/>
     if needs is some(needed)
         and not game.beliefs.has(needed)
         and Wish.believe(needed).is_conceivable(game.current.coil) {

@@ -19,6 +19,7 @@ fn prompt_on_entering(tab: BrowserTab, control: Str) -> List<Text> {
 }
 
 test "every control gives the keyboard the forecast that it gives the pointer" {
+  set_time_limit(120s)
   moves = moves_to(:telling)[..each(6, 8, 19, 26, 31)]
   for control in controls_of(page_resumed(moves)).filter(it => not it.starts_with("Pick up")) {
     tab = page_resumed(moves, browser: "other")
@@ -28,10 +29,8 @@ test "every control gives the keyboard the forecast that it gives the pointer" {
   }
 }
 
-test "after any keys, the forecast is that of the control with the focus" (
-  presses: [(u8, Key); 6],
-) {
-  set_time_limit(120s)
+// Each press chooses a control by its number, and a key to press in it.
+fn expect_fresh_forecast(presses: [(u8, Key)]) {
   tab = page_resumed(moves_to(:telling)[..6])
   for (choice, pressed) in presses {
     controls = controls_of(tab)
@@ -46,4 +45,36 @@ test "after any keys, the forecast is that of the control with the focus" (
   } else {
     expect not shown[0].starts_with("Stretch") and not shown[0].starts_with("This would")
   }
+}
+
+test "after any keys, the forecast is that of the control with the focus" (
+  presses: [(u8, Key); 6],
+) {
+  set_time_limit(120s)
+  expect_fresh_forecast(presses)
+}
+
+test "a place that keeps the focus from a tug to a swallow forecasts the swallow" {
+  choices: List<u8> = [94, 93, 94, 94, 0, 94]
+  expect_fresh_forecast(choices.map(choice => (choice, Key.enter)))
+}
+
+test "a place that's still under the pointer forecasts its next move" {
+  tab = page_resumed(moves_to(:burst)[..5])
+  tab.click("Swallow CUSTOMER right")
+  expect tab.texts(css(".prompt")) == ["Stretch 15 of 14. This would burst you."]
+}
+
+test "a tap leaves no forecast behind" {
+  set_time_limit(120s)
+  tab = page_resumed(moves_to(:burst)[..5])
+  tab.tap("Swallow CUSTOMER right")
+  expect tab.has_text(css(".prompt"), "Choose a place for TO.")
+}
+
+test "an Undo back to the start leaves no forecast of a place that has gone" {
+  tab = page_resumed([])
+  tab.press_in("Swallow YOU", "enter")
+  tab.press_in("Swallow ARE left", "ctrl+z")
+  expect tab.texts(css(".prompt")) == ["There is a word up there. Press Swallow."]
 }

@@ -62,17 +62,22 @@ view SpotButton(offered: Spot, pose: Pose) {
     aria-label={offered.label}
     aria-description={offered.forecast.summary()}
     transform={pose.transform()}
-    on.click={if event.click_count < 2 { game.play(offered.move) }}
+    on.click={
+      // A tap brings the focus too, which shouldn't leave a forecast behind.
+      hand.focus(none)
+      if event.click_count < 2 { game.play(offered.move) }
+    }
     on.keydown.enter.prevent={if not event.repeat { game.play(offered.move) }}
     on.keydown.space.prevent={}
     on.keyup.space={game.play(offered.move)}
-    on.pointerenter={hand.consider(offered.move)}
-    on.pointerleave={hand.consider(none)}
-    on.focus={hand.consider(offered.move)}
-    on.blur={hand.consider(none)}
+    on.pointerenter={hand.hover(:place(offered.direction))}
+    on.pointerleave={hand.hover(none)}
+    on.focus={hand.focus(:place(offered.direction))}
+    on.blur={hand.focus(none)}
   >
     <rect x="-58" y="-28" width="116" height="56" rx="28"/>
     <Marking foreseen={offered.forecast}/>
+    <hand.Presence control={:place(offered.direction)}/>
   </g>
 }
 
