@@ -1,5 +1,8 @@
 import test_tabs { BrowserTab, css, wait }
-import ./helpers { drawn_at, page_at_the_toll, page_fed, shown_beliefs, shown_membrane }
+import ./helpers {
+  drawn_at, page_at_the_toll, page_fed, page_resumed, shown_beliefs, shown_membrane,
+}
+import ./rules/walkthroughs { moves_to }
 
 with test_tabs
 
@@ -132,4 +135,19 @@ test "a finger's drag that the browser cancels keeps its tugs, and lets go of th
   expect tab.count(css(".word[aria-pressed=true]")) == 0
   tab.tap("Pick up YOU")
   expect tab.is_visible("Tug YOU left")
+}
+
+test "a shaky press on a word that's still coming down from the sign only picks it up" {
+  set_time_limit(120s)
+  tab = page_fed([])
+  tab.set_frame_rate(10)
+  wait(1s)
+  tab.click("Swallow ARE down and right")
+  wait(100ms)
+  word = drawn_at(tab, "ARE")
+  tab.point_at(css("#coil"), word.x, word.y)
+  tab.pointer_down()
+  tab.point_at(css("#coil"), word.x + 2.0, word.y)
+  tab.pointer_up()
+  expect prompt(tab) == "Choose where to tug ARE, or press it again to put it down."
 }
