@@ -151,3 +151,22 @@ test "a shaky press on a word that's still coming down from the sign only picks 
   tab.pointer_up()
   expect prompt(tab) == "Choose where to tug ARE, or press it again to put it down."
 }
+
+test "a press that barely moves never refolds the coil, whenever it comes" {
+  set_time_limit(120s)
+  tab = page_resumed(moves_to(:burst)[..each(1, 4)])
+  tab.set_frame_rate(10)
+  for (delay, x, y) in [(100ms, 4.0, 0.0), (200ms, 0.0, -4.0), (300ms, -3.0, 3.0), (1s, 3.0, 3.0)] {
+    tab.press_in(css(".spot[aria-label$='down and right']"), "enter")
+    saved = tab.stored(:local, "tale")
+    wait(delay)
+    word = helpers.pose_of(tab, css(".word.newest"))
+    tab.point_at(css("#coil"), word.x, word.y)
+    tab.pointer_down()
+    tab.point_at(css("#coil"), word.x + x, word.y + y)
+    tab.pointer_up()
+    expect tab.stored(:local, "tale") == saved
+    tab.press("ctrl+z")
+    wait(1s)
+  }
+}
