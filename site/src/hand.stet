@@ -10,7 +10,17 @@ import ./stage/camera { Camera, Pose }
 
 // The camera holds still during a drag, or the cells would slide about under the pointer. `tale` is
 // as the drag last left it, and `withheld` is the tug that it stopped short of, which would burst.
-pub data Drag { word: Word, pointer: Int, lens: Camera, tale: Tale, withheld: Move? = none }
+pub data Drag {
+  word: Word,
+  pointer: Int,
+  pressed_at: Pose,
+  lens: Camera,
+  tale: Tale,
+  withheld: Move? = none,
+}
+
+// A press may slip by this many pixels without becoming a drag.
+const slip = 8.0
 
 // A place keeps the pointer and the focus from one move to the next, so it's known by its
 // direction.
@@ -105,9 +115,11 @@ pub fn click(word: Word) {
 
 pub fn grab(word: Word, event: PointerEvent, lens: Camera) {
   if event.button != 0 { return }
-  @drag = Drag { word, pointer: event.id, lens, tale: game.current }
+  @drag = Drag { word, pointer: event.id, pressed_at: in_window(event), lens, tale: game.current }
   @has_dragged = false
 }
+
+fn in_window(event: PointerEvent) -> Pose { Pose { x: event.client_x, y: event.client_y } }
 
 pub fn release(event: PointerEvent) {
   if @drag?.pointer == event.id { @drag = none }
@@ -116,6 +128,7 @@ pub fn release(event: PointerEvent) {
 // Tugs the dragged word after the pointer, as far as it can safely go.
 pub fn follow(event: PointerEvent) {
   while @drag is some(drag) and drag.pointer == event.id {
+    if not @has_dragged and drag.pressed_at.distance(in_window(event)) <= slip { return }
     move = tug_toward(drag, camera.pointed_at(event)) else return withhold(none)
     next = game.current.safely_after(move) else return withhold(move)
     game.advance(move, is_same_step: @has_dragged)
