@@ -170,3 +170,11 @@ test "a press that barely moves never refolds the coil, whenever it comes" {
     wait(1s)
   }
 }
+
+test "dragging a word over the story doesn't take the amoeba out of the picture" {
+  set_time_limit(120s)
+  tab = page_resumed(moves_to(:burst)[..2])
+  start_dragging(tab, "ARE", 4.0, 0.0)
+  wait(2s)
+  expect drawn_at(tab, "YOU").x < camera.width
+}
