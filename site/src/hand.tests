@@ -178,3 +178,31 @@ test "dragging a word over the story doesn't take the amoeba out of the picture"
   wait(2s)
   expect drawn_at(tab, "YOU").x < camera.width
 }
+
+test "a drag follows the pointer toward every edge and corner, and every word stays in sight" {
+  set_time_limit(120s)
+  (count, spelling) = each((1, "YOU"), (3, "YOU"), (6, "CUSTOMER"))
+  tab = page_resumed(moves_to(:burst)[..count])
+  tab.set_frame_rate(1)
+  start = drawn_at(tab, spelling)
+  tab.point_at(css("#coil"), start.x, start.y)
+  tab.pointer_down()
+  for (x, y) in [
+    (1400, 400), (1400, 900), (500, 900), (1, 900), (1, 400), (1, 1), (500, 1), (1400, 1),
+  ] {
+    tab.point_at(css("#coil"), camera.glass.x, camera.glass.y)
+    wait(2s)
+    pointer = Pose { x: F64(x), y: F64(y) }
+    gap = drawn_at(tab, spelling).distance(pointer)
+    tab.point_at(css("#coil"), pointer.x, pointer.y)
+    wait(2s)
+
+    // A longer coil may lie in its own way.
+    if count == 1 { expect drawn_at(tab, spelling).distance(pointer) < gap }
+    for word in sentence.span(0, count) {
+      pose = drawn_at(tab, sentence.spell(word))
+      expect 57.0 * pose.size < pose.x < camera.width - 57.0 * pose.size
+      expect 22.0 * pose.size < pose.y < camera.height - 22.0 * pose.size
+    }
+  }
+}
