@@ -141,15 +141,17 @@ fn withhold(move: Move?) {
   if edit @drag is some(drag) { drag.withheld = move }
 }
 
-// The tug that brings the word nearest. It has to gain some ground, so that a word doesn't jitter
-// on the line between two cells.
+// The tug that brings the word nearest, and keeps it in sight. It has to gain some ground, so that
+// a word doesn't jitter on the line between two cells.
 fn tug_toward(dragged: Drag, pointer: Pose) -> Move? {
   here = try dragged.tale.coil.cell_of(dragged.word)
   pose = dragged.lens.pose(here)
   var nearest = pose.distance(pointer) - 14.0 * pose.size
   var best: Move? = none
   for direction in Direction.all {
-    distance = dragged.lens.pose(here.step(direction)).distance(pointer)
+    there = dragged.lens.pose(here.step(direction))
+    if not there.is_in_sight() { continue }
+    distance = there.distance(pointer)
     if distance < nearest and dragged.tale.allows(:tug(dragged.word, direction)) {
       nearest = distance
       best = :tug(dragged.word, direction)

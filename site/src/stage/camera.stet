@@ -17,6 +17,12 @@ pub fn Pose.point(self) -> Text { "{@x.to_fixed(1)},{@y.to_fixed(1)}" }
 pub fn Pose.transform(self) -> Text { "translate({@point()}) scale({@size.to_fixed(3)})" }
 pub fn Pose.distance(self, other: Pose) -> F64 { (@x - other.x).hypot(@y - other.y) }
 
+// Whether all of a cell that's drawn here is in the picture.
+pub fn Pose.is_in_sight(self) -> Bool {
+  (across, down) = (cell_width * @size / 2.0, cell_height * @size / 2.0)
+  across <= @x <= width - across and down <= @y <= height - down
+}
+
 // The picture is centered in its element, at the largest size that fits.
 pub fn pointed_at(event: PointerEvent) -> Pose {
   scale = min(event.width / width, event.height / height)
@@ -60,6 +66,7 @@ test "every cell that a word could move to is on the glass" (places: List<(i8, i
       pose = fitted.pose(filled.step(direction))
       expect (pose.x - glass.x).abs() + 60.0 * pose.size < glass.width / 2.0
       expect (pose.y - glass.y).abs() + 30.0 * pose.size < glass.height / 2.0
+      expect pose.is_in_sight()
     }
   }
 }
