@@ -5,7 +5,7 @@ import ./ending { Ending }
 import ./tale { Move, Tale }
 
 // `folds` has an arrow for each word after YOU, and `answers` has one for each encounter.
-data Walkthrough { folds: Str, answers: List<Choice> = [], last: Move? = none }
+pub data Walkthrough { folds: Str, answers: List<Choice> = [], last: Move? = none }
 
 const arrows: List<Char> = ['→', '↘', '↙', '←', '↖', '↗']
 
@@ -43,19 +43,20 @@ table way_to(ending: Ending) -> Walkthrough {
   :burst     => Walkthrough { folds: "→→→→→→" }
 }
 
-pub fn moves_to(ending: Ending) -> List<Move> {
-  way = way_to(ending)
+pub fn moves_to(ending: Ending) -> List<Move> { way_to(ending).moves() }
+
+pub fn Walkthrough.moves(self) -> List<Move> {
   var moves: List<Move> = [:swallow(:right)]
   var swallowed = 1
-  for arrow in way.folds.chars {
+  for arrow in @folds.chars {
     moves.push(:swallow(Direction.all[arrows.find(arrow) else panic("{arrow} isn't an arrow")]))
     swallowed += 1
-    for answer in way.answers {
+    for answer in @answers {
       if answer.encounter.after == swallowed { moves.push(:choose(answer)) }
     }
   }
 
-  if way.last is some(last) { moves.push(last) }
+  if @last is some(last) { moves.push(last) }
   moves
 }
 
