@@ -43,6 +43,7 @@
 
 .moth { transform: translate(915px, 225px) rotate(-14deg) scale(0.55) }
 .moth.speaking, [data-ending=telling] .moth { opacity: 1; transform: translate(860px, 215px) rotate(-18deg) scale(1.5) }
+.moth.laden { transform: translate(800px, 735px) rotate(-14deg) scale(0.55) }
 .moth .wings { animation: flutter 0.5s ease-in-out infinite alternate }
 .moth .veins { fill: none; stroke: #6f5f8f }
 .moth .feeler { fill: none; stroke: #e9dff0; stroke-width: 7; stroke-dasharray: 1 1.6 }

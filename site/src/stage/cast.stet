@@ -26,8 +26,8 @@ view Rotifer(delay: Int) {
   </g>
 }
 
-pub view Moth(is_speaking: Bool) {
-  <g class="moth" class.speaking={is_speaking}>
+pub view Moth(is_speaking: Bool, has_word: Bool) {
+  <g class="moth" class.speaking={is_speaking} class.laden={has_word}>
     for side in [-1, 1] {
       <g transform="scale({side} 1)">
         <g class="wings">

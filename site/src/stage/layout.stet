@@ -37,10 +37,11 @@ fn pose_of(tale: Tale, lens: Camera, word: Word) -> Pose {
   }
 }
 
+// She carries her word down to the sill, since the coil may need any part of the glass.
 table with_the_moth(ending: Ending?) -> Pose {
   some(:moon) => Pose { x: 500.0, y: 165.0, size: 0.6 }
   some(:sea)  => Pose { x: 780.0, y: 90.0, size: 0.6 }
-  else        => Pose { x: 915.0, y: 272.0, size: 0.6 }
+  else        => Pose { x: 800.0, y: 770.0, size: 0.6 }
 }
 
 fn in_half(half: Coil, area: Area, word: Word) -> Pose {
