@@ -1,6 +1,6 @@
 import test_tabs { css, open_tab }
 import ./helpers { controls_of, page_fed, page_resumed }
-import ./rules/walkthroughs { moves_to }
+import ./rules/walkthroughs { Walkthrough, moves_to }
 
 with test_tabs
 
@@ -73,6 +73,19 @@ test "the coil, the beliefs and the membrane stay on a phone's screen as the sto
     expect part.x >= 0.0 and part.x + part.width <= 375.0
     expect part.y >= 0.0 and part.y + part.height <= story_top
   }
+}
+
+// This meets the flood with thirteen beliefs.
+const zealot = Walkthrough {
+  folds: "↙↖↖↗↘→↘↗↘↘←←↙←↖↙↖←↙→↘↘→→↖←",
+  answers: [:crown_them, :greet_her, :console_them, :love_her],
+}
+
+test "many beliefs don't push the story off a small phone" {
+  set_time_limit(120s)
+  tab = page_resumed(zealot.moves())
+  tab.resize(320, 568)
+  expect tab.count(css(".beliefs li")) == 13 and tab.bounding_box(css("#story")).y < 468.0
 }
 
 test "pressing things at random never breaks the page" {

@@ -32,7 +32,10 @@ pub view Stage() {
     <Layer aria-hidden="true">
       <Flood level={water_level(game.current)}/>
       <Rotifers is_speaking={@meeting is some(:toll | :parliament | :corner)}/>
-      <Moth is_speaking={@meeting is some(:prophecy | :despair)} has_word={game.current.gifts.has(:moth)}/>
+      <Moth
+        is_speaking={@meeting is some(:prophecy | :despair)}
+        has_word={game.current.gifts.has(:moth)}
+      />
     </Layer>
     <Layer aria-hidden="true"><Membranes/></Layer>
     <Layer
