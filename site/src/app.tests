@@ -88,6 +88,37 @@ test "many beliefs don't push the story off a small phone" {
   expect tab.count(css(".beliefs li")) == 13 and tab.bounding_box(css("#story")).y < 468.0
 }
 
+test "in any window, the picture and the story have room, and no forecast moves the picture" {
+  set_time_limit(120s)
+  (moves, last_place) = each(
+    (zealot.moves(), "Swallow FOREVER left"),
+    (moves_to(:telling)[..19].list(), "Swallow FREE up and left"),
+  )
+  tab = page_resumed(moves[..moves.size - 1])
+
+  // This brings news of a belief, which takes room too.
+  tab.press_in(last_place, "enter")
+  expect tab.has_text(css(".news"), "!")
+  for (width, height) in [
+    (320, 568), (375, 553), (390, 664), (568, 320), (640, 360), (667, 331), (844, 340), (600, 620),
+    (768, 1024), (800, 600), (1024, 600), (1400, 800),
+  ] {
+    tab.resize(width, height)
+    tab.focus("Undo")
+    (picture, story) = (tab.bounding_box(css(".stage")), tab.bounding_box(css("#story")))
+    expect picture.height >= 0.35 * F64(height) and story.y <= F64(height - 100)
+    for part in tab.bounding_boxes(css(".stage, .gauge p, .ticks, .beliefs li, .news, #story")) {
+      expect part.x >= 0.0 and part.x + part.width <= F64(width)
+      expect part.y >= 0.0 and part.y + part.height <= F64(height)
+    }
+
+    for control in controls_of(tab).filter(it => not it.starts_with("Pick up")) {
+      tab.focus(control)
+      expect tab.bounding_box(css(".stage")) == picture
+    }
+  }
+}
+
 test "pressing things at random never breaks the page" {
   set_time_limit(120s)
   page_resumed(moves_to(:telling)[..each(0, 8, 19, 31)]).run_random_steps(60)
