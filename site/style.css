@@ -29,7 +29,7 @@ body { background: var(--night) }
     "stage masthead" auto
     "stage story" minmax(0, 1fr)
     "vitals story" auto
-    / minmax(0, 1fr) clamp(21rem, 34vw, 34rem);
+    / minmax(0, 1fr) clamp(min(21rem, 42vw), 34vw, 34rem);
   height: 100dvh;
   background: var(--night);
   color: var(--ink);
@@ -62,23 +62,42 @@ dialog h2 { font: 400 1.5rem/1.2 var(--font-serif) }
 .gallery .found dt { color: var(--gold) }
 
 /* On a narrow screen, the picture and its vital signs stay put while the story scrolls below. */
-@media (max-aspect-ratio: 1), (max-width: 36rem) {
-  .epic { grid-template: "masthead" auto "stage" min(80vw, 46dvh) "vitals" auto "story" minmax(0, 1fr) / minmax(0, 1fr) }
-  .masthead { min-height: 2.6rem; padding: 0 0.2rem 0 0.9rem; border-left: 0 }
+@media (max-aspect-ratio: 1), (max-width: 32rem) {
+  .epic {
+    grid-template: "masthead" auto "stage" minmax(0, min(80vw, max(46dvh, 14rem))) "vitals" max-content "story" minmax(7rem, 1fr) / minmax(0, 1fr);
+
+    /* A window that's too short for all of them scrolls. */
+    min-height: 28rem;
+  }
+
+  .masthead { min-height: 2.6rem; border-left: 0 }
+  .story { border-top: 1px solid var(--line); border-left: 0 }
+}
+
+/* The beliefs get the strip's whole width, or a dozen of them would crowd out everything else. */
+@media (max-width: 62rem) {
+  .masthead { padding: 0 0.2rem 0 0.9rem }
   .masthead h1 { font-size: 0.98rem }
-  .story { padding: 0.8rem 0.9rem; border-top: 1px solid var(--line); border-left: 0 }
+  .story { padding: 0.8rem 0.9rem }
+  .vitals { grid-template: auto auto 1fr / minmax(0, 1fr); gap: 0.25rem }
+  .vitals .prompt { height: 2lh }
+  .gauge, .beliefs { display: flex; flex-wrap: wrap; align-items: center; align-content: start; gap: 0.15rem 0.25rem }
+  .vitals h2 { margin: 0 0.2rem 0 0 }
+  .ticks { order: 1; width: 100%; height: 0.4rem; margin: 0 }
+  .beliefs ul { display: contents }
+  .vitals .news { width: 100%; margin: 0 }
 }
 
 @media (max-width: 36rem), (max-height: 32rem) {
-  .vitals { grid-template-columns: 7rem minmax(0, 1fr); gap: 0.2rem 0.8rem; min-height: 6.8rem; padding: 0.35rem 0.9rem 0.1rem }
+  .vitals { min-height: 6.8rem; padding: 0.35rem 0.9rem 0.1rem }
   .vitals .prompt { font-size: 0.9rem; line-height: 1.15 }
-  .vitals h2 { margin-bottom: 0.2rem; font-size: 0.6rem }
+  .vitals h2 { font-size: 0.6rem }
   .vitals p { font-size: 0.75rem; line-height: 1.25 }
-  .vitals .belief { padding: 0 0.4rem; font-size: 0.6rem; letter-spacing: 0 }
+  .vitals .belief { padding: 0 0.25rem; font-size: 0.6rem; line-height: 1.35; letter-spacing: 0 }
+  .vitals .news { font-size: 0.7rem; line-height: 1.15 }
   .spot text { font-size: 23px }
   .spot .promise { display: none }
   .spot .cost { font-size: 26px; translate: 0 -8px }
-  .ticks { gap: 1px; height: 0.9rem }
   .telling { gap: 0.5rem }
   .recital { font-size: 0.68rem }
   .verse, .scene { font-size: 1rem }

@@ -19,7 +19,21 @@
 
 .vitals p { margin: 0; color: var(--faint); font-size: 0.85rem }
 
-.vitals .prompt { grid-column: 1 / -1; color: var(--ink); font: italic 1.08rem/1.3 var(--font-serif); text-align: center }
+/* A long forecast spills upward, since resizing the picture would move its place from the pointer. */
+.vitals .prompt {
+  position: relative;
+  display: flex;
+  grid-column: 1 / -1;
+  align-items: flex-end;
+  justify-content: center;
+  height: 1lh;
+  color: var(--ink);
+  font: italic 1.08rem/1.3 var(--font-serif);
+  text-align: center;
+  text-shadow: 0 0 4px var(--night), 0 0 8px var(--night);
+  pointer-events: none;
+}
+
 .vitals .prompt.alarm { color: var(--alarm) }
 .vitals .news { margin-top: 0.3rem; color: #e6d3a3; font-family: var(--font-serif); line-height: 1.25 }
 
