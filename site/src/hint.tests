@@ -1,6 +1,6 @@
 import test_tabs { BrowserTab, css }
 import ./helpers { offer, open_answers, page_at_the_toll, page_fed, page_resumed, shown_beliefs }
-import ./rules/walkthroughs { moves_to }
+import ./rules/walkthroughs { Walkthrough, moves_to }
 
 with test_tabs
 
@@ -61,4 +61,11 @@ test "a belief whose words were given away is struck out, and has no hint" {
   expect tab.texts(css(".ledger dd"))[..2] == ["YOU ARE THE ONE", "MILLIONTH"]
   expect tab.texts(css(".forfeit")) == ["YOU ARE LIGHT"]
   expect tab.is_visible("Hint for NEVER CLOSE") and not tab.is_visible("Hint for YOU ARE LIGHT")
+}
+
+test "an amoeba that any swallow or tug would burst is told to go back, and not to refold" {
+  tab = page_resumed(Walkthrough { folds: "→↖→↖→↘↗↘↙→↙", answers: [:shove_through] }.moves())
+  expect tab.texts(css(".prompt")) == ["No word can move without bursting you. Go back, or let go."]
+  tab.click("Hint: how to make room")
+  expect tab.has_text(css(".toast"), "there may be none")
 }
