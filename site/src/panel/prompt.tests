@@ -1,5 +1,10 @@
+import random
 import test_tabs { BrowserTab, css }
 import ../helpers { controls_of, page_resumed }
+import ../rules/encounter { Choice }
+import ../rules/helpers as tales { played }
+import ../rules/instinct
+import ../rules/tale { Move }
 import ../rules/walkthroughs { moves_to }
 
 with test_tabs
@@ -77,4 +82,27 @@ test "an Undo back to the start leaves no forecast of a place that has gone" {
   tab.press_in("Swallow YOU", "enter")
   tab.press_in("Swallow ARE left", "ctrl+z")
   expect tab.texts(css(".prompt")) == ["There is a word up there. Press Swallow."]
+}
+
+test "the prompt says to drag only if some word can be, and always if that's the only way on" {
+  set_time_limit(120s)
+  var told = Tale(), dice = random.new(each(0..40))
+  while told.ending is none {
+    can_drag = told.coil.words().any(
+      word => Direction.all.any(direction => told.safely_after(:tug(word, direction)) is not none)
+    )
+    says_drag = next_step(told).lower_ascii().contains("drag")
+    expect can_drag or not says_drag
+
+    moves = Direction.all.map(it => Move.swallow(it)) + Choice.all.map(it => Move.choose(it))
+    onward = moves.filter_map(move => told.safely_after(move))
+    if onward.is_empty() {
+      expect says_drag == can_drag
+      tugs = instinct.find_tugs(told, :make_room) else return
+      if told.encounter() is not none { return }
+      told = played(told, tugs)
+    } else {
+      told = onward[dice.below(onward.size)]
+    }
+  }
 }
