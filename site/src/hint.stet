@@ -18,7 +18,7 @@ pub fn ask(wish: Wish) {
   if instinct.find_tugs(game.current, wish) is some(tugs) {
     @plan = plan_from(game.current, wish, tugs)
   } else {
-    toasts.show("Instinct finds no way from here. Try loosening the coil first.")
+    toasts.show("Instinct finds no way from here, and there may be none.")
   }
 }
 

@@ -37,11 +37,16 @@ fn while_holding(tale: Tale, word: Word) -> Text {
 fn next_step(tale: Tale) -> Text {
   if tale.ending is not none { return "The tale is told." }
   if tale.encounter() is not none {
+    if not tale.can_refold() { return "Give your answer. You're too taut to refold." }
     return "Give your answer, or drag words about to change what you believe."
   }
 
   if tale.is_full() {
-    return "There's no safe room for the next word. Drag words about to make some."
+    if not tale.can_refold() {
+      return "No word can move without bursting you. Go back, or let go."
+    }
+
+    return "There's no safe room for the next word. Try dragging words about to make some."
   }
 
   word = sentence.spell(tale.coil.end())
@@ -49,6 +54,7 @@ fn next_step(tale: Tale) -> Text {
     0 => "There is a word up there. Press Swallow."
     1..=4 => "Choose a place for {word}. Its number is how much that stretches you."
     5..=7 => "Choose a place for {word}. A gold one presses out a belief."
-    else => "Choose a place for {word}, or drag any word to refold."
+    _ if tale.can_refold() => "Choose a place for {word}, or drag any word to refold."
+    else => "Choose a place for {word}. You're too taut to refold."
   }
 }

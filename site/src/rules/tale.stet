@@ -190,6 +190,10 @@ pub fn Tale.is_full(self) -> Bool {
   Direction.all.all(direction => @safely_after(:swallow(direction)) is none)
 }
 
+pub fn Tale.can_refold(self) -> Bool {
+  @coil.words().any(word => Direction.all.any(it => @safely_after(:tug(word, it)) is not none))
+}
+
 fn Tale.is_open(self, choice: Choice) -> Bool {
   if @encounter() != choice.encounter { return false }
   needed = choice.needs else return true
