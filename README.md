@@ -8,6 +8,14 @@ An epic on a wet shopfront, in HTML and SVG. An amoeba swallows a neon sentence 
 
 It's written in Stet, whose pages are experimental. It has only been tried in Chromium.
 
+## Open questions for the owner
+
+- **Should an amoeba be able to jam?** A taut coil can get to where every swallow and tug would burst it, as most games of random folds do. The page says so then, but not before. Undo is the only way on, and a reload empties it. The page could warn of a jam, or save Undo's steps.
+- **Should a save prove how it was played?** It has no list of moves, so an edit by hand can claim folds that weren't reached safely, an earlier answer whose words never touched, or any endings. Saving the moves would close the first two, but today's saves have none.
+- **Should the player be told of a save that can't be read?** A new tale begins without a word. The browser keeps the old text, under "tale.unread".
+- **Must a belief of three words touch in order?** It must now, so YOU ARE LOVED needs LOVED against ARE, and against YOU won't do.
+- **Should letting go, dividing or a gift ask first?** Only a burst does, since Undo takes the others back. A finger can't hover, so on a touch screen the beliefs that a gift costs are only named afterward.
+
 ## How to play
 
 - **Swallow** each word by choosing a place for it beside the last one. Words lie like bricks, so each can touch six others. A place's number is how much it would stretch the membrane. A gold place makes a belief, and a red one would burst you.
@@ -15,7 +23,7 @@ It's written in Stet, whose pages are experimental. It has only been tried in Ch
 - **Answer** those you meet. Most answers need a belief, and you can refold while they wait. Hint leads you there a tug at a time, if it can find a way.
 - **End** by finishing the sentence, letting go, dividing or bursting, or in what you make of the flood.
 
-The tale and the endings that you've found are kept in the browser. Undo goes back as far as the last reload.
+The tale and the endings that you've found are kept in the browser. Undo goes back up to a thousand steps, but not past a reload, a fresh start or a move in another tab.
 
 ## The rules, and how they're kept
 
@@ -24,24 +32,24 @@ The rules are in site/src/rules, which has no vars or views. The proofs cover ca
 **A belief is available exactly when its words are touching.**
 - Proved: a belief is listed exactly when the words of its phrase are inside one living amoeba, each touching the next. A forecast lists exactly the beliefs that its move would gain and lose.
 - Proved: until the tale ends, an encounter waits from when its word is swallowed until it's answered. An answer is allowed exactly when its encounter is waiting and any belief that it needs is held. Dividing is allowed exactly when HALF EVERYTHING is held.
-- Only tested: that words which touch are drawn touching, and that the page shows those beliefs, answers and forecasts. The proofs take the tables of encounters and answers as given.
+- Only tested: that words which touch are drawn touching, and that the page shows those beliefs, answers and forecasts, and the news of the last move. The proofs take the tables of encounters and answers as given.
 
 **Swallowed words keep their order, and none disappears unaccounted for.**
 - Proved: the coil is an unbroken run of the sentence, in which each word touches the next and no two share a place. The ledger lists every word at just one place, in order. A word leaves the sign only by being swallowed in its turn, leaves the amoeba only as a gift or at an ending, and then stays put.
 - Proved: dividing shares out the words in order, and the halves differ by one word at most. Each keeps its folds, and so loses only the beliefs that spanned the cut.
 - Only tested: the ledger's headings, and the words shown under them.
-- Undo and Start over aren't moves. They bring back a whole earlier tale, or a new one, which is only tested.
+- Proved of the whole page: Start over forgets an unfinished tale only after a yes about that tale, just as it stands. That Undo brings back the right earlier tale, and Start over a new one, is only tested.
 
 **You choose where to fold.**
 - Proved: until the tale ends, the next word can be laid in any empty place beside the last, unless an encounter is waiting. A word can be tugged to any empty place beside it, if it's at an end of the coil or would still touch the word before or after it. No other swallow or tug is allowed.
 - Proved: the word lands where it was put. The others move only in a tug, and only to stay in touch.
-- Only tested: that the page offers a place for each of those moves.
+- Only tested: that the page offers a place for each of those moves, and says when the coil is too taut for any.
 
 **You're warned before any choice that could burst you.**
 - Proved: the amoeba has burst exactly when its stretch, which is half of the coil's bare sides, is more than its membrane. A move's forecast says that it bursts exactly when it would. From the first word on, a living tale can always end by letting go instead.
 - Proved of the whole page, on Stet's experimental model of one: no move bursts the amoeba unless the player has just said yes to the warning about that very burst. The tale is inside a `Session`, and only the method that plays a move can end it.
 - Checked by the compiler: only `game.advance` calls that method, only `game.resumed` makes a session, and only `game.save` writes to storage. The page can call nothing in the session's file that the claims don't cover. That the right tale is loaded and saved is only tested. No claim stops a view from drawing some other tale than the session's.
-- Only tested: the dialog's figures and buttons, that a yes goes ahead, and the red markings.
+- Only tested: the dialog's figures and buttons, that a yes goes ahead, the red markings, and how thin the membrane is said and drawn to be.
 
 **Every ending can be reached.**
 - Proved: the build plays a walkthrough to each ending through the real rules.
@@ -51,9 +59,10 @@ The rules are in site/src/rules, which has no vars or views. The proofs cover ca
 - Proved of every move, and checked at run time whenever a save is read: the coil is whole, and the encounters were answered in turn, with no word that had been given away. The membrane and the gifts are just what those answers gave, and any ending was earned.
 - A save that fails is replaced by a new tale, as is one that's over a billion cells from the start. So changing what an answer costs would refuse honest saves, and `stet check` stops that until they're dealt with.
 - Proved: an ending counts once, however often it's in the saved list.
+- Only tested: that an honest save is accepted, and that an unknown name in the list of endings is dropped without costing the others.
 - Not checked: a save has no list of moves, so it can't show that its folds were reached safely, or that an earlier answer's words were touching at the time. The list of endings found is taken on trust.
 
-All that's drawn is only tested, as are dragging, hints, saving, two open tabs, and keeping the coil, its beliefs and its membrane on a phone's screen.
+All that's drawn is only tested, as are dragging, keys, hints, saving, two open tabs, and keeping the coil, its beliefs and its membrane on a phone's screen.
 
 ## The code
 
