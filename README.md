@@ -8,13 +8,14 @@ An epic on a wet shopfront, in HTML and SVG. An amoeba swallows a neon sentence 
 
 It's written in Stet, whose pages are experimental. It has only been tried in Chromium.
 
-## Open questions for the owner
+## What the owner has decided
 
-- **Should an amoeba be able to jam?** A taut coil can get to where every swallow and tug would burst it, as most games of random folds do. The page says so then, but not before. Undo is the only way on, and a reload empties it. The page could warn of a jam, or save Undo's steps.
-- **Should a save prove how it was played?** It has no list of moves, so an edit by hand can claim folds that weren't reached safely, an earlier answer whose words never touched, or any endings. Saving the moves would close the first two, but today's saves have none.
-- **Should the player be told of a save that can't be read?** A new tale begins without a word. The browser keeps the old text, under "tale.unread".
-- **Must a belief of three words touch in order?** It must now, so YOU ARE LOVED needs LOVED against ARE, and against YOU won't do.
-- **Should letting go, dividing or a gift ask first?** Only a burst does, since Undo takes the others back. A finger can't hover, so on a touch screen the beliefs that a gift costs are only named afterward.
+- **Undo's steps belong to the tale.** There are up to a thousand, a drag is one, and they outlast a reload and reach every tab. An ending that's undone stays found. Start over clears the steps. Steps that are damaged, or that the browser has no room for, may be lost, but never cost the tale or the endings.
+- **An amoeba may jam.** It's jammed when its tale hasn't ended, and every swallow, tug and answer that's allowed would burst it. Each place or answer that would leave it so is marked, and goes ahead unasked. The mark looks just one move ahead, so an unmarked move may still lead to a dead end. A jammed amoeba is told so, and which of Undo, dividing and letting go it has.
+- **Gifts, dividing and letting go don't ask first.** While a gift or Divide in two is open, its card names the beliefs that it would lose.
+- **The player is told of a save that can't be read,** until the first swallow of the new tale. The browser keeps the old text, under "tale.unread".
+- **A belief of three words must touch in order.** YOU ARE LOVED needs LOVED against ARE, and against YOU won't do.
+- **A save needn't prove how it was played,** since whoever edits one fools only themselves.
 
 ## How to play
 
