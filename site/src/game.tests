@@ -1,6 +1,7 @@
 import json
 import test_tabs { css, open_tab }
-import ./helpers { offer, page_at_the_toll, page_fed, shown_beliefs, shown_membrane }
+import ./helpers { offer, page_after, page_at_the_toll, page_fed, shown_beliefs, shown_membrane }
+import ./rules/helpers as tales { early_jam }
 
 with test_tabs
 
@@ -25,6 +26,54 @@ test "Undo goes back a move at a time, all the way to the start" {
   }
 
   expect tab.is_visible("Swallow YOU") and tab.is_disabled("Undo")
+}
+
+test "Undo leads out of a jam and back to the start, with reloads on the way" {
+  tab = page_after(early_jam.moves())
+  tab.reload()
+  expect tab.count(css(".word")) == 12 and shown_membrane(tab) == "Stretched 15 of 15: a rumor"
+  tab.click("Undo")
+  expect tab.count(css(".word")) == 11 and shown_membrane(tab) == "Stretched 14 of 15: a soap film"
+
+  tab.reload()
+  for _ in 0..12 { tab.click("Undo") }
+  expect tab.is_visible("Swallow YOU") and tab.is_disabled("Undo")
+}
+
+// This is how the page saved `early_jam` before it kept Undo's steps.
+const old_save = `{"coil":{"first":0,"cells":[`
+  + `{"column":0,"row":0},{"column":1,"row":0},{"column":0,"row":1},{"column":1,"row":1},`
+  + `{"column":0,"row":2},{"column":1,"row":2},{"column":0,"row":3},{"column":1,"row":3},`
+  + `{"column":0,"row":4},{"column":1,"row":4},{"column":0,"row":5},{"column":1,"row":5}`
+  + `]},"membrane":15,"gifts":[],"choices":["shove_through"]}`
+
+test "an old save opens with no steps, and an ending that's undone after a reload stays found" {
+  tab = open_tab("/")
+  tab.store(:local, "tale", old_save)
+  tab.reload()
+  expect tab.count(css(".word")) == 12 and tab.is_disabled("Undo")
+
+  jammed = tab.screen()
+  tab.click(offer("Let go, with dignity"))
+  tab.reload()
+  tab.click("Undo")
+  expect tab.screen() == jammed
+  tab.click("Endings")
+  expect tab.texts(css(".found dt")) == ["The Setting Down"]
+}
+
+test "two tabs share Undo's steps, until Start over clears them" {
+  first = page_fed([:right, :right])
+  second = open_tab("/")
+  second.click("Undo")
+  for either in [first, second] { expect either.texts(css(".recital")) == ["YOU ARE"] }
+  first.click("Undo")
+  for either in [first, second] { expect either.texts(css(".recital")) == ["YOU"] }
+
+  first.click("Start over")
+  first.click("Forget it")
+  first.reload()
+  for either in [first, second] { expect either.is_disabled("Undo") }
 }
 
 test "a saved tale that breaks the rules isn't believed" {

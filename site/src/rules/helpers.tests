@@ -1,6 +1,10 @@
 import ./cell { Direction }
 import ./coil { Coil }
 import ./tale { Move, Tale }
+import ./walkthroughs { Walkthrough }
+
+// The twelfth word leaves no swallow or tug that wouldn't burst the amoeba.
+pub const early_jam = Walkthrough { folds: "→↙→↙→↙→↙→↙→", answers: [:shove_through] }
 
 // YOU, and then a word in each of these directions that has room for one.
 pub fn coiled(directions: [Direction]) -> Coil {
