@@ -1,7 +1,12 @@
 import json
+import random
 import test_tabs { css, open_tab }
-import ./helpers { offer, page_after, page_at_the_toll, page_fed, shown_beliefs, shown_membrane }
-import ./rules/helpers as tales { early_jam }
+import ./helpers {
+  make_move, offer, page_after, page_at_the_toll, page_fed, page_resumed, shown_beliefs,
+  shown_membrane,
+}
+import ./rules/helpers as tales { allowed_moves, early_jam, played }
+import ./rules/walkthroughs { moves_to }
 
 with test_tabs
 
@@ -74,6 +79,31 @@ test "two tabs share Undo's steps, until Start over clears them" {
   first.click("Forget it")
   first.reload()
   for either in [first, second] { expect either.is_disabled("Undo") }
+}
+
+test "Undo agrees with a plain list of tales, whichever tab plays and whenever it's reloaded" {
+  set_time_limit(120s)
+  opening = moves_to(:telling)[..each(0, 8, 19, 35)]
+  var dice = random.new(each(1, 2)), told: List<Tale> = [played(Tale(), opening)]
+  tabs = [page_resumed(opening), open_tab("/")]
+  for _ in 0..40 {
+    (tab, now) = (tabs[dice.below(2)], told[told.size - 1])
+    if dice.below(3) == 0 { tab.reload() }
+    moves = allowed_moves(now)
+    if moves.is_empty() or (told.size > 1 and dice.below(5) < 2) {
+      tab.click("Undo")
+      told.truncate(told.size - 1)
+    } else {
+      move = moves[dice.below(moves.size)]
+      make_move(tab, move, now.coil.end())
+      if now.would_burst(move) { tab.click("Burst anyway") }
+      told.push(played(now, [move]))
+    }
+
+    expect tab.stored(:local, "tale") == json.encode(told[told.size - 1])
+    expect shown_membrane(tabs[0]) == shown_membrane(tabs[1])
+    for either in tabs { expect either.is_disabled("Undo") == (told.size == 1) }
+  }
 }
 
 test "a saved tale that breaks the rules isn't believed" {

@@ -58,11 +58,15 @@ pub fn page_after(moves: [Move]) -> BrowserTab {
   tab = open_tab("/")
   tab.set_frame_rate(4)
   for i, move in moves {
-    swallowed = moves[..i].count(earlier => earlier is :swallow(_))
-    tab.click(control_for(move, swallowed))
+    make_move(tab, move, moves[..i].count(earlier => earlier is :swallow(_)))
   }
 
   tab
+}
+
+pub fn make_move(tab: BrowserTab, move: Move, swallowed: Int) {
+  if move is :tug(word, _) { tab.click("Pick up {sentence.spell(word)}") }
+  tab.click(control_for(move, swallowed))
 }
 
 // Opens a saved tale in which these moves were made, which is much quicker than pressing them.
@@ -78,7 +82,7 @@ fn control_for(move: Move, swallowed: Int) -> Text {
   match move {
     :swallow(_) if swallowed == 0 => "Swallow YOU"
     :swallow(direction) => "Swallow {sentence.spell(swallowed)} {direction.label}"
-    :tug(_, _) => panic("a tug takes two controls")
+    :tug(word, direction) => "Tug {sentence.spell(word)} {direction.label}"
     :choose(choice) => offer(scenes.answer(choice).title)
     :let_go => offer("Let go, with dignity")
     :divide => offer("Divide in two")

@@ -1,5 +1,7 @@
 import ./cell { Direction }
 import ./coil { Coil }
+import ./encounter { Choice }
+import ./sentence
 import ./tale { Move, Tale }
 import ./walkthroughs { Walkthrough }
 
@@ -30,4 +32,13 @@ pub fn fed(directions: [Direction]) -> Tale {
 // YOU ARE THE ONE lies over WIN TO CUSTOMER MILLIONTH, and the rotifers are waiting.
 pub fn at_the_toll() -> Tale {
   fed([:right, :right, :right, :down_left, :left, :left, :left])
+}
+
+pub fn allowed_moves(tale: Tale) -> List<Move> {
+  var moves = Direction.all.map(it => Move.swallow(it)) + Choice.all.map(it => Move.choose(it))
+  for word in sentence.span(0, sentence.length) {
+    moves += Direction.all.map(it => Move.tug(word, it))
+  }
+
+  (moves + [Move.let_go, Move.divide]).filter(move => tale.allows(move))
 }
