@@ -24,7 +24,7 @@ It's written in Stet, whose pages are experimental. It has only been tried in Ch
 - **Answer** those you meet. Most answers need a belief, and you can refold while they wait. Hint leads you there a tug at a time, if it can find a way.
 - **End** by finishing the sentence, letting go, dividing or bursting, or in what you make of the flood.
 
-The tale and the endings that you've found are kept in the browser. Undo goes back up to a thousand steps, but not past a reload, a fresh start or a move in another tab.
+The tale, Undo's steps and the endings that you've found are kept in the browser.
 
 ## The rules, and how they're kept
 
@@ -39,7 +39,7 @@ The rules are in site/src/rules, which has no vars or views. The proofs cover ca
 - Proved: the coil is an unbroken run of the sentence, in which each word touches the next and no two share a place. The ledger lists every word at just one place, in order. A word leaves the sign only by being swallowed in its turn, leaves the amoeba only as a gift or at an ending, and then stays put.
 - Proved: dividing shares out the words in order, and the halves differ by one word at most. Each keeps its folds, and so loses only the beliefs that spanned the cut.
 - Only tested: the ledger's headings, and the words shown under them.
-- Proved of the whole page: Start over forgets an unfinished tale only after a yes about that tale, just as it stands. That Undo brings back the right earlier tale, and Start over a new one, is only tested.
+- Proved of the whole page: Start over forgets an unfinished tale only after a yes about that tale, just as it stands. That it then begins a new one is only tested.
 
 **You choose where to fold.**
 - Proved: until the tale ends, the next word can be laid in any empty place beside the last, unless an encounter is waiting. A word can be tugged to any empty place beside it, if it's at an end of the coil or would still touch the word before or after it. No other swallow or tug is allowed.
@@ -55,6 +55,11 @@ The rules are in site/src/rules, which has no vars or views. The proofs cover ca
 **Every ending can be reached.**
 - Proved: the build plays a walkthrough to each ending through the real rules.
 - Only tested: that the same walkthroughs work through the page's controls, and that between them they give every answer.
+
+**Undo brings back the same tales in the same order, reloaded or not.**
+- Proved: a move adds the tale before it to the steps, unless it continues a drag, and the newest thousand are kept. Undo brings back the newest, and Start over clears them. No step has ended, so Undo can't burst the amoeba.
+- Checked at run time whenever steps are read: they're saved for this very tale, and each is an unfinished tale that adds up. Otherwise they're all dropped.
+- Only tested: that a drag is one step, that the steps come back after a reload and in other tabs, and that they make way for the tale and the endings in a full browser.
 
 **A saved tale has to add up.**
 - Proved of every move, and checked at run time whenever a save is read: the coil is whole, and the encounters were answered in turn, with no word that had been given away. The membrane and the gifts are just what those answers gave, and any ending was earned.
@@ -75,4 +80,4 @@ All that's drawn is only tested, as are dragging, keys, hints, saving, two open 
 | stage/ | The picture, including an alphabet of neon tubes |
 | panel/ | The text and controls round the picture |
 
-It uses Stet's look, icons, dialog, toasts, tooltips, shortcuts and extra/undo. It leaves out extra/zoomable, which would enlarge a long coil on a phone, because that pans on a drag and here a drag refolds. The picture allows the browser's own pinch zoom instead.
+It uses Stet's look, icons, dialog, toasts, tooltips and shortcuts. It leaves out extra/undo, whose steps can't be listed or saved. It also leaves out extra/zoomable, which would enlarge a long coil on a phone, because that pans on a drag and here a drag refolds. The picture allows the browser's own pinch zoom instead.

@@ -4,13 +4,19 @@ import widgets/dialog
 import ./rules/ending { Ending }
 import ./rules/ledger
 import ./rules/saves
-import ./rules/session { Session }
+import ./rules/session { Session, Steps }
 import ./rules/tale { Move, Tale }
 
 live saved_tale =
   storage.slot("tale", Tale(), from_text: saves.read_tale, on.outside_change: follow_other_tab())
 
 live saved_endings = storage.slot("endings", List<Ending>(), from_text: saves.read_endings)
+
+// Undo's steps have no slot, since a slot keeps a copy of damaged text, which could crowd out the
+// tale.
+const steps_key = "steps"
+
+live steps_watch = storage.watch(steps_key, on.outside_change: follow_other_steps())
 
 // This is kept apart from the slot, so that the tale goes on in a browser that won't save it.
 var playing = resumed()
@@ -87,13 +93,26 @@ fn agrees_to_forget(unfinished: Tale) -> Bool {
   )
 }
 
+// The steps get only the room that's left once the tale and the endings have had theirs.
 fn save() {
+  _ = Storage.set(:local, steps_key, none)
   @saved_tale.set(@current)
   if @current.ending is some(outcome) {
     @saved_endings.change(found => if not found.has(outcome) { found.push(outcome) })
   }
+
+  _ = Storage.set(:local, steps_key, saves.write_steps(@current, @playing.steps))
 }
 
-fn resumed() -> Session { Session(@saved_tale.value) }
+fn saved_steps() -> Steps? {
+  saves.read_steps(@saved_tale.value, try Storage.get(:local, steps_key))
+}
+
+fn resumed() -> Session { Session(@saved_tale.value, saved_steps() else []) }
 
 fn follow_other_tab() { @playing = resumed() }
+
+// Another tab's steps may come after its tale, or change while the tale stays the same.
+fn follow_other_steps() {
+  if saved_steps() is some(steps) and steps != @playing.steps { follow_other_tab() }
+}

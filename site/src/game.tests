@@ -5,7 +5,7 @@ import ./helpers {
   make_move, offer, page_after, page_at_the_toll, page_fed, page_resumed, shown_beliefs,
   shown_membrane,
 }
-import ./rules/helpers as tales { allowed_moves, early_jam, played }
+import ./rules/helpers as tales { allowed_moves, early_jam, fed, played }
 import ./rules/walkthroughs { moves_to }
 
 with test_tabs
@@ -84,8 +84,9 @@ test "two tabs share Undo's steps, until Start over clears them" {
 test "Undo agrees with a plain list of tales, whichever tab plays and whenever it's reloaded" {
   set_time_limit(120s)
   opening = moves_to(:telling)[..each(0, 8, 19, 35)]
-  var dice = random.new(each(1, 2)), told: List<Tale> = [played(Tale(), opening)]
+  var dice = random.new(opening.size), told: List<Tale> = [played(Tale(), opening)]
   tabs = [page_resumed(opening), open_tab("/")]
+  for tab in tabs { tab.set_frame_rate(1) }
   for _ in 0..40 {
     (tab, now) = (tabs[dice.below(2)], told[told.size - 1])
     if dice.below(3) == 0 { tab.reload() }
@@ -104,6 +105,83 @@ test "Undo agrees with a plain list of tales, whichever tab plays and whenever i
     expect shown_membrane(tabs[0]) == shown_membrane(tabs[1])
     for either in tabs { expect either.is_disabled("Undo") == (told.size == 1) }
   }
+}
+
+// Saved steps, with none of their rules, so that a test can tamper with them.
+fn trail(tale: Tale, steps: List<Tale>) -> Text { json.fill(`{"tale":?,"steps":?}`, tale, steps) }
+
+test "the newest thousand steps survive a reload" {
+  set_time_limit(120s)
+  moves = moves_to(:ring)
+  (oldest, earlier, latest) = (Tale(), played(Tale(), moves[..33]), played(Tale(), moves[..34]))
+  tab = page_resumed(moves[..34])
+  tab.store(:local, "steps", trail(latest, [oldest] + List.filled(999, earlier)))
+  make_move(tab, moves[34], 29)
+  tab.reload()
+  tab.click("Undo")
+  expect tab.stored(:local, "steps") == trail(latest, List.filled(999, earlier))
+}
+
+test "damaged steps are lost, and the tale and the endings aren't" {
+  (earlier, now) = (fed([]), fed([:right]))
+  honest = trail(now, [earlier])
+  steps = each(
+    honest,
+    "rain",
+    honest[..honest.size - 9],
+    trail(fed([:left]), [earlier]),
+    trail(now, [played(Tale(), moves_to(:burst))]),
+    trail(now, [played(earlier, [:let_go]), earlier]),
+    trail(now, List.filled(1001, earlier)),
+    honest.replace(json.encode(earlier), `{"membrane":5000}`),
+    honest.replace(json.encode(earlier), `{"coil":{"cells":[{"column":2147483647}]}}`),
+  )
+  tab = page_fed([:right])
+  tab.click(offer("Let go, with dignity"))
+  tab.click("Undo")
+  tab.store(:local, "steps", steps)
+  tab.reload()
+  expect tab.texts(css(".recital")) == ["YOU ARE"] and tab.is_enabled("Undo") == (steps == honest)
+
+  tab.click("Swallow THE right")
+  tab.reload()
+  tab.click("Undo")
+  expect tab.texts(css(".recital")) == ["YOU ARE"]
+  expect tab.stored_keys(:local) == ["endings", "steps", "tale"]
+  tab.click("Endings")
+  expect tab.texts(css(".found dt")) == ["The Setting Down"]
+}
+
+test "steps that there was no room to save last until a reload, and leave no stale ones" {
+  tab = page_fed([:right])
+  tab.set_storage_full(true)
+  tab.click("Swallow THE right")
+  for _ in 0..2 { tab.click("Undo") }
+  expect tab.texts(css(".recital")) == ["YOU"]
+  expect tab.is_visible("Your changes couldn't be saved on this device.")
+
+  tab.reload()
+  expect tab.texts(css(".recital")) == ["YOU ARE"] and tab.is_disabled("Undo")
+}
+
+test "in a browser that's nearly full, the steps make way for the tale and its ending" {
+  set_time_limit(120s)
+  moves = moves_to(:divided)
+  tab = page_after(moves[..8])
+
+  // This moves the test to Chromium, whose storage holds 5 MiB.
+  _ = tab.bounding_box("Undo")
+  used = tab.stored_keys(:local).sum(key => key.size + (tab.stored(:local, key)?.size else 0))
+  tab.store(:local, "junk", "x".repeat(5 * 1024 * 1024 - used - 150))
+  for i in 8..moves.size {
+    make_move(tab, moves[i], played(Tale(), moves[..i]).coil.end())
+  }
+
+  expect not tab.is_visible("Your changes couldn't be saved on this device.")
+
+  tab.reload()
+  expect tab.texts(css(".finale .book")) == ["An ending · The Schism"]
+  expect tab.is_visible("1 of 9 endings found") and tab.is_disabled("Undo")
 }
 
 test "a saved tale that breaks the rules isn't believed" {
@@ -187,7 +265,8 @@ test "a warning doesn't burst a tale that another tab has since changed" {
     expect shown_membrane(either) == "Stretched 14 of 14: a rumor"
   }
 
-  expect tab.is_disabled("Undo")
+  tab.click("Undo")
+  expect shown_membrane(tab) == "Stretched 13 of 14: a soap film"
 }
 
 test "a yes to starting over doesn't erase what another tab has since played" {

@@ -1,4 +1,4 @@
-import test_tabs { BrowserTab, css, wait }
+import test_tabs { BrowserTab, css, open_tab, wait }
 import ./helpers {
   drawn_at, page_at_the_toll, page_fed, page_resumed, shown_beliefs, shown_membrane,
 }
@@ -86,6 +86,33 @@ test "a drag of several cells refolds the coil, and is taken back as one move" {
 
   tab.click("Undo")
   expect shown_beliefs(tab) == ["THE CUSTOMER", "TO YOU", "YOU WIN"]
+}
+
+test "a drag is still one step after a reload" {
+  set_time_limit(120s)
+  tab = page_at_the_toll()
+  start_dragging(tab, "WIN", 1.0, 2.0)
+  tab.pointer_up()
+  tab.reload()
+  expect shown_beliefs(tab).is_empty()
+  tab.click("Undo")
+  expect shown_beliefs(tab) == ["THE CUSTOMER", "TO YOU", "YOU WIN"]
+  tab.click("Undo")
+  expect tab.count(css(".word")) == 7
+}
+
+test "another tab hears of an Undo that changes nothing, after a drag there and back" {
+  set_time_limit(120s)
+  tab = page_resumed(moves_to(:burst)[..2])
+  saved = tab.stored(:local, "tale")
+  start = drawn_at(tab, "ARE")
+  start_dragging(tab, "ARE", -0.5, 1.0)
+  tab.point_at(css("#coil"), start.x, start.y)
+  tab.pointer_up()
+  expect tab.stored(:local, "tale") == saved and tab.is_enabled("Undo")
+
+  open_tab("/").click("Undo")
+  expect tab.is_disabled("Undo")
 }
 
 test "a drag stops short of bursting, and says why" {

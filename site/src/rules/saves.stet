@@ -1,7 +1,8 @@
 // What the page makes of the browser's storage, which anyone can edit.
-import json
+import json { Json }
 import ./cell { Cell }
 import ./ending { Ending }
+import ./session { Steps }
 import ./tale { Tale }
 
 // A move goes one cell at most, so no play gets this far. Nor does it get from here to where a
@@ -17,7 +18,28 @@ pub fn read_tale(text: Str) -> Tale? {
   }
 
   saved = try json.try_decode<Tale>(text)
-  if saved.coil.cells.all(lying => lying.distance(Cell {}) <= farthest) { saved } else { none }
+  if is_in_reach(saved) { saved } else { none }
+}
+
+fn is_in_reach(tale: Tale) -> Bool {
+  tale.coil.cells.all(lying => lying.distance(Cell {}) <= farthest)
+}
+
+// Steps are saved apart from their tale, so that damage to them can't harm it. So they have to say
+// which tale they lead to.
+data Trail { tale: Tale, steps: Steps }
+Trail is Json { is_saved = true }
+
+pub fn write_steps(tale: Tale, steps: Steps) -> Text { json.encode(Trail { tale, steps }) }
+
+// It's none if the steps are damaged, or are some other tale's.
+pub fn read_steps(tale: Tale, text: Str) -> Steps? {
+  claim if result is some(steps) {
+    every step in steps { is_in_reach(step) }
+  }
+
+  saved = try json.try_decode<Trail>(text)
+  if saved.tale == tale and saved.steps.all(step => is_in_reach(step)) { saved.steps } else { none }
 }
 
 // A name that isn't an ending's is left out, so that it doesn't cost the player the rest.
