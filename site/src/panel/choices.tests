@@ -1,5 +1,6 @@
 import test_tabs { css }
 import ../helpers { offer, open_answers, page_at_the_toll, page_fed, page_resumed, shown_membrane }
+import ../rules/helpers as tales { moth_jam }
 import ../rules/walkthroughs { moves_to }
 
 with test_tabs
@@ -68,6 +69,15 @@ test "bracing against the flood is marked, and asks first, if it would burst you
   tab.click("Burst anyway")
   tab.reload()
   expect shown_membrane(tab) == "Stretched 20 of 18: burst"
+}
+
+test "an answer that would jam you says so, and doesn't ask" {
+  tab = page_resumed(moth_jam.moves()[..14])
+  expect tab.texts(css(".offer.jams small")) == ["Membrane −2. This would jam you"]
+  tab.hover(offer("Claim her as part of the prize"))
+  expect tab.texts(css(".prompt")) == ["Stretch 13 of 13. This would jam you."]
+  tab.click(offer("Claim her as part of the prize"))
+  expect shown_membrane(tab) == "Stretched 13 of 13: a rumor"
 }
 
 test "a gift costs the words that it says, and earns the membrane that it says" {

@@ -8,6 +8,18 @@ import ./walkthroughs { Walkthrough }
 // The twelfth word leaves no swallow or tug that wouldn't burst the amoeba.
 pub const early_jam = Walkthrough { folds: "→↙→↙→↙→↙→↙→", answers: [:shove_through] }
 
+// The flood waits, and both open answers would burst the amoeba. It holds HALF EVERYTHING.
+pub const flood_jam = Walkthrough {
+  folds: "→↙→↙→↙←↖↖↙↙→↘→↙←↖←↘←↘→→↙←↘",
+  answers: [:shove_through, :show_the_void, :abstain, :tiptoe],
+}
+
+// The last word brings a belief, as well as the jam.
+pub const golden_jam = Walkthrough { folds: "←↖↙↖↖↗↘↗↘↘↗↘→↙→", answers: [:shove_through, :nod] }
+
+// Here it's the last answer that jams the amoeba.
+pub const moth_jam = Walkthrough { folds: "↙→→↘↙↖↙↘←↖↗←", answers: [:shove_through, :eat_her] }
+
 // YOU, and then a word in each of these directions that has room for one.
 pub fn coiled(directions: [Direction]) -> Coil {
   var laid = Coil().swallowing(:right) else panic("an empty coil has room")

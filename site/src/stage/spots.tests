@@ -1,6 +1,6 @@
 import test_tabs { BrowserTab, css, wait }
 import ../helpers { drawn_at, page_fed, page_resumed, pose_of, shown_beliefs, shown_membrane }
-import ../rules/helpers as tales { played }
+import ../rules/helpers as tales { early_jam, flood_jam, golden_jam, played }
 import ../rules/walkthroughs { moves_to }
 
 with test_tabs
@@ -45,6 +45,35 @@ test "a place that keeps the focus after a move forecasts the next one" {
   tab.press_in("Swallow CUSTOMER right", "enter")
   expect tab.is_focused("Swallow TO right")
   expect tab.texts(css(".prompt.alarm")) == ["Stretch 15 of 14. This would burst you."]
+}
+
+fn page_before_last(moves: [Move]) -> BrowserTab { page_resumed(moves[..moves.size - 1]) }
+
+test "a place that would jam you says so, unlike one that would burst you, and doesn't ask" {
+  tab = page_before_last(early_jam.moves())
+  expect tab.texts("Swallow EVERYTHING right") == ["JAMS +1"]
+  expect tab.texts("Swallow EVERYTHING left") == ["+1"]
+  for side in ["left", "right"] {
+    expect tab.texts("Swallow EVERYTHING down and {side}") == ["BURSTS"]
+  }
+
+  promise = "Stretch 15 of 15. This would jam you."
+  expect tab.attribute("Swallow EVERYTHING right", "aria-description") == promise
+  tab.hover("Swallow EVERYTHING right")
+  expect tab.texts(css(".prompt:not(.alarm)")) == ["{promise}"]
+  tab.click("Swallow EVERYTHING right")
+  expect tab.count(css(".word")) == 12 and not tab.is_visible(css("dialog"))
+}
+
+test "a place jams you if every answer to the encounter that it brings would burst you" {
+  tab = page_before_last(flood_jam.moves())
+  expect tab.has_text("Swallow FOREVER down and right", "JAMS")
+  expect not tab.has_text("Swallow FOREVER left", "JAMS")
+}
+
+test "a gold place that would jam you is still gold" {
+  tab = page_before_last(golden_jam.moves())
+  expect tab.texts(css(".spot.gains.jams")) == ["JAMS NEVER ENOUGH ✦ +1"]
 }
 
 // How a player would describe the way from a word to a place beside it.
