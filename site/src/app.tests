@@ -1,6 +1,10 @@
 import test_tabs { css, open_tab }
-import ./helpers { controls_of, page_fed, page_resumed }
+import ./helpers { card, control_for, controls_of, page_fed, page_resumed }
+import ./rules/helpers as tales { allowed_moves, is_dead_end, played, taut_games }
+import ./rules/sentence
+import ./rules/tale { Tale }
 import ./rules/walkthroughs { Walkthrough, moves_to }
+import ./story/scenes
 
 with test_tabs
 
@@ -18,6 +22,27 @@ test "a place that would burst you says so, and asks before it does" {
   tab.click("Swallow TO right")
   tab.click("Burst anyway")
   expect tab.count(css(".spot")) == 0
+}
+
+test "a move is marked and forecast as jamming exactly when it would leave the amoeba jammed" {
+  set_time_limit(120s)
+  whole = each(taut_games())
+  moves = whole[..whole.size - 1]
+  (now, tab) = (played(Tale(), moves), page_resumed(moves))
+  for move in allowed_moves(now).filter(it => it is not :let_go | :divide) {
+    if move is :tug(word, _) { tab.click("Pick up {sentence.spell(word)}") }
+    control = if move is :choose(choice) {
+      card(scenes.answer(choice).title)
+    } else {
+      control_for(move, now.coil.end())
+    }
+
+    jams = is_dead_end(played(now, [move]))
+    expect tab.texts(control)[0].lower_ascii().contains("jam") == jams
+    tab.focus(control)
+    expect tab.has_text(css(".prompt"), "This would jam you.") == jams
+    tab.press("escape")
+  }
 }
 
 test "a double click can't accept the warning that its first half opened" {

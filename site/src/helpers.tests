@@ -41,6 +41,8 @@ pub fn pose_of(tab: BrowserTab, target: Str) -> Pose {
 
 pub fn offer(label: Str) -> Text { css(".offer strong", text: label) }
 
+pub fn card(label: Str) -> Text { css(".offer .plain", showing: label) }
+
 pub fn open_answers(tab: BrowserTab) -> List<Text> {
   tab.texts(css(".answers button:enabled strong"))
 }
@@ -50,7 +52,7 @@ pub fn open_answers(tab: BrowserTab) -> List<Text> {
 pub fn controls_of(tab: BrowserTab) -> List<Text> {
   labels = tab.screen().split('[').list().map(part => "{part.cut(']').0.cut(',').0.cut(':').0}")
   labels.filter(label => label.cut(' ').0 is "Swallow" | "Tug" | "Pick")
-    + tab.texts(css(".offer :enabled strong")).map(label => css(".offer .plain", showing: label))
+    + tab.texts(css(".offer :enabled strong")).map(label => card(label))
 }
 
 // Makes these moves on a new page, by pressing the controls that a player would.
@@ -78,7 +80,7 @@ pub fn page_resumed(moves: [Move], browser: Str = "tab") -> BrowserTab {
   tab
 }
 
-fn control_for(move: Move, swallowed: Int) -> Text {
+pub fn control_for(move: Move, swallowed: Int) -> Text {
   match move {
     :swallow(_) if swallowed == 0 => "Swallow YOU"
     :swallow(direction) => "Swallow {sentence.spell(swallowed)} {direction.label}"

@@ -1,3 +1,4 @@
+import random
 import ./cell { Direction }
 import ./coil { Coil }
 import ./encounter { Choice }
@@ -53,4 +54,28 @@ pub fn allowed_moves(tale: Tale) -> List<Move> {
   }
 
   (moves + [Move.let_go, Move.divide]).filter(move => tale.allows(move))
+}
+
+// The owner's words for a jam, as a slow model.
+pub fn is_dead_end(tale: Tale) -> Bool {
+  tale.ending is none
+    and allowed_moves(tale).all(move => move is :let_go | :divide or tale.would_burst(move))
+}
+
+// The moves of a game of random swallows and answers, which goes on while any is safe.
+pub fn random_game(seed: Int) -> List<Move> {
+  var told = Tale(), moves = List<Move>(), dice = random.new(seed)
+  loop {
+    onward = allowed_moves(told).filter(it => it is :swallow(_) | :choose(_) and not told.would_burst(it))
+    if onward.is_empty() { return moves }
+    move = onward[dice.below(onward.size)]
+    told = played(told, [move])
+    moves.push(move)
+  }
+}
+
+// Games that have met each kind of jam, and random ones, most of which come near one.
+pub fn taut_games() -> List<List<Move>> {
+  [early_jam, flood_jam, golden_jam, moth_jam].map(it => it.moves())
+    + List.filled_by(16, seed => random_game(seed))
 }
