@@ -19,7 +19,7 @@ It's written in Stet, whose pages are experimental. It has only been tried in Ch
 
 ## How to play
 
-- **Swallow** each word by choosing a place for it beside the last one. Words lie like bricks, so each can touch six others. A place's number is how much it would stretch the membrane. A gold place makes a belief, and a red one would burst you.
+- **Swallow** each word by choosing a place for it beside the last one. Words lie like bricks, so each can touch six others. A place's number is how much it would stretch the membrane. A gold place makes a belief, and a red one would burst you. One that says JAMS leaves no safe move to follow it.
 - **Refold** by dragging a word, or by pressing it and then a place. The sentence trails after it like a rope. Tab and Enter work too.
 - **Answer** those you meet. Most answers need a belief, and you can refold while they wait. Hint leads you there a tug at a time, if it can find a way.
 - **End** by finishing the sentence, letting go, dividing or bursting, or in what you make of the flood.
@@ -51,6 +51,10 @@ The rules are in site/src/rules, which has no vars or views. The proofs cover ca
 - Proved of the whole page, on Stet's experimental model of one: no move bursts the amoeba unless the player has just said yes to the warning about that very burst. The tale is inside a `Session`, and only the method that plays a move can end it.
 - Checked by the compiler: only `game.advance` calls that method, only `game.resumed` makes a session, and only `game.save` writes to storage. The page can call nothing in the session's file that the claims don't cover. That the right tale is loaded and saved is only tested. No claim stops a view from drawing some other tale than the session's.
 - Only tested: the dialog's figures and buttons, that a yes goes ahead, the red markings, and how thin the membrane is said and drawn to be.
+
+**A move is marked as jamming exactly when it would leave the amoeba jammed.**
+- Proved: a move's forecast says that it jams exactly when the tale would go on, and every swallow, tug and answer that's then allowed would burst the amoeba. After any other move that doesn't end the tale, there's one more to make besides bursting, dividing and letting go.
+- Only tested: that the places, the answers and the prompt show it.
 
 **Every ending can be reached.**
 - Proved: the build plays a walkthrough to each ending through the real rules.

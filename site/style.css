@@ -14,6 +14,7 @@
   --gold: #ffd36b;
   --alive: #7cf5c4;
   --alarm: #ff7468;
+  --jam: #7cc8ff;
   --font-serif: "Iowan Old Style", "Palatino Linotype", Palatino, Georgia, "Liberation Serif", serif;
   --font-heading: var(--font-serif);
 
@@ -98,6 +99,8 @@ dialog h2 { font: 400 1.5rem/1.2 var(--font-serif) }
   .spot text { font-size: 23px }
   .spot .promise { display: none }
   .spot .cost { font-size: 26px; translate: 0 -8px }
+  .spot .jam { font-size: 36px; translate: 0 6px }
+  .spot.jams .marking { translate: 0 19px; scale: 0.75 }
   .telling { gap: 0.5rem }
   .recital { font-size: 0.68rem }
   .verse, .scene { font-size: 1rem }

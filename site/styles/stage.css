@@ -75,6 +75,7 @@
 /* Places to put a word */
 
 .spot { --tone: #d9d4f2; cursor: pointer; outline: none }
+.spot.jams { --tone: var(--jam) }
 .spot.beckons { --tone: #ff8cc3 }
 .spot.gains { --tone: var(--gold) }
 .spot.bursts { --tone: var(--alarm) }
@@ -90,6 +91,8 @@
 .spot .promise { font-size: 10px; font-weight: 700; letter-spacing: -0.3px }
 .spot .broken { text-decoration: line-through }
 .spot .cost { font-size: 14px }
+.spot .jam { translate: 0 -8px }
+.spot.jams .marking { translate: 0 7px }
 
 .spot.beckons rect { stroke-width: 3; stroke-dasharray: none; animation: beckon 0.9s infinite alternate }
 

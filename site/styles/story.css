@@ -58,9 +58,11 @@
 .offer > .plain:enabled:hover { background: #352b68 }
 .offer > .plain:disabled { border-color: var(--line); background: none; color: var(--faint); opacity: 1 }
 .offer.bursts > .plain { border-color: var(--alarm); background: #35141f }
+.offer.jams > .plain { border-color: var(--jam) }
 .offer strong { font: 400 1rem/1.15 var(--font-serif) }
 .offer small { margin-top: auto; color: var(--faint); font: 0.75rem var(--font-sans) }
 .offer.bursts small { color: var(--alarm) }
+.offer.jams small { color: var(--jam) }
 .offer .belief { padding-block: 0; font-size: 0.65rem }
 .offer .hint { position: absolute; right: 0; bottom: 0; padding: 0.4rem 0.6rem; font: 0.75rem var(--font-sans) }
 .offer:has(.hint) small { padding-right: 1.8rem }

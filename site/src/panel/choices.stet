@@ -3,6 +3,7 @@ import ../game
 import ../hand
 import ../rules/belief { Belief }
 import ../rules/encounter { Choice, Encounter, Outcome }
+import ../rules/forecast
 import ../rules/instinct { Wish }
 import ../rules/sentence
 import ../rules/tale { Move }
@@ -35,11 +36,14 @@ fn describe(outcome: Outcome) -> Text {
 }
 
 pub view Offer(move: Move, label: Str, needs: Belief?, effect: Str) {
-  live bursts = game.current.would_burst(move)
+  live foreseen = forecast.of(game.current, move)
+  live bursts = @foreseen?.bursts() == true
+  live jams = @foreseen?.jams == true
 
   <li
     class="offer"
     class.bursts={@bursts}
+    class.jams={@jams}
     on.pointerenter={hand.point_at(needs)}
     on.pointerleave={hand.point_at(none)}
   >
@@ -56,6 +60,7 @@ pub view Offer(move: Move, label: Str, needs: Belief?, effect: Str) {
       if needs is some(needed) { <Needed needed={needed}/> }
       <small>
         {effect} if @bursts { ". This would burst you" }
+        if @jams { ". This would jam you" }
       </small>
     </button>
     <hand.Presence control={:offer(move)}/>

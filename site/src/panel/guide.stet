@@ -14,7 +14,8 @@ pub view Guide() {
     <li>
       <b>"Hold together. "</b>
       "A tight coil takes less membrane than a straggling one. "
-      "You'll be warned before anything that would burst you."
+      "You'll be warned before anything that would burst you. "
+      "A move that jams you leaves no safe move to follow it."
     </li>
     <li>
       <b>"Think again. "</b>

@@ -20,7 +20,11 @@ pub fn Coil.new() -> Coil { Coil {} }
 // The position just past the newest word, which is also how many have left the sign.
 pub fn Coil.end(self) -> Int { @first + @cells.size }
 
-pub fn Coil.words(self) -> List<Word> { sentence.span(@first, @end()) }
+pub fn Coil.words(self) -> List<Word> {
+  claim every word: Word { result.has(word) == @holds(word) }
+
+  sentence.span(@first, @end())
+}
 
 pub fn Coil.holds(self, word: Int) -> Bool { @first <= word < @end() }
 

@@ -66,7 +66,8 @@ pub fn is_dead_end(tale: Tale) -> Bool {
 pub fn random_game(seed: Int) -> List<Move> {
   var told = Tale(), moves = List<Move>(), dice = random.new(seed)
   loop {
-    onward = allowed_moves(told).filter(it => it is :swallow(_) | :choose(_) and not told.would_burst(it))
+    onward =
+      allowed_moves(told).filter(it => it is :swallow(_) | :choose(_) and not told.would_burst(it))
     if onward.is_empty() { return moves }
     move = onward[dice.below(onward.size)]
     told = played(told, [move])

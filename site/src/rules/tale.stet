@@ -191,7 +191,24 @@ pub fn Tale.is_full(self) -> Bool {
 }
 
 pub fn Tale.can_refold(self) -> Bool {
+  claim result == any word: Word {
+    any direction: Direction { @safely_after(:tug(word, direction)) is not none }
+  }
+
   @coil.words().any(word => Direction.all.any(it => @safely_after(:tug(word, it)) is not none))
+}
+
+pub fn Tale.is_jammed(self) -> Bool {
+  claim result
+    == (@ending is none and every move: Move {
+      if move is :swallow(_) | :tug(_, _) | :choose(_) and @allows(move) { @would_burst(move) }
+    })
+
+  @ending is none and @is_full() and not @can_answer() and not @can_refold()
+}
+
+fn Tale.can_answer(self) -> Bool {
+  Choice.all.any(choice => @safely_after(:choose(choice)) is not none)
 }
 
 fn Tale.is_open(self, choice: Choice) -> Bool {

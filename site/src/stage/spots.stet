@@ -54,6 +54,7 @@ view SpotButton(offered: Spot, pose: Pose) {
   <g
     class="spot"
     class.bursts={offered.forecast.bursts()}
+    class.jams={offered.forecast.jams}
     class.gains={not offered.forecast.gained.is_empty()}
     class.beckons={@is_advised or game.current.coil.end() == 0}
     autofocus={@is_advised}
@@ -76,7 +77,8 @@ view SpotButton(offered: Spot, pose: Pose) {
     on.blur={hand.focus(none)}
   >
     <rect x="-58" y="-28" width="116" height="56" rx="28"/>
-    <Marking foreseen={offered.forecast}/>
+    if offered.forecast.jams { <text class="jam">"JAMS "</text> }
+    <g class="marking"><Marking foreseen={offered.forecast}/></g>
     <hand.Presence control={:place(offered.direction)}/>
   </g>
 }

@@ -76,6 +76,15 @@ test "a gold place that would jam you is still gold" {
   expect tab.texts(css(".spot.gains.jams")) == ["JAMS NEVER ENOUGH ✦ +1"]
 }
 
+test "on a small phone, a jam's mark fits its place, and is larger than a burst's" {
+  set_time_limit(120s)
+  tab = page_before_last(each(golden_jam, flood_jam).moves())
+  tab.resize(320, 568)
+  (mark, place) = (tab.bounding_box(css(".spot .jam")), tab.bounding_box(css(".spot.jams rect")))
+  expect mark.height >= 8.0 and mark.height > tab.bounding_box(css(".spot.bursts text")).height
+  expect place.x < mark.x and mark.x + mark.width < place.x + place.width
+}
+
 // How a player would describe the way from a word to a place beside it.
 fn way_between(from: Pose, to: Pose) -> Text {
   side = if to.x < from.x { "left" } else { "right" }
