@@ -1,8 +1,8 @@
 import random
 import test_tabs { BrowserTab, css }
-import ../helpers { controls_of, page_resumed }
+import ../helpers { controls_of, page_after, page_resumed }
 import ../rules/encounter { Choice }
-import ../rules/helpers as tales { played }
+import ../rules/helpers as tales { early_jam, flood_jam, played }
 import ../rules/instinct
 import ../rules/tale { Move }
 import ../rules/walkthroughs { moves_to }
@@ -105,4 +105,16 @@ test "the prompt says to drag only if some word can be, and always if that's the
       told = onward[dice.below(onward.size)]
     }
   }
+}
+
+test "a jammed amoeba is told so, with just the ways out that it has" {
+  (jam, has_steps, ways) = each(
+    (flood_jam, true, "Undo, divide or let go."),
+    (flood_jam, false, "Divide, or let go."),
+    (early_jam, true, "Undo, or let go."),
+    (early_jam, false, "You can still let go."),
+  )
+  tab = if has_steps { page_after(jam.moves()) } else { page_resumed(jam.moves()) }
+  tab.reload()
+  expect tab.texts(css(".prompt")) == ["You're jammed: going on would burst you. {ways}"]
 }
