@@ -1,8 +1,8 @@
 import random
 import test_tabs { BrowserTab, css }
-import ../helpers { controls_of, page_after, page_resumed }
+import ../helpers { controls_of, make_move, page_after, page_resumed }
 import ../rules/encounter { Choice }
-import ../rules/helpers as tales { early_jam, flood_jam, played }
+import ../rules/helpers as tales { early_jam, flood_jam, is_dead_end, played, taut_games }
 import ../rules/instinct
 import ../rules/tale { Move }
 import ../rules/walkthroughs { moves_to }
@@ -117,4 +117,28 @@ test "a jammed amoeba is told so, with just the ways out that it has" {
   tab = if has_steps { page_after(jam.moves()) } else { page_resumed(jam.moves()) }
   tab.reload()
   expect tab.texts(css(".prompt")) == ["You're jammed: going on would burst you. {ways}"]
+}
+
+fn expect_true_of_jams(tab: BrowserTab, told: Tale) {
+  said = tab.texts(css(".prompt"))[0].lower_ascii()
+  expect said.contains("you're jammed") == is_dead_end(told)
+  if not is_dead_end(told) { return }
+  expect said.contains("undo") == tab.is_enabled("Undo")
+  expect said.contains("divide") == told.allows(:divide) and said.contains("let go")
+  expect not ["answer", "choose", "drag", "try"].any(advice => said.contains(advice))
+  expect not tab.is_visible("Hint: how to make room")
+}
+
+test "the page says that you're jammed exactly when you are, whatever is in hand" {
+  set_time_limit(120s)
+  whole = each(taut_games())
+  (moves, last) = (whole[..whole.size - 1], whole[whole.size - 1])
+  (before, told, tab) = (played(Tale(), moves), played(Tale(), whole), page_resumed(moves))
+  expect_true_of_jams(tab, before)
+  make_move(tab, last, before.coil.end())
+  expect_true_of_jams(tab, told)
+  for control in controls_of(tab).reversed() {
+    if control.starts_with("Pick up") { tab.click(control) } else { tab.focus(control) }
+    expect_true_of_jams(tab, told)
+  }
 }
