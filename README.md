@@ -54,7 +54,7 @@ The rules are in site/src/rules, which has no vars or views. The proofs cover ca
 
 **A move is marked as jamming exactly when it would leave the amoeba jammed.**
 - Proved: a move's forecast says that it jams exactly when the tale would go on, and every swallow, tug and answer that's then allowed would burst the amoeba. After any other move that doesn't end the tale, there's one more to make besides bursting, dividing and letting go.
-- Only tested: that the places, the answers and the prompt show it.
+- Only tested: that the places, the answers and the prompt show it, and that a jammed amoeba is told its ways out, whatever is in hand. It isn't offered the hint on making room.
 
 **Every ending can be reached.**
 - Proved: the build plays a walkthrough to each ending through the real rules.

@@ -63,9 +63,15 @@ test "a belief whose words were given away is struck out, and has no hint" {
   expect tab.is_visible("Hint for NEVER CLOSE") and not tab.is_visible("Hint for YOU ARE LIGHT")
 }
 
-test "an amoeba that any swallow or tug would burst is told to go back, and not to refold" {
+test "an amoeba that any swallow or tug would burst is told that it's jammed, and not to refold" {
   tab = page_resumed(Walkthrough { folds: "→↖→↖→↘↗↘↙→↙", answers: [:shove_through] }.moves())
-  expect tab.texts(css(".prompt")) == ["No word can move without bursting you. Go back, or let go."]
+  expect tab.texts(css(".prompt"))
+    == ["You're jammed: going on would burst you. You can still let go."]
+  expect not tab.is_visible("Hint: how to make room")
+}
+
+test "instinct says that there may be no way to make room, though some word can still move" {
+  tab = page_resumed(Walkthrough { folds: "←↗←↗←↙↖↖↙↙→↙→↙", answers: [:deny_them, :nod] }.moves())
   tab.click("Hint: how to make room")
   expect tab.has_text(css(".toast"), "there may be none")
 }

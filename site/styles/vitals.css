@@ -23,9 +23,9 @@
 .vitals .prompt {
   position: relative;
   display: flex;
+  flex-direction: column;
   grid-column: 1 / -1;
-  align-items: flex-end;
-  justify-content: center;
+  justify-content: flex-end;
   height: 1lh;
   color: var(--ink);
   font: italic 1.08rem/1.3 var(--font-serif);
@@ -35,6 +35,7 @@
 }
 
 .vitals .prompt.alarm { color: var(--alarm) }
+.vitals .jam { color: var(--jam) }
 .vitals .news { margin-top: 0.3rem; color: #e6d3a3; font-family: var(--font-serif); line-height: 1.25 }
 
 .gauge { --skin: var(--alive) }

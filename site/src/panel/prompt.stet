@@ -23,11 +23,27 @@ pub view Prompt() {
     } else {
       {next_step(game.current)}
     }
+    // A jam has a line of its own, so that no forecast can hide it.
+    <span class="jam" role="status">
+      if game.current.is_jammed() {
+        " You're jammed: going on would burst you. "
+        {ways_out(game.can_take_back, game.current.allows(:divide))}
+      }
+    </span>
   </p>
 }
 
+table ways_out(can_undo: Bool, can_divide: Bool) -> Str {
+  true  | true  => "Undo, divide or let go."
+  true  | false => "Undo, or let go."
+  false | true  => "Divide, or let go."
+  false | false => "You can still let go."
+}
+
 fn while_holding(tale: Tale, word: Word) -> Text {
-  if Direction.all.any(direction => tale.allows(:tug(word, direction))) {
+  if tale.is_jammed() {
+    "Press {sentence.spell(word)} again to put it down."
+  } else if Direction.all.any(direction => tale.allows(:tug(word, direction))) {
     "Choose where to tug {sentence.spell(word)}, or press it again to put it down."
   } else {
     "{sentence.spell(word)} is pinned. Try a word nearer the edge, or press it again to put it down."
@@ -36,16 +52,13 @@ fn while_holding(tale: Tale, word: Word) -> Text {
 
 fn next_step(tale: Tale) -> Text {
   if tale.ending is not none { return "The tale is told." }
+  if tale.is_jammed() { return "" }
   if tale.encounter() is not none {
     if not tale.can_refold() { return "Give your answer. You're too taut to refold." }
     return "Give your answer, or drag words about to change what you believe."
   }
 
   if tale.is_full() {
-    if not tale.can_refold() {
-      return "No word can move without bursting you. Go back, or let go."
-    }
-
     return "There's no safe room for the next word. Try dragging words about to make some."
   }
 
