@@ -1,7 +1,9 @@
 import test_tabs { css }
-import ../helpers { offer, open_answers, page_at_the_toll, page_fed, page_resumed, shown_membrane }
+import ../helpers {
+  card, offer, open_answers, page_at_the_toll, page_fed, page_resumed, shown_membrane,
+}
 import ../rules/helpers as tales { moth_jam }
-import ../rules/walkthroughs { moves_to }
+import ../rules/walkthroughs { Walkthrough, moves_to }
 
 with test_tabs
 
@@ -94,4 +96,17 @@ test "the keyboard can see which beliefs a gift would cost" {
   tab = page_resumed(moves_to(:telling)[..19])
   tab.focus(css(".offer .plain", showing: "Set your first words free"))
   expect tab.texts(css(".prompt")) == ["Stretch 15 of 24. Lose TO YOU, YOU WIN, WE ARE."]
+}
+
+const almsgiver = Walkthrough { folds: "→↖→↘↗↖→↘↙↙←←↘↘→↖", answers: [:shove_through, :greet_her] }
+
+const divider = Walkthrough {
+  folds: "→↙→→↖↖←←↗↗↘→↘↘↗↖↖←",
+  answers: [:crown_them, :eat_her, :eat_the_speaker],
+}
+
+test "a card names the beliefs that it would lose, with no pointer or focus on it" {
+  (opening, price) =
+    each((almsgiver, "Lose ONE CUSTOMER, WE ARE"), (divider, "Lose WIN EVERYTHING"))
+  expect page_resumed(opening.moves()).texts(css(".offer .price")) == ["{price}"]
 }
