@@ -1,8 +1,11 @@
+import random
 import test_tabs { css }
 import ../helpers {
-  card, offer, open_answers, page_at_the_toll, page_fed, page_resumed, shown_membrane,
+  card, make_move, offer, open_answers, page_at_the_toll, page_fed, page_resumed, shown_beliefs,
+  shown_membrane,
 }
-import ../rules/helpers as tales { moth_jam }
+import ../rules/helpers as tales { allowed_moves, moth_jam, played }
+import ../rules/tale { Tale }
 import ../rules/walkthroughs { Walkthrough, moves_to }
 
 with test_tabs
@@ -109,4 +112,36 @@ test "a card names the beliefs that it would lose, with no pointer or focus on i
   (opening, price) =
     each((almsgiver, "Lose ONE CUSTOMER, WE ARE"), (divider, "Lose WIN EVERYTHING"))
   expect page_resumed(opening.moves()).texts(css(".offer .price")) == ["{price}"]
+}
+
+// This gift would burst the giver, who then believes nothing.
+const martyr = Walkthrough { folds: "↖↙↘→↘←←↖↖↗↗↖↖→↘↘", answers: [:shove_through, :show_the_void] }
+
+test "as the coil is refolded, an open card names just the beliefs that pressing it loses" {
+  set_time_limit(120s)
+  (moves, label) = each(
+    (almsgiver.moves(), "Set your first words free"),
+    (martyr.moves(), "Set your first words free"),
+    (moves_to(:telling)[..26].list(), scenes.answer(:give_her_a_lamp).title),
+    (divider.moves(), "Divide in two"),
+  )
+  tab = page_resumed(moves)
+  var told = played(Tale(), moves), dice = random.new(1)
+  for _ in 0..12 {
+    (price, before) =
+      (tab.texts(card(label))[0].cut_text("Lose ").1.map(it => "{it}"), shown_beliefs(tab))
+    var lost = List<Text>()
+    if tab.is_enabled(card(label)) {
+      tab.press_in(card(label), "enter")
+      if tab.is_visible("Burst anyway") { tab.click("Burst anyway") }
+      lost = before.filter(phrase => not shown_beliefs(tab).has(phrase))
+      tab.click("Undo")
+    }
+
+    expect price == if lost.is_empty() { none } else { some(lost.join(", ")) }
+    tugs = allowed_moves(told).filter(it => it is :tug(_, _) and not told.would_burst(it))
+    tug = tugs[dice.below(tugs.size)]
+    make_move(tab, tug, told.coil.end())
+    told = played(told, [tug])
+  }
 }
