@@ -12,7 +12,7 @@ It's written in Stet, whose pages are experimental. It has only been tried in Ch
 
 - **Undo's steps belong to the tale.** There are up to a thousand, a drag is one, and they outlast a reload and reach every tab. An ending that's undone stays found. Start over clears the steps. Steps that are damaged, or that the browser has no room for, may be lost, but never cost the tale or the endings.
 - **An amoeba may jam.** It's jammed when its tale hasn't ended, and every swallow, tug and answer that's allowed would burst it. Each place or answer that would leave it so is marked, and goes ahead unasked. The mark looks just one move ahead, so an unmarked move may still lead to a dead end. A jammed amoeba is told so, and which of Undo, dividing and letting go it has.
-- **Gifts, dividing and letting go don't ask first.** While a gift or Divide in two is open, its card names the beliefs that it would lose.
+- **Gifts, dividing and letting go don't ask first.** While a gift or Divide in two is open, its card names the beliefs that it would lose. For a gift that would burst the amoeba, that's all of them.
 - **The player is told of a save that can't be read,** until the first swallow of the new tale. The browser keeps the old text, under "tale.unread".
 - **A belief of three words must touch in order.** YOU ARE LOVED needs LOVED against ARE, and against YOU won't do.
 - **A save needn't prove how it was played,** since whoever edits one fools only themselves.
@@ -33,7 +33,7 @@ The rules are in site/src/rules, which has no vars or views. The proofs cover ca
 **A belief is available exactly when its words are touching.**
 - Proved: a belief is listed exactly when the words of its phrase are inside one living amoeba, each touching the next. A forecast lists exactly the beliefs that its move would gain and lose.
 - Proved: until the tale ends, an encounter waits from when its word is swallowed until it's answered. An answer is allowed exactly when its encounter is waiting and any belief that it needs is held. Dividing is allowed exactly when HALF EVERYTHING is held.
-- Only tested: that words which touch are drawn touching, and that the page shows those beliefs, answers and forecasts, and the news of the last move. The proofs take the tables of encounters and answers as given.
+- Only tested: that words which touch are drawn touching, and that the page shows those beliefs, answers and forecasts, each card's price, and the news of the last move. The proofs take the tables of encounters and answers as given.
 
 **Swallowed words keep their order, and none disappears unaccounted for.**
 - Proved: the coil is an unbroken run of the sentence, in which each word touches the next and no two share a place. The ledger lists every word at just one place, in order. A word leaves the sign only by being swallowed in its turn, leaves the amoeba only as a gift or at an ending, and then stays put.

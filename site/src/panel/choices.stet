@@ -35,6 +35,10 @@ fn describe(outcome: Outcome) -> Text {
   }
 }
 
+fn has_price(move: Move) -> Bool {
+  move == :divide or (move is :choose(choice) and choice.outcome is :trade(_, _, _))
+}
+
 pub view Offer(move: Move, label: Str, needs: Belief?, effect: Str) {
   live foreseen = forecast.of(game.current, move)
   live bursts = @foreseen?.bursts() == true
@@ -62,6 +66,9 @@ pub view Offer(move: Move, label: Str, needs: Belief?, effect: Str) {
         {effect} if @bursts { ". This would burst you" }
         if @jams { ". This would jam you" }
       </small>
+      if has_price(move) and @foreseen is some(foreseen) and not foreseen.lost.is_empty() {
+        <span class="price">" Lose {forecast.phrases(foreseen.lost)}"</span>
+      }
     </button>
     <hand.Presence control={:offer(move)}/>
     if needs is some(needed)
