@@ -1,6 +1,6 @@
 import json
 import random
-import test_tabs { css, open_tab }
+import test_tabs { css, open_tab, wait }
 import ./helpers {
   make_move, offer, page_after, page_at_the_toll, page_fed, page_resumed, shown_beliefs,
   shown_membrane,
@@ -182,6 +182,29 @@ test "in a browser that's nearly full, the steps make way for the tale and its e
   tab.reload()
   expect tab.texts(css(".finale .book")) == ["An ending · The Schism"]
   expect tab.is_visible("1 of 9 endings found") and tab.is_disabled("Undo")
+}
+
+const apology = "Your saved tale couldn't be read, so a new one has begun."
+
+test "an unreadable save is owned up to until the first swallow, and costs no ending" {
+  tab = open_tab("/")
+  expect not tab.is_visible(apology)
+  tab.click("Swallow YOU")
+  tab.click(offer("Let go, with dignity"))
+  tab.store(:local, "tale", "rain")
+  for _ in 0..2 {
+    tab.reload()
+    wait(1m)
+    expect tab.is_visible(apology) and tab.is_disabled("Undo")
+  }
+
+  tab.click("Swallow YOU")
+  expect not tab.is_visible(apology) and tab.stored(:local, "tale.unread") == "rain"
+  tab.reload()
+  tab.click("Undo")
+  expect not tab.is_visible(apology) and tab.is_disabled("Undo")
+  tab.click("Endings")
+  expect tab.texts(css(".found dt")) == ["The Setting Down"]
 }
 
 test "a saved tale that breaks the rules isn't believed" {
