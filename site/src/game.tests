@@ -2,8 +2,8 @@ import json
 import random
 import test_tabs { css, open_tab, wait }
 import ./helpers {
-  make_move, offer, page_after, page_at_the_toll, page_fed, page_resumed, shown_beliefs,
-  shown_membrane,
+  controls_of, make_move, offer, page_after, page_at_the_toll, page_fed, page_resumed,
+  shown_beliefs, shown_membrane,
 }
 import ./rules/helpers as tales { allowed_moves, early_jam, fed, played }
 import ./rules/walkthroughs { moves_to }
@@ -207,6 +207,20 @@ test "an unreadable save is owned up to until the first swallow, and costs no en
   expect tab.texts(css(".found dt")) == ["The Setting Down"]
 }
 
+test "every tab says so when a save is cut short, and stops at a swallow, even an unsaved one" {
+  saved = json.encode(each(Tale(), fed([:right])))
+  kept = saved[..saved.size * each(0..=3) / 3]
+  (open, is_full) = (page_resumed(moves_to(:ring)[..each(0, 3)]), each(false, true))
+  open.store(:local, "tale", kept)
+  later = open_tab("/")
+  for tab in [open, later] { expect tab.is_visible(apology) == (kept != saved) }
+
+  open.set_storage_full(is_full)
+  open.click(controls_of(open).first_where(it => it.starts_with("Swallow")) else panic("no place"))
+  open.click("Undo")
+  expect not open.is_visible(apology) and later.is_visible(apology) == (kept != saved and is_full)
+}
+
 test "a saved tale that breaks the rules isn't believed" {
   (from, to) = each(
     (`"column":2`, `"column":5`),
@@ -219,7 +233,7 @@ test "a saved tale that breaks the rules isn't believed" {
 
   tab.store(:local, "tale", saved.replace(from, to))
   tab.reload()
-  expect tab.is_visible("Swallow YOU")
+  expect tab.is_visible("Swallow YOU") and tab.is_visible(apology)
 }
 
 test "a saved tale that no play could reach isn't believed" {
@@ -235,7 +249,7 @@ test "a saved tale that no play could reach isn't believed" {
 
   tab.store(:local, "tale", saved.replace(from, to))
   tab.reload()
-  expect tab.is_visible("Swallow YOU")
+  expect tab.is_visible("Swallow YOU") and tab.is_visible(apology)
 }
 
 test "a saved coil may have wandered far, but not to where its next step would overflow" {
@@ -247,7 +261,7 @@ test "a saved coil may have wandered far, but not to where its next step would o
   tab = open_tab("/")
   tab.store(:local, "tale", `{"coil":{"first":0,"cells":[CELL]}}`.replace("CELL", cell))
   tab.reload()
-  expect tab.is_visible(control)
+  expect tab.is_visible(control) and tab.is_visible(apology) == (control == "Swallow YOU")
 }
 
 test "an ending that was saved three times counts once" {
