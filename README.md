@@ -69,7 +69,7 @@ The rules are in site/src/rules, which has no vars or views. The proofs cover ca
 - Proved of every move, and checked at run time whenever a save is read: the coil is whole, and the encounters were answered in turn, with no word that had been given away. The membrane and the gifts are just what those answers gave, and any ending was earned.
 - A save that fails is replaced by a new tale, as is one that's over a billion cells from the start. So changing what an answer costs would refuse honest saves, and `stet check` stops that until they're dealt with.
 - Proved: an ending counts once, however often it's in the saved list.
-- Only tested: that an honest save is accepted, and that an unknown name in the list of endings is dropped without costing the others.
+- Only tested: that an honest save is accepted, that the player is told of one that isn't, and that an unknown name in the list of endings is dropped without costing the others.
 - Not checked: a save has no list of moves, so it can't show that its folds were reached safely, or that an earlier answer's words were touching at the time. The list of endings found is taken on trust.
 
 All that's drawn is only tested, as are dragging, keys, hints, saving, two open tabs, and keeping the coil, its beliefs and its membrane on a phone's screen.

@@ -21,6 +21,9 @@ live steps_watch = storage.watch(steps_key, on.outside_change: follow_other_step
 // This is kept apart from the slot, so that the tale goes on in a browser that won't save it.
 var playing = resumed()
 
+// This lasts until the first swallow here, saved or not, or until another tab saves a tale.
+pub var was_unreadable = @saved_tale.is_unreadable
+
 pub live current = @playing.tale
 pub live news = @playing.news
 pub live beliefs = ledger.beliefs(@current)
@@ -59,6 +62,7 @@ fn agrees_to_burst(next: Tale) -> Bool {
 // amoeba.
 pub fn advance(move: Move, is_same_step: Bool = false) {
   @playing.play(move, is_same_step)
+  @was_unreadable = false
   save()
 }
 
@@ -110,7 +114,10 @@ fn saved_steps() -> Steps? {
 
 fn resumed() -> Session { Session(@saved_tale.value, saved_steps() else []) }
 
-fn follow_other_tab() { @playing = resumed() }
+fn follow_other_tab() {
+  @playing = resumed()
+  @was_unreadable = false
+}
 
 // Another tab's steps may come after its tale, or change while the tale stays the same.
 fn follow_other_steps() {

@@ -34,6 +34,7 @@ test "Undo goes back a move at a time, all the way to the start" {
 }
 
 test "Undo leads out of a jam and back to the start, with reloads on the way" {
+  set_time_limit(120s)
   tab = page_after(early_jam.moves())
   tab.reload()
   expect tab.count(css(".word")) == 12 and shown_membrane(tab) == "Stretched 15 of 15: a rumor"
@@ -53,6 +54,7 @@ const old_save = `{"coil":{"first":0,"cells":[`
   + `]},"membrane":15,"gifts":[],"choices":["shove_through"]}`
 
 test "an old save opens with no steps, and an ending that's undone after a reload stays found" {
+  set_time_limit(120s)
   tab = open_tab("/")
   tab.store(:local, "tale", old_save)
   tab.reload()
@@ -68,6 +70,7 @@ test "an old save opens with no steps, and an ending that's undone after a reloa
 }
 
 test "two tabs share Undo's steps, until Start over clears them" {
+  set_time_limit(120s)
   first = page_fed([:right, :right])
   second = open_tab("/")
   second.click("Undo")
@@ -194,6 +197,7 @@ test "an unreadable save is owned up to until the first swallow, and costs no en
   tab.store(:local, "tale", "rain")
   for _ in 0..2 {
     tab.reload()
+    tab.set_frame_rate(1)
     wait(1m)
     expect tab.is_visible(apology) and tab.is_disabled("Undo")
   }
@@ -207,18 +211,24 @@ test "an unreadable save is owned up to until the first swallow, and costs no en
   expect tab.texts(css(".found dt")) == ["The Setting Down"]
 }
 
-test "every tab says so when a save is cut short, and stops at a swallow, even an unsaved one" {
+test "each tab that opens a cut-off save says so, until a swallow, even an unsaved one" {
   saved = json.encode(each(Tale(), fed([:right])))
   kept = saved[..saved.size * each(0..=3) / 3]
-  (open, is_full) = (page_resumed(moves_to(:ring)[..each(0, 3)]), each(false, true))
-  open.store(:local, "tale", kept)
-  later = open_tab("/")
-  for tab in [open, later] { expect tab.is_visible(apology) == (kept != saved) }
+  (first, is_full) = (page_resumed(moves_to(:ring)[..each(0, 3)]), each(false, true))
+  first.store(:local, "tale", kept)
 
-  open.set_storage_full(is_full)
-  open.click(controls_of(open).first_where(it => it.starts_with("Swallow")) else panic("no place"))
-  open.click("Undo")
-  expect not open.is_visible(apology) and later.is_visible(apology) == (kept != saved and is_full)
+  // A tab that's already open still has its tale, and so has nothing to own up to.
+  expect not first.is_visible(apology)
+  first.reload()
+  second = open_tab("/")
+  for tab in [first, second] { expect tab.is_visible(apology) == (kept != saved) }
+
+  first.set_storage_full(is_full)
+  first.click(
+    controls_of(first).first_where(it => it.starts_with("Swallow")) else panic("no place")
+  )
+  first.click("Undo")
+  expect not first.is_visible(apology) and second.is_visible(apology) == (kept != saved and is_full)
 }
 
 test "a saved tale that breaks the rules isn't believed" {

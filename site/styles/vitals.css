@@ -37,6 +37,7 @@
 .vitals .prompt.alarm { color: var(--alarm) }
 .vitals .jam { color: var(--jam) }
 .vitals .news { margin-top: 0.3rem; color: #e6d3a3; font-family: var(--font-serif); line-height: 1.25 }
+.news strong { font-size: 0.95rem }
 
 .gauge { --skin: var(--alive) }
 .gauge.taut { --skin: var(--alarm) }

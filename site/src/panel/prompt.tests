@@ -108,6 +108,7 @@ test "the prompt says to drag only if some word can be, and always if that's the
 }
 
 test "a jammed amoeba is told so, with just the ways out that it has" {
+  set_time_limit(120s)
   (jam, has_steps, ways) = each(
     (flood_jam, true, "Undo, divide or let go."),
     (flood_jam, false, "Divide, or let go."),

@@ -22,6 +22,9 @@ pub view Vitals() {
       </ul>
       <p class="news" role="status">
         if game.news is some(news) and game.current.ending is none { {report(news)} }
+        if game.was_unreadable {
+          <strong>"Your saved tale couldn't be read, so a new one has begun."</strong>
+        }
       </p>
     </div>
   </section>
