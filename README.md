@@ -16,6 +16,21 @@ It's written in Stet, whose pages are experimental. It has only been tried in Ch
 - **The player is told of a save that can't be read,** until the first swallow of the new tale. The browser keeps the old text, under "tale.unread".
 - **A belief of three words must touch in order.** YOU ARE LOVED needs LOVED against ARE, and against YOU won't do.
 - **A save needn't prove how it was played,** since whoever edits one fools only themselves.
+- **The rotifers and the moth each have a regard for the amoeba,** which is the sum of this tale's answers to them. At 2 or more they're a friend, at −2 or less a foe, and otherwise a stranger. It's shown from each one's first encounter, and a card shows any change and any new standing.
+
+  | Change | The rotifers | The moth |
+  |-|-|-|
+  | +3 | Set your first words free | Give her your oldest word |
+  | +2 | Propose their health; Tell them that they are enough | Ask whether you will die; Show her the void within; Tell her that she is loved; Tell her the whole truth |
+  | +1 | Tell them that they win | Tell her that you both exist; Show her your own reading |
+  | −1 | Explain that they don’t exist | |
+  | −3 | Eat the Speaker | Claim her as part of the prize |
+
+- **Friends open answers, and foes close them.** At the flood, "Let the rotifers moor you" and "Shelter under her wings" each need that friend and no belief, and cost 1 membrane. As foes, the rotifers close "Link arms with the gutter", and the moth "Wait to be rescued". "Stay with your friends" needs both friends and LOVED AGAIN, and leads to The Regulars. A card that's closed by someone's standing says so, and has no Hint.
+- **An omen names the friends who'd help,** and doesn't urge a belief whose answer can no longer open.
+- **The telling remembers.** The Parliament and The Moth Despairs open by recalling the earlier answer. An ending has a passage on each creature that was answered, by its standing, and never contradicts the life.
+- **Saves from before there was regard still open,** with the regard that their answers earned, even if a foe would now refuse one of them. Once undone, that answer is closed.
+- **The flood is drawn as a black wave,** with a paper cup at its head. On a phone, the answers are one tap away at most, with the coil still showing. After dividing, the page says which half holds each belief.
 
 ## How to play
 
