@@ -22,6 +22,10 @@
   font-size: clamp(100%, min(1.1vw, 1.9vh), 150%);
 }
 
+[data-standing] { --regard: var(--ink) }
+[data-standing=friend] { --regard: #ffb3d9 }
+[data-standing=foe] { --regard: #ff9a4d }
+
 body { background: var(--night) }
 
 .epic {
@@ -80,8 +84,10 @@ dialog h2 { font: 400 1.5rem/1.2 var(--font-serif) }
   .masthead { padding: 0 0.2rem 0 0.9rem }
   .masthead h1 { font-size: 0.98rem }
   .story { padding: 0.8rem 0.9rem }
-  .vitals { grid-template: auto auto 1fr / minmax(0, 1fr); gap: 0.25rem }
-  .vitals .prompt { height: 2lh }
+  .vitals { grid-template: auto auto auto 1fr / minmax(0, 1fr) }
+  .vitals .prompt { height: 2lh; margin-bottom: 0.25rem }
+  .standings { margin: 0.15rem 0 }
+  .beliefs { grid-area: auto }
   .gauge, .beliefs { display: flex; flex-wrap: wrap; align-items: center; align-content: start; gap: 0.15rem 0.25rem }
   .vitals h2 { margin: 0 0.2rem 0 0 }
   .ticks { order: 1; width: 100%; height: 0.4rem; margin: 0 }
@@ -94,6 +100,7 @@ dialog h2 { font: 400 1.5rem/1.2 var(--font-serif) }
   .vitals .prompt { font-size: 0.9rem; line-height: 1.15 }
   .vitals h2 { font-size: 0.6rem }
   .vitals p { font-size: 0.75rem; line-height: 1.25 }
+  .standings li { font-size: 0.7rem; line-height: 1.2 }
   .vitals .belief { padding: 0 0.25rem; font-size: 0.6rem; line-height: 1.35; letter-spacing: 0 }
   .vitals .news { font-size: 0.7rem; line-height: 1.15 }
   .spot text { font-size: 23px }

@@ -94,7 +94,7 @@ test "the coil, the beliefs and the membrane stay on a phone's screen as the sto
   expect tab.count(css(".word")) == 30 and not tab.overflows_horizontally(css("html"))
 
   story_top = tab.bounding_box(css("#story")).y
-  for part in tab.bounding_boxes(css(".word, .membrane, .gauge p, .beliefs li")) {
+  for part in tab.bounding_boxes(css(".word, .membrane, .gauge p, .standings li, .beliefs li")) {
     expect part.x >= 0.0 and part.x + part.width <= 375.0
     expect part.y >= 0.0 and part.y + part.height <= story_top
   }
@@ -132,7 +132,9 @@ test "in any window, the picture and the story have room, and no forecast moves 
     tab.focus("Undo")
     (picture, story) = (tab.bounding_box(css(".stage")), tab.bounding_box(css("#story")))
     expect picture.height >= 0.35 * F64(height) and story.y <= F64(height - 100)
-    for part in tab.bounding_boxes(css(".stage, .gauge p, .ticks, .beliefs li, .news, #story")) {
+    for part in tab.bounding_boxes(
+      css(".stage, .gauge p, .ticks, .standings, .beliefs li, .news, #story")
+    ) {
       expect part.x >= 0.0 and part.x + part.width <= F64(width)
       expect part.y >= 0.0 and part.y + part.height <= F64(height)
     }

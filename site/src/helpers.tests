@@ -27,6 +27,8 @@ pub fn shown_beliefs(tab: BrowserTab) -> List<Text> { tab.texts(css(".beliefs li
 
 pub fn shown_membrane(tab: BrowserTab) -> Text { tab.texts(css(".gauge p")).join("") }
 
+pub fn shown_standings(tab: BrowserTab) -> List<Text> { tab.texts(css(".standings li")) }
+
 // Where a word is drawn, in the picture's units.
 pub fn drawn_at(tab: BrowserTab, spelling: Str) -> Pose {
   pose_of(tab, css("[data-word={spelling}]"))

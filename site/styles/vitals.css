@@ -1,7 +1,7 @@
 .vitals {
   display: grid;
-  grid-template: auto 1fr / 13.5rem minmax(0, 1fr);
-  gap: 0.5rem 1.8rem;
+  grid-template: auto auto 1fr / 13.5rem minmax(0, 1fr);
+  gap: 0 1.8rem;
 
   /* There's room to spare, so that the picture seldom shifts as beliefs come and go. */
   min-height: 9rem;
@@ -27,6 +27,7 @@
   grid-column: 1 / -1;
   justify-content: flex-end;
   height: 1lh;
+  margin-bottom: 0.5rem;
   color: var(--ink);
   font: italic 1.08rem/1.3 var(--font-serif);
   text-align: center;
@@ -56,6 +57,11 @@
 
 .ticks .used { height: 2px }
 
+.standings { display: flex; flex-wrap: wrap; align-content: start; gap: 0 0.7rem; margin: 0; padding: 0; list-style: none }
+.standings li { margin: 0; color: var(--faint); font-size: 0.8rem; line-height: 1.3 }
+.standings b { color: var(--regard); font-weight: 600 }
+
+.beliefs { grid-area: 2 / 2 / span 2 }
 .beliefs ul { display: flex; flex-wrap: wrap; gap: 0.3rem; margin: 0; padding: 0; list-style: none }
 
 .belief {

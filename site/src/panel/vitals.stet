@@ -2,11 +2,13 @@
 import ../game
 import ../rules/forecast { Forecast }
 import ./prompt { Prompt }
+import ./standings { Standings }
 
 pub view Vitals() {
   <section class="vitals" aria-label="Vital signs">
     <Prompt/>
     <Gauge/>
+    <Standings/>
     <div class="beliefs">
       <h2>"Beliefs"</h2>
       if game.beliefs.is_empty() {

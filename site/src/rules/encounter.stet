@@ -5,54 +5,55 @@ import ./ending { Ending }
 import ./sentence
 
 // Each one bars the way once the amoeba has swallowed `after` words.
-pub table Encounter | after: Int {
-  toll              | 8
-  prophecy          | 13
-  parliament        | 17
-  despair           | 23
-  flood             | 27
-  corner            | 30
+pub table Encounter | after: Int | creature: Creature? {
+  toll              | 8          | :rotifers
+  prophecy          | 13         | :moth
+  parliament        | 17         | :rotifers
+  despair           | 23         | :moth
+  flood             | 27         | none
+  corner            | 30         | none
 }
 
-pub type Keeper = rotifers | moth
-pub Keeper is Json
+pub type Creature = rotifers | moth
+pub Creature is Json
 
 pub type Outcome =
   | thicken(Int)
   | thin(Int)
-  | trade(keeper: Keeper, words: Size, membrane: Int)
+  | trade(keeper: Creature, words: Size, membrane: Int)
   | end(Ending)
 
-pub table Choice  | encounter: Encounter | needs: Belief?     | outcome: Outcome {
-  crown_them      | :toll                | :you_win           | :thicken(4)
-  toast_them      | :toll                | :to_you            | :thicken(3)
-  see_the_manager | :toll                | :the_customer      | :thicken(3)
-  deny_them       | :toll                | :one_customer      | :thicken(2)
-  shove_through   | :toll                | none               | :thicken(1)
-  greet_her       | :prophecy            | :we_are            | :thicken(4)
-  ask_about_death | :prophecy            | :one_less          | :thicken(3)
-  show_the_void   | :prophecy            | :the_nothing       | :thicken(3)
-  eat_her         | :prophecy            | :win_everything    | :thin(2)
-  nod             | :prophecy            | none               | :thicken(1)
-  give_alms       | :parliament          | :free_everything   | :trade(keeper: :rotifers, words: 4, membrane: 3)
-  console_them    | :parliament          | :you_are_enough    | :thicken(3)
-  eat_the_speaker | :parliament          | :never_enough      | :thicken(2)
-  abstain         | :parliament          | none               | :thicken(1)
-  lie_to_her      | :despair             | :light_never_fails | :thicken(4)
-  love_her        | :despair             | :you_are_loved     | :thicken(4)
-  level_with_her  | :despair             | :everything_fails  | :thicken(3)
-  give_her_a_lamp | :despair             | :free_light        | :trade(keeper: :moth, words: 1, membrane: 3)
-  tiptoe          | :despair             | none               | :thicken(1)
-  open_every_pore | :flood               | :never_close       | :thicken(2)
-  float           | :flood               | :you_are_light     | :thicken(1)
-  link_up         | :flood               | :we_win            | :thin(1)
-  look_up         | :flood               | :loved_forever     | :end(:moon)
-  ride_it         | :flood               | :free_forever      | :end(:sea)
-  brace           | :flood               | none               | :thin(4)
-  begin_again     | :corner              | :you_again         | :end(:ring)
-  move_in         | :corner              | :light_again       | :end(:lamp)
-  gather_them     | :corner              | :come_close        | :end(:telling)
-  stop            | :corner              | none               | :end(:full_stop)
+// `regard` is how much an answer changes the regard of the creature who gets it.
+pub table Choice  | encounter: Encounter | needs: Belief?     | regard: Int | outcome: Outcome {
+  crown_them      | :toll                | :you_win           | 1           | :thicken(4)
+  toast_them      | :toll                | :to_you            | 2           | :thicken(3)
+  see_the_manager | :toll                | :the_customer      | 0           | :thicken(3)
+  deny_them       | :toll                | :one_customer      | -1          | :thicken(2)
+  shove_through   | :toll                | none               | 0           | :thicken(1)
+  greet_her       | :prophecy            | :we_are            | 1           | :thicken(4)
+  ask_about_death | :prophecy            | :one_less          | 2           | :thicken(3)
+  show_the_void   | :prophecy            | :the_nothing       | 2           | :thicken(3)
+  eat_her         | :prophecy            | :win_everything    | -3          | :thin(2)
+  nod             | :prophecy            | none               | 0           | :thicken(1)
+  give_alms       | :parliament          | :free_everything   | 3           | :trade(keeper: :rotifers, words: 4, membrane: 3)
+  console_them    | :parliament          | :you_are_enough    | 2           | :thicken(3)
+  eat_the_speaker | :parliament          | :never_enough      | -3          | :thicken(2)
+  abstain         | :parliament          | none               | 0           | :thicken(1)
+  lie_to_her      | :despair             | :light_never_fails | 1           | :thicken(4)
+  love_her        | :despair             | :you_are_loved     | 2           | :thicken(4)
+  level_with_her  | :despair             | :everything_fails  | 2           | :thicken(3)
+  give_her_a_lamp | :despair             | :free_light        | 3           | :trade(keeper: :moth, words: 1, membrane: 3)
+  tiptoe          | :despair             | none               | 0           | :thicken(1)
+  open_every_pore | :flood               | :never_close       | 0           | :thicken(2)
+  float           | :flood               | :you_are_light     | 0           | :thicken(1)
+  link_up         | :flood               | :we_win            | 0           | :thin(1)
+  look_up         | :flood               | :loved_forever     | 0           | :end(:moon)
+  ride_it         | :flood               | :free_forever      | 0           | :end(:sea)
+  brace           | :flood               | none               | 0           | :thin(4)
+  begin_again     | :corner              | :you_again         | 0           | :end(:ring)
+  move_in         | :corner              | :light_again       | 0           | :end(:lamp)
+  gather_them     | :corner              | :come_close        | 0           | :end(:telling)
+  stop            | :corner              | none               | 0           | :end(:full_stop)
 }
 
 pub Choice is Json

@@ -21,6 +21,9 @@ pub const golden_jam = Walkthrough { folds: "←↖↙↖↖↗↘↗↘↘↗�
 // Here it's the last answer that jams the amoeba.
 pub const moth_jam = Walkthrough { folds: "↙→→↘↙↖↙↘←↖↗←", answers: [:shove_through, :eat_her] }
 
+// The rotifers wait, and the amoeba holds YOU WIN and TO YOU.
+pub const first_meeting = Walkthrough { folds: "→↖↖↙↙↘→" }
+
 // YOU, and then a word in each of these directions that has room for one.
 pub fn coiled(directions: [Direction]) -> Coil {
   var laid = Coil().swallowing(:right) else panic("an empty coil has room")

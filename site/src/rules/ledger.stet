@@ -1,7 +1,7 @@
 // Accounts for every word of the sentence, and says who is left to believe it.
 import ./belief { Belief }
 import ./coil { Coil }
-import ./encounter { Keeper }
+import ./encounter { Creature }
 import ./sentence { Word }
 import ./tale { Move, Tale }
 
@@ -75,7 +75,7 @@ pub fn place_of(tale: Tale, word: Word) -> Place {
   }
 }
 
-table place_with(keeper: Keeper) -> Place {
+table place_with(keeper: Creature) -> Place {
   :rotifers => :rotifers
   :moth     => :moth
 }

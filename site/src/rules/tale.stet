@@ -3,8 +3,9 @@ import json { Json }
 import ./belief { Belief }
 import ./cell { Direction }
 import ./coil { Coil }
-import ./encounter { Choice, Encounter, Keeper }
+import ./encounter { Choice, Encounter, Creature }
 import ./ending { Ending }
+import ./regard { Standing }
 import ./sentence { Word }
 
 const newborn_membrane = 14
@@ -24,7 +25,7 @@ pub type Move =
 pub type Tale {
   pub readonly coil: Coil = Coil(),
   pub readonly membrane: Int = newborn_membrane,
-  pub readonly gifts: List<Keeper> = [],
+  pub readonly gifts: List<Creature> = [],
   pub readonly choices: List<Choice> = [],
   pub readonly ending: Ending? = none,
 }
@@ -64,7 +65,7 @@ spec fn membrane_from(choice: Choice) -> Int {
   }
 }
 
-spec fn gifts_from(choice: Choice) -> List<Keeper> {
+spec fn gifts_from(choice: Choice) -> List<Creature> {
   if choice.outcome is :trade(keeper, words, _) { List.filled(words, keeper) } else { [] }
 }
 
@@ -97,6 +98,15 @@ pub fn Tale.new() -> Tale {
 }
 
 pub fn Tale.slack(self) -> Int { @membrane - @coil.stretch() }
+
+pub fn Tale.regard(self, creature: Creature) -> Int { regard.after(@choices, creature) }
+
+pub fn Tale.standing(self, creature: Creature) -> Standing { regard.standing_at(@regard(creature)) }
+
+// A creature is met as soon as its first encounter begins, answered or not.
+pub fn Tale.has_met(self, creature: Creature) -> Bool {
+  Encounter.all.any(meeting => meeting.creature == creature and meeting.after <= @coil.end())
+}
 
 pub fn Tale.next_encounter(self) -> Encounter? {
   if @ending is none { Encounter.all.get(@choices.size) } else { none }
@@ -166,6 +176,19 @@ pub fn Tale.after(self, move: Move) -> Tale? {
     :let_go if @coil.end() > 0 => Tale { ..self, ending: :let_go }
     :divide if belief_in_division.is_held_by(@coil) => Tale { ..self, ending: :divided }
     else => none
+  }
+}
+
+// No swallow, tug or way out changes a regard, and an answer changes just its own creature's.
+pub proof fn only_answers_change_regard(tale: Tale, move: Move, creature: Creature) {
+  claim Tale().regard(creature) == 0
+  claim if tale.after(move) is some(next) {
+    next.regard(creature) - tale.regard(creature)
+      == if move is :choose(choice) and choice.encounter.creature == creature {
+        choice.regard
+      } else {
+        0
+      }
   }
 }
 

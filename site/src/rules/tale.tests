@@ -46,7 +46,14 @@ test "every belief opens something" {
 }
 
 // A tale as it's saved, but with none of its claims, so that a test can tamper with it.
-data Save { coil: Coil, membrane: Int, gifts: List<Keeper>, choices: List<Choice>, ending: Ending? }
+data Save {
+  coil: Coil,
+  membrane: Int,
+  gifts: List<Creature>,
+  choices: List<Choice>,
+  ending: Ending?,
+}
+
 Save is Json
 
 fn save_of(tale: Tale) -> Save { json.decode<Save>(json.encode(tale)) }
