@@ -63,6 +63,9 @@
 .offer small { margin-top: auto; color: var(--faint); font: 0.75rem var(--font-sans) }
 .offer.bursts small { color: var(--alarm) }
 .offer.jams small { color: var(--jam) }
+.offer .impression { font: 0.75rem var(--font-sans) }
+.offer .impression b { color: var(--regard); font-weight: 600 }
+.offer > .plain:disabled .impression b { color: inherit }
 .offer .price { color: #e6d3a3; font: 0.75rem var(--font-sans) }
 .offer .belief { padding-block: 0; font-size: 0.65rem }
 .offer .hint { position: absolute; right: 0; bottom: 0; padding: 0.4rem 0.6rem; font: 0.75rem var(--font-sans) }

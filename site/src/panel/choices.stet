@@ -8,6 +8,7 @@ import ../rules/instinct { Wish }
 import ../rules/sentence
 import ../rules/tale { Move }
 import ../story/scenes
+import ./standings { Impression }
 
 pub view Scene(meeting: Encounter) {
   <section class="scene">
@@ -62,6 +63,11 @@ pub view Offer(move: Move, label: Str, needs: Belief?, effect: Str) {
     >
       <strong>{label}</strong>
       if needs is some(needed) { <Needed needed={needed}/> }
+      if move is :choose(choice)
+          and choice.regard != 0
+          and choice.encounter.creature is some(creature) {
+        <Impression creature={creature} change={choice.regard}/>
+      }
       <small>
         {effect} if @bursts { ". This would burst you" }
         if @jams { ". This would jam you" }

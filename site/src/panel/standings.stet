@@ -1,18 +1,34 @@
 // How the amoeba stands with each creature that it has met.
 import ../game
 import ../rules/encounter { Creature }
+import ../rules/regard
 import ../story/creatures
 
 pub view Standings() {
   <ul class="standings" aria-label="Regard" aria-live="polite">
     for creature in Creature.all.filter(it => game.current.has_met(it)) {
-      (standing, regard) = (game.current.standing(creature), game.current.regard(creature))
+      (standing, amount) = (game.current.standing(creature), game.current.regard(creature))
       <li data-standing={standing.name} aria-atomic="true">
         "{creatures.title(creature)}: "
-        <b>
-          "{creatures.noun(creature, standing)} at {if regard < 0 { "−" } else { "" }}{regard.abs()}"
-        </b>
+        <b>"{creatures.noun(creature, standing)} at {numeral(amount)}"</b>
       </li>
     }
   </ul>
+}
+
+// What an answer would do to a creature's regard.
+pub view Impression(creature: Creature, change: Int) {
+  live next = regard.standing_at(game.current.regard(creature) + change)
+
+  <span class="impression" data-standing={@next.name}>
+    " {creatures.title(creature)} {if change > 0 { "+" } else { "" }}{numeral(change)}"
+    if @next != game.current.standing(creature) {
+      ", " <b>"makes {creatures.pronoun(creature)} {creatures.noun(creature, @next)}"</b>
+    }
+    " "
+  </span>
+}
+
+fn numeral(amount: Int) -> Text {
+  if amount < 0 { "−{-amount}" } else { "{amount}" }
 }

@@ -1,4 +1,4 @@
-import test_tabs { css, open_tab }
+import test_tabs { BrowserTab, css, open_tab }
 import ../helpers { make_move, offer, page_resumed, shown_membrane, shown_standings }
 import ../rules/helpers as tales { first_meeting }
 import ../rules/walkthroughs { moves_to }
@@ -46,4 +46,38 @@ test "a new amoeba has met nobody, and inherits no regard" {
 
   for i, move in first_meeting.moves() { make_move(tab, move, i) }
   expect shown_standings(tab) == ["Rotifers: strangers at 0"]
+}
+
+// What each answer's card says of regard, in the cards' order.
+fn impressions(tab: BrowserTab) -> List<Text> {
+  List.filled_by(
+    tab.count(css(".answers .offer")),
+    i => tab.texts(css(".answers .offer:nth-child({i + 1}) .impression")).join(""),
+  )
+}
+
+test "each card, open or closed, shows its change to a stranger's regard and any new standing" {
+  expect impressions(page_resumed(first_meeting.moves()))
+    == ["Rotifers +1", "Rotifers +2, makes them friends", "", "Rotifers −1", ""]
+  expect impressions(page_resumed(moves_to(:divided)[..14])) == [
+    "Moth +1",
+    "Moth +2, makes her a friend",
+    "Moth +2, makes her a friend",
+    "Moth −3, makes her a foe",
+    "",
+  ]
+}
+
+test "a card's new standing counts the earlier answer, and is left out if it's the same" {
+  // The rotifers are at 1 and then at 2, and the moth is at 2.
+  expect impressions(page_resumed(moves_to(:divided)[..19])) == [
+    "Rotifers +3, makes them friends",
+    "Rotifers +2, makes them friends",
+    "Rotifers −3, makes them foes",
+    "",
+  ]
+  expect impressions(page_resumed(moves_to(:telling)[..19]))
+    == ["Rotifers +3", "Rotifers +2", "Rotifers −3, makes them strangers", ""]
+  expect impressions(page_resumed(moves_to(:lamp)[..26]))
+    == ["Moth +1", "Moth +2", "Moth +2", "Moth +3", ""]
 }

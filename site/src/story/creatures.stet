@@ -15,3 +15,8 @@ pub table noun(creature: Creature, standing: Standing) -> Str {
   :moth     | :stranger => "a stranger"
   :moth     | :foe      => "a foe"
 }
+
+pub table pronoun(creature: Creature) -> Str {
+  :rotifers => "them"
+  :moth     => "her"
+}
