@@ -2,10 +2,10 @@ import json
 import random
 import test_tabs { css, open_tab, wait }
 import ./helpers {
-  controls_of, make_move, offer, page_after, page_at_the_toll, page_fed, page_resumed,
-  shown_beliefs, shown_membrane,
+  card, controls_of, make_move, offer, page_after, page_at_the_toll, page_fed, page_resumed,
+  shown_beliefs, shown_membrane, shown_standings,
 }
-import ./rules/helpers as tales { allowed_moves, early_jam, fed, played }
+import ./rules/helpers as tales { allowed_moves, early_jam, fed, moth_biter, played, speaker_eater }
 import ./rules/walkthroughs { moves_to }
 
 with test_tabs
@@ -209,6 +209,51 @@ test "an unreadable save is owned up to until the first swallow, and costs no en
   expect not tab.is_visible(apology) and tab.is_disabled("Undo")
   tab.click("Endings")
   expect tab.texts(css(".found dt")) == ["The Setting Down"]
+}
+
+// This is how the page saved `speaker_eater` once it had linked arms, before foes could refuse.
+const old_linked_save = `{"coil":{"first":0,"cells":[`
+  + `{"column":0,"row":0},{"column":1,"row":0},{"column":2,"row":0},{"column":2,"row":1},`
+  + `{"column":1,"row":1},{"column":0,"row":2},{"column":0,"row":1},{"column":-1,"row":1},`
+  + `{"column":-1,"row":0},{"column":-2,"row":1},{"column":-3,"row":2},{"column":-3,"row":3},`
+  + `{"column":-2,"row":2},{"column":-2,"row":3},{"column":-1,"row":2},{"column":-1,"row":3},`
+  + `{"column":0,"row":3},{"column":1,"row":2},{"column":1,"row":3},{"column":2,"row":3},`
+  + `{"column":2,"row":2},{"column":3,"row":1},{"column":3,"row":0},{"column":3,"row":-1},`
+  + `{"column":2,"row":-1},{"column":1,"row":-1},{"column":0,"row":-1}`
+  + `]},"membrane":21,"gifts":[],`
+  + `"choices":["crown_them","nod","eat_the_speaker","tiptoe","link_up"]}`
+
+test "an old save that linked arms with foes opens with its steps, and can't do it again" {
+  set_time_limit(120s)
+  moves = speaker_eater.moves()
+  steps = List.filled_by(moves.size + 1, count => played(Tale(), moves[..count]))
+  tab = page_resumed([])
+  tab.store(:local, "tale", old_linked_save)
+  tab.store(:local, "steps", json.fill(`{"tale":0,"steps":?}`, steps).replace(`"tale":0`, `"tale":` + old_linked_save))
+  tab.reload()
+  expect tab.count(css(".word")) == 27 and shown_membrane(tab).starts_with("Stretched 19 of 21:")
+  expect shown_standings(tab)[0] == "Rotifers: foes at −2" and not tab.is_visible(apology)
+
+  tab.click("Swallow PLEASE left")
+  tab.reload()
+  expect tab.count(css(".word")) == 28
+  for _ in 0..2 { tab.click("Undo") }
+  expect shown_membrane(tab).starts_with("Stretched 19 of 22:")
+  expect tab.is_disabled(card("Link arms with the gutter"))
+}
+
+// `moth_biter` with FOREVER down and right, as it was saved once the moth had rescued it.
+fn old_rescued_save() -> Text {
+  json.encode(played(Tale(), moth_biter.moves() + [:swallow(:down_right)]))
+    .replace(`"tiptoe"]`, `"tiptoe","look_up"],"ending":"moon"`)
+}
+
+test "an old save that was rescued by a foe keeps its ending" {
+  tab = page_resumed([])
+  tab.store(:local, "tale", old_rescued_save())
+  tab.reload()
+  expect tab.texts(css(".finale .book")) == ["An ending · The Assumption"]
+  expect shown_standings(tab)[1] == "Moth: a foe at −3"
 }
 
 test "each tab that opens a cut-off save says so, until a swallow, even an unsaved one" {

@@ -63,7 +63,8 @@
 .offer small { margin-top: auto; color: var(--faint); font: 0.75rem var(--font-sans) }
 .offer.bursts small { color: var(--alarm) }
 .offer.jams small { color: var(--jam) }
-.offer .impression { font: 0.75rem var(--font-sans) }
+.offer .objection { color: #e8b48a }
+.offer :is(.impression, .objection) { font: 0.75rem var(--font-sans) }
 .offer .impression b { color: var(--regard); font-weight: 600 }
 .offer > .plain:disabled .impression b { color: inherit }
 .offer .price { color: #e6d3a3; font: 0.75rem var(--font-sans) }

@@ -6,7 +6,8 @@ import ../rules/encounter { Choice, Encounter, Outcome }
 import ../rules/forecast
 import ../rules/instinct { Wish }
 import ../rules/sentence
-import ../rules/tale { Move }
+import ../rules/tale { Move, Tale }
+import ../story/creatures
 import ../story/scenes
 import ./standings { Impression }
 
@@ -40,10 +41,16 @@ fn has_price(move: Move) -> Bool {
   move == :divide or (move is :choose(choice) and choice.outcome is :trade(_, _, _))
 }
 
+fn objections_to(tale: Tale, move: Move) -> List<Text> {
+  :choose(choice) = move else return []
+  tale.objectors(choice).map(it => "{creatures.objection(it, encounter.needs_friend(choice, it))}")
+}
+
 pub view Offer(move: Move, label: Str, needs: Belief?, effect: Str) {
   live foreseen = forecast.of(game.current, move)
   live bursts = @foreseen?.bursts() == true
   live jams = @foreseen?.jams == true
+  live objections = objections_to(game.current, move)
 
   <li
     class="offer"
@@ -68,6 +75,7 @@ pub view Offer(move: Move, label: Str, needs: Belief?, effect: Str) {
           and choice.encounter.creature is some(creature) {
         <Impression creature={creature} change={choice.regard}/>
       }
+      if not @objections.is_empty() { <span class="objection">" {@objections.join(" ")} "</span> }
       <small>
         {effect} if @bursts { ". This would burst you" }
         if @jams { ". This would jam you" }
@@ -78,6 +86,7 @@ pub view Offer(move: Move, label: Str, needs: Belief?, effect: Str) {
     </button>
     <hand.Presence control={:offer(move)}/>
     if needs is some(needed)
+        and @objections.is_empty()
         and not game.beliefs.has(needed)
         and Wish.believe(needed).is_conceivable(game.current.coil) {
       <button

@@ -1,7 +1,10 @@
 import test_tabs { BrowserTab, css, open_tab }
-import ../helpers { make_move, offer, page_resumed, shown_membrane, shown_standings }
-import ../rules/helpers as tales { first_meeting }
-import ../rules/walkthroughs { moves_to }
+import ../helpers {
+  card, make_move, offer, page_resumed, shown_beliefs, shown_membrane, shown_standings,
+}
+import ../rules/encounter { Choice }
+import ../rules/helpers as tales { befriender, first_meeting, moth_biter, speaker_eater, toaster }
+import ../rules/walkthroughs { Walkthrough, moves_to }
 
 with test_tabs
 
@@ -80,4 +83,65 @@ test "a card's new standing counts the earlier answer, and is left out if it's t
     == ["Rotifers +3", "Rotifers +2", "Rotifers −3, makes them strangers", ""]
   expect impressions(page_resumed(moves_to(:lamp)[..26]))
     == ["Moth +1", "Moth +2", "Moth +2", "Moth +3", ""]
+}
+
+fn closed_card(tab: BrowserTab, label: Str) -> Text {
+  expect tab.is_disabled(card(label))
+  tab.texts(card(label))[0]
+}
+
+test "at the flood, friends will moor you, and a stranger won't shelter you" {
+  tab = page_resumed(toaster.moves())
+  expect shown_standings(tab) == ["Rotifers: friends at 2", "Moth: a stranger at 1"]
+  expect closed_card(tab, "Shelter under her wings").contains("The moth isn't a friend.")
+  expect tab.count(css(".objection")) == 1
+    and shown_membrane(tab).starts_with("Stretched 21 of 23:")
+
+  tab.click(offer("Let the rotifers moor you"))
+  expect shown_membrane(tab).starts_with("Stretched 21 of 22:")
+  expect tab.has_text(css(".scene"), "it rides at anchor")
+}
+
+test "a friendly moth will shelter you, and strangers won't moor you" {
+  way = Walkthrough { ..befriender, answers: [Choice.see_the_manager] + befriender.answers[1..] }
+  tab = page_resumed(way.moves()[..31])
+  expect closed_card(tab, "Let the rotifers moor you").contains("The rotifers aren't friends.")
+  expect shown_membrane(tab).contains(" of 24:")
+
+  tab.click(offer("Shelter under her wings"))
+  expect shown_membrane(tab).contains(" of 23:")
+    and tab.has_text(css(".scene"), "two wings of dust")
+}
+
+test "foes won't link arms, whatever you believe, though strangers will" {
+  tab = page_resumed(speaker_eater.moves())
+  expect shown_standings(tab)[0] == "Rotifers: foes at −2" and shown_beliefs(tab).has("WE WIN")
+  expect closed_card(tab, "Link arms with the gutter")
+    .contains("The rotifers are foes, and refuse you.")
+
+  way = Walkthrough { ..speaker_eater, answers: [:toast_them, :nod, :eat_the_speaker, :tiptoe] }
+  other = page_resumed(way.moves(), browser: "other")
+  expect shown_standings(other)[0] == "Rotifers: strangers at −1"
+  expect other.is_enabled(card("Link arms with the gutter"))
+}
+
+test "a card that a foe has closed has no hint, though its belief isn't held" {
+  tab = page_resumed(moves_to(:lamp)[..31])
+  expect shown_standings(tab)[0] == "Rotifers: foes at −4" and not shown_beliefs(tab).has("WE WIN")
+  expect not tab.is_visible("Hint for WE WIN") and tab.is_visible("Hint for LOVED FOREVER")
+  expect page_resumed(toaster.moves()).is_visible("Hint for WE WIN")
+}
+
+test "a refused answer is no way out of a jam, and a friend's help is warned of like any other" {
+  tab = page_resumed(moth_biter.moves())
+  expect shown_standings(tab) == ["Rotifers: friends at 3", "Moth: a foe at −3"]
+  expect tab.count(css(".spot.gains.jams[aria-label='Swallow FOREVER down and right']")) == 1
+
+  tab.click("Swallow FOREVER down and right")
+  expect shown_membrane(tab).starts_with("Stretched 20 of 20:")
+  expect tab.has_text(css(".prompt"), "You're jammed") and shown_beliefs(tab).has("LOVED FOREVER")
+  expect closed_card(tab, "Wait to be rescued").contains("The moth is a foe, and refuses you.")
+  expect tab.has_text(card("Let the rotifers moor you"), "This would burst you")
+  tab.click(offer("Let the rotifers moor you"))
+  expect tab.is_visible("That would stretch the membrane to 20, when it could bear only 19.")
 }

@@ -47,6 +47,8 @@ pub table Choice  | encounter: Encounter | needs: Belief?     | regard: Int | ou
   open_every_pore | :flood               | :never_close       | 0           | :thicken(2)
   float           | :flood               | :you_are_light     | 0           | :thicken(1)
   link_up         | :flood               | :we_win            | 0           | :thin(1)
+  moor | :flood | none | 0 | :thin(1)
+  shelter | :flood | none | 0 | :thin(1)
   look_up         | :flood               | :loved_forever     | 0           | :end(:moon)
   ride_it         | :flood               | :free_forever      | 0           | :end(:sea)
   brace           | :flood               | none               | 0           | :thin(4)
@@ -58,12 +60,25 @@ pub table Choice  | encounter: Encounter | needs: Belief?     | regard: Int | ou
 
 pub Choice is Json
 
+pub table needs_friend(choice: Choice, creature: Creature) -> Bool {
+  :moor | :rotifers => true
+  :shelter | :moth => true
+  _ | _ => false
+}
+
+pub table is_closed_by_foe(choice: Choice, creature: Creature) -> Bool {
+  :link_up | :rotifers => true
+  :look_up | :moth => true
+  _ | _ => false
+}
+
 pub fn Encounter.choices(self) -> List<Choice> {
   Choice.all.filter(choice => choice.encounter == self)
 }
 
-test "every encounter has one answer that takes no faith" {
-  expect each(Encounter.all).choices().count(choice => choice.needs is none) == 1
+test "every encounter has one answer that takes no faith and no friend" {
+  friendless = each(Encounter.all).choices().filter(it => not Creature.all.any(creature => needs_friend(it, creature)))
+  expect friendless.count(choice => choice.needs is none) == 1
 }
 
 test "each encounter comes after the word that its scene was written for" {

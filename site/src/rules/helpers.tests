@@ -9,7 +9,7 @@ import ./walkthroughs { Walkthrough }
 // The twelfth word leaves no swallow or tug that wouldn't burst the amoeba.
 pub const early_jam = Walkthrough { folds: "→↙→↙→↙→↙→↙→", answers: [:shove_through] }
 
-// The flood waits, and both open answers would burst the amoeba. It holds HALF EVERYTHING.
+// The flood waits, and every open answer would burst the amoeba. It holds HALF EVERYTHING.
 pub const flood_jam = Walkthrough {
   folds: "→↙→↙→↙←↖↖↙↙→↘→↙←↖←↘←↘→→↙←↘",
   answers: [:shove_through, :show_the_void, :abstain, :tiptoe],
@@ -23,6 +23,30 @@ pub const moth_jam = Walkthrough { folds: "↙→→↘↙↖↙↘←↖↗←"
 
 // The rotifers wait, and the amoeba holds YOU WIN and TO YOU.
 pub const first_meeting = Walkthrough { folds: "→↖↖↙↙↘→" }
+
+// The flood waits. The rotifers are friends at 2, and the moth is a stranger at 1.
+pub const toaster = Walkthrough {
+  folds: "→↖←↙↘→→↗↗↗←↙↖←←↙↙↖↙↘↘↗↘→→↘",
+  answers: [:toast_them, :greet_her, :abstain, :tiptoe],
+}
+
+// The flood waits, and WE WIN is held, but the rotifers are foes at −2.
+pub const speaker_eater = Walkthrough {
+  folds: "→→↘←↙↖←↖↙↙↘↗↘↗↘→↗↘→↖↗↖↖←←←",
+  answers: [:crown_them, :nod, :eat_the_speaker, :tiptoe],
+}
+
+// FOREVER is next. The rotifers are friends at 3, and the moth is a foe at −3.
+pub const moth_biter = Walkthrough {
+  folds: "→↖↖↙↙↘→↙→→↖→↖↗←↖→↖←↖→↖→↘↘",
+  answers: [:crown_them, :eat_her, :console_them, :tiptoe],
+}
+
+// The End of the Block waits. The rotifers are friends at 2, and the moth is a friend at 4.
+pub const befriender = Walkthrough {
+  folds: "→↗↖←↘←↖↗→↖←↙↙←↖→↗←←↗→→↖←←↙↙↘↘",
+  answers: [:toast_them, :ask_about_death, :abstain, :level_with_her, :shelter],
+}
 
 // YOU, and then a word in each of these directions that has room for one.
 pub fn coiled(directions: [Direction]) -> Coil {

@@ -47,6 +47,10 @@ pub type Tale {
   // No answer needed a word that had already been given away.
   // allow(slow-guard): by the claims above, there are six answers at most.
   claim every i in 0..@choices.size { has_words_for(@choices[i], @choices[..i]) }
+  // No answer lacked a friend that it needed. A foe's refusal isn't checked, since there are honest
+  // saves from before foes could refuse.
+  // allow(slow-guard): there are six answers at most.
+  claim every i in 0..@choices.size { has_friends_for(@choices[i], @choices[..i]) }
   // An answer that ends the tale left it just as it was, and no ending came unearned.
   claim every choice in @choices {
     if choice.outcome is :end(ending) {
@@ -83,6 +87,19 @@ spec fn has_faith_for(coil: Coil, choice: Choice) -> Bool {
   if choice.needs is some(needed) { needed.is_held_by(coil) }
 }
 
+spec fn has_friends_for(choice: Choice, earlier: [Choice]) -> Bool {
+  match choice {
+    :moor => regard.after(earlier, :rotifers) >= 2
+    :shelter => regard.after(earlier, :moth) >= 2
+    else => true
+  }
+}
+
+spec fn is_refused(choice: Choice, earlier: [Choice]) -> Bool {
+  (choice == :link_up and regard.after(earlier, :rotifers) <= -2)
+    or (choice == :look_up and regard.after(earlier, :moth) <= -2)
+}
+
 spec fn is_earned(ending: Ending, coil: Coil, choices: [Choice]) -> Bool {
   match ending {
     :let_go | :burst => coil.end() > 0
@@ -106,6 +123,17 @@ pub fn Tale.standing(self, creature: Creature) -> Standing { regard.standing_at(
 // A creature is met as soon as its first encounter begins, answered or not.
 pub fn Tale.has_met(self, creature: Creature) -> Bool {
   Encounter.all.any(meeting => meeting.creature == creature and meeting.after <= @coil.end())
+}
+
+// The creatures whose standing closes this answer, whatever the amoeba believes.
+pub fn Tale.objectors(self, choice: Choice) -> List<Creature> {
+  claim result.is_empty()
+    == (has_friends_for(choice, @choices) and not is_refused(choice, @choices))
+
+  Creature.all.filter(
+    it => (encounter.needs_friend(choice, it) and @standing(it) != :friend)
+      or (encounter.is_closed_by_foe(choice, it) and @standing(it) == :foe)
+  )
 }
 
 pub fn Tale.next_encounter(self) -> Encounter? {
@@ -140,9 +168,14 @@ pub fn Tale.after(self, move: Move) -> Tale? {
     result?.coil == if @encounter() is none { @coil.swallowing(direction) } else { none }
   }
 
-  // An answer is open exactly when it's asked for, and the amoeba holds any belief that it needs.
+  // An answer is open exactly when it's asked for, the amoeba has any belief and any friend that it
+  // needs, and no foe refuses it.
   claim if move is :choose(choice) {
-    (result is not none) == (@encounter() == choice.encounter and has_faith_for(@coil, choice))
+    (result is not none)
+      == (@encounter() == choice.encounter
+        and has_faith_for(@coil, choice)
+        and has_friends_for(choice, @choices)
+        and not is_refused(choice, @choices))
   }
 
   claim if move == :divide and @ending is none {
@@ -192,6 +225,13 @@ pub proof fn only_answers_change_regard(tale: Tale, move: Move, creature: Creatu
   }
 }
 
+// However many foes an amoeba has made and beliefs it has lost, it has some answer to give.
+pub proof fn nobody_is_left_speechless(tale: Tale) {
+  claim if tale.encounter() is not none {
+    any choice: Choice { tale.allows(:choose(choice)) }
+  }
+}
+
 pub fn Tale.allows(self, move: Move) -> Bool { @after(move) is not none }
 
 pub fn Tale.would_burst(self, move: Move) -> Bool {
@@ -235,7 +275,7 @@ fn Tale.can_answer(self) -> Bool {
 }
 
 fn Tale.is_open(self, choice: Choice) -> Bool {
-  if @encounter() != choice.encounter { return false }
+  if @encounter() != choice.encounter or not @objectors(choice).is_empty() { return false }
   needed = choice.needs else return true
   needed.is_held_by(@coil)
 }

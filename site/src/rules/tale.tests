@@ -1,4 +1,4 @@
-import ./helpers { at_the_toll, coiled, fed, played }
+import ./helpers { at_the_toll, coiled, fed, played, toaster }
 import ./walkthroughs { moves_to }
 
 test "a newborn holds six words straight, and has to fold for the seventh" {
@@ -127,5 +127,16 @@ test "a save can't have answered with YOU after giving it away" {
 
   save.choices[4] = :float
   save.membrane -= 1
+  expect not is_believed(save)
+}
+
+test "a save can't have been helped by a friend that it hadn't made" {
+  var save = save_of(played(Tale(), toaster.moves() + [:choose(:moor)]))
+  expect is_believed(save)
+  save.choices[4] = :shelter
+  expect not is_believed(save)
+
+  save.choices[4] = :moor
+  save.choices[0] = :see_the_manager
   expect not is_believed(save)
 }

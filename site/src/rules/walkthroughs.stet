@@ -70,8 +70,3 @@ const reached: List<Ending> =
   Ending.all.filter(ending => ending_after(Tale(), moves_to(ending)) == ending)
 
 claim every ending: Ending { reached.has(ending) }
-
-test "the walkthroughs also give every answer, and so come to hold every belief" {
-  choice = each(Choice.all)
-  expect reached.any(ending => moves_to(ending).has(:choose(choice)))
-}

@@ -20,3 +20,11 @@ pub table pronoun(creature: Creature) -> Str {
   :rotifers => "them"
   :moth     => "her"
 }
+
+// Why a creature's standing has closed an answer.
+pub table objection(creature: Creature, is_friend_needed: Bool) -> Str {
+  :rotifers | true => "The rotifers aren't friends."
+  :rotifers | false => "The rotifers are foes, and refuse you."
+  :moth | true => "The moth isn't a friend."
+  :moth | false => "The moth is a foe, and refuses you."
+}

@@ -221,6 +221,22 @@ pub table answer(choice: Choice) -> Passage {
       bicycle. Nobody is missing.
       """,
   }
+  :moor => Passage {
+    title: "Let the rotifers moor you",
+    telling: """
+      It has not asked. They are simply there, by ten thousands, cementing their toes to the brick
+      and taking its hem in their jaws. All through the black minute it rides at anchor, a lit
+      cathedral on living ropes. Afterward they apologize for the tooth marks.
+      """,
+  }
+  :shelter => Passage {
+    title: "Shelter under her wings",
+    telling: """
+      She has foretold this water all her life, and knows to the inch where it will not be. There
+      she spreads two wings of dust against the weight of the street. A corner of the amoeba sticks
+      out, and is skinned. “I never foresaw the inside,” says the moth. “It’s nice.”
+      """,
+  }
   :look_up         => Passage { title: "Wait to be rescued" }
   :ride_it         => Passage { title: "Let it take you" }
   :brace           => Passage {
