@@ -86,6 +86,7 @@
 .guide b { color: var(--alive) }
 
 .omen p { display: flex; flex-wrap: wrap; align-items: center; gap: 0.35rem; color: var(--faint) }
+.omen .friends { color: var(--regard) }
 
 .story :is(.omen, .ledger) { padding-top: 0.9rem; border-top: 1px solid var(--line); font-size: 0.85rem }
 .ledger dl { display: block }

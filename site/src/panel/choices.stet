@@ -2,7 +2,7 @@
 import ../game
 import ../hand
 import ../rules/belief { Belief }
-import ../rules/encounter { Choice, Encounter, Outcome }
+import ../rules/encounter { Choice, Creature, Encounter, Outcome }
 import ../rules/forecast
 import ../rules/instinct { Wish }
 import ../rules/sentence
@@ -109,7 +109,7 @@ view Needed(needed: Belief) {
   <span
     class="belief"
     class.held={game.beliefs.has(needed)}
-    class.forfeit={needed.words().any(word => word < @coil.first)}
+    class.forfeit={needed.is_forfeit(@coil)}
   >
     {@words.join(" ")}
   </span>
@@ -124,16 +124,24 @@ pub view Aftermath(choice: Choice) {
 
 pub view Omen(meeting: Encounter) {
   live distance = meeting.after - game.current.coil.end()
+  live prospects = game.current.prospects()
+  live friends =
+    Creature.all.filter(it => @prospects.any(choice => encounter.needs_friend(choice, it)))
 
   <section class="omen">
     <h3>"In {@distance.with_noun("word", "words")}: {scenes.opening(meeting).title}"</h3>
     <p>
       "It would help to believe"
-      for needed in meeting.choices().filter_map(choice => choice.needs) {
+      for needed in @prospects.filter_map(choice => choice.needs) {
         <span on.pointerenter={hand.point_at(needed)} on.pointerleave={hand.point_at(none)}>
           <Needed needed={needed}/>
         </span>
       }
     </p>
+    if not @friends.is_empty() {
+      <p class="friends" data-standing="friend">
+        "Friends who'd help: {@friends.map(it => "the {it.name}").join(" and ")}."
+      </p>
+    }
   </section>
 }

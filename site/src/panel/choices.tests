@@ -4,7 +4,9 @@ import ../helpers {
   card, make_move, offer, open_answers, page_at_the_toll, page_fed, page_resumed, shown_beliefs,
   shown_membrane,
 }
-import ../rules/helpers as tales { allowed_moves, moth_jam, played }
+import ../rules/helpers as tales {
+  allowed_moves, befriender, moth_biter, moth_jam, played, speaker_eater,
+}
 import ../rules/tale { Tale }
 import ../rules/walkthroughs { Walkthrough, moves_to }
 
@@ -15,6 +17,26 @@ test "the omen counts down, and names only the words that have been swallowed" {
   expect tab.texts(css(".omen h3")) == ["In 2 words: The Toll of the Rotifers"]
   expect tab.texts(css(".omen .belief")) == ["YOU ···", "··· YOU", "THE CUSTOMER", "ONE CUSTOMER"]
   expect tab.texts(css(".omen .held")) == ["THE CUSTOMER"]
+}
+
+test "the omen names the friends who'd help, and no belief whose answer a foe has closed" {
+  tab = page_resumed(moth_biter.moves())
+  expect tab.texts(css(".omen .belief")) == ["NEVER CLOSE", "YOU ARE LIGHT", "WE WIN", "FREE ···"]
+  expect tab.texts(css(".omen .friends")) == ["Friends who'd help: the rotifers."]
+
+  friendless = page_resumed(speaker_eater.moves()[..30])
+  expect friendless.texts(css(".omen .belief"))
+    == ["NEVER CLOSE", "YOU ARE LIGHT", "LOVED ···", "FREE ···"]
+  expect friendless.count(css(".omen .friends")) == 0
+
+  expect page_resumed(befriender.moves()[..30]).texts(css(".omen .friends"))
+    == ["Friends who'd help: the rotifers and the moth."]
+}
+
+test "the omen doesn't urge a belief whose words were given away, or name a friend too soon" {
+  tab = page_resumed(moves_to(:telling)[..25])
+  expect tab.texts(css(".omen .belief")) == ["LIGHT NEVER ···", "EVERYTHING ···", "FREE LIGHT"]
+  expect tab.count(css(".omen .friends")) == 0
 }
 
 test "answers open and close as the coil is refolded" {

@@ -61,6 +61,9 @@ spec fn lie_together(coil: Coil, a: Word, b: Word) -> Bool {
   here.touches(there)
 }
 
+// No fold can bring back a belief once one of its words has been given away.
+pub fn Belief.is_forfeit(self, coil: Coil) -> Bool { @words().any(word => word < coil.first) }
+
 pub fn held_by(coil: Coil) -> List<Belief> {
   claim every belief: Belief { result.has(belief) == belief.is_held_by(coil) }
 

@@ -140,6 +140,23 @@ pub fn Tale.next_encounter(self) -> Encounter? {
   if @ending is none { Encounter.all.get(@choices.size) } else { none }
 }
 
+// The next encounter's answers, but for those that a standing or a gift has closed for good.
+pub fn Tale.prospects(self) -> List<Choice> {
+  claim every choice: Choice {
+    result.has(choice)
+      == (@next_encounter() == choice.encounter
+        and has_words_for(choice, @choices)
+        and has_friends_for(choice, @choices)
+        and not is_refused(choice, @choices))
+  }
+
+  Choice.all.filter(
+    choice => @next_encounter() == choice.encounter
+      and @objectors(choice).is_empty()
+      and not (choice.needs is some(needed) and needed.is_forfeit(@coil))
+  )
+}
+
 // Whoever is waiting for an answer. The amoeba can refold meanwhile, but it can't swallow.
 pub fn Tale.encounter(self) -> Encounter? {
   claim every meeting: Encounter {
@@ -229,6 +246,14 @@ pub proof fn only_answers_change_regard(tale: Tale, move: Move, creature: Creatu
 pub proof fn nobody_is_left_speechless(tale: Tale) {
   claim if tale.encounter() is not none {
     any choice: Choice { tale.allows(:choose(choice)) }
+  }
+}
+
+// An answer that's written off is closed, and no move short of answering can bring it back.
+pub proof fn no_hope_is_hidden(tale: Tale, move: Move, choice: Choice) {
+  claim if tale.allows(:choose(choice)) { tale.prospects().has(choice) }
+  claim if tale.after(move) is some(next) and next.ending is none and move is not :choose(_) {
+    next.prospects().has(choice) == tale.prospects().has(choice)
   }
 }
 
