@@ -184,7 +184,7 @@ test "in a browser that's nearly full, the steps make way for the tale and its e
 
   tab.reload()
   expect tab.texts(css(".finale .book")) == ["An ending · The Schism"]
-  expect tab.is_visible("1 of 9 endings found") and tab.is_disabled("Undo")
+  expect tab.is_visible("1 of 10 endings found") and tab.is_disabled("Undo")
 }
 
 const apology = "Your saved tale couldn't be read, so a new one has begun."
@@ -323,7 +323,7 @@ test "an ending that was saved three times counts once" {
   tab = open_tab("/")
   tab.store(:local, "endings", `["sea","sea","ring","sea"]`)
   tab.click("Endings")
-  expect tab.texts(css("dialog h2")) == ["2 of 9 endings found"]
+  expect tab.texts(css("dialog h2")) == ["2 of 10 endings found"]
   expect tab.texts(css(".found dt")) == ["The Ring", "The Sea"]
 }
 
@@ -331,7 +331,7 @@ test "an ending that this version doesn't know doesn't cost the others" {
   tab = page_fed([])
   tab.store(:local, "endings", `["sea","sequel","ring"]`)
   tab.click(offer("Let go, with dignity"))
-  expect tab.texts(css(".finale small")) == ["3 of 9 endings found"]
+  expect tab.texts(css(".finale small")) == ["3 of 10 endings found"]
 }
 
 test "the endings found are just the saved ones and the new one, whatever else is in the list" (

@@ -33,7 +33,7 @@
 
 .rotifers, .moth { opacity: 0.7; transition: transform 1.4s ease-in-out, opacity 1.4s }
 .rotifers { transform: translate(20px, 798px) scale(0.7) }
-.rotifers.speaking, [data-ending=telling] .rotifers { opacity: 1; transform: translate(10px, 798px) scale(1.6) }
+.rotifers.speaking, :is([data-ending=telling], [data-ending=regulars]) .rotifers { opacity: 1; transform: translate(10px, 798px) scale(1.6) }
 .rotifer { fill: #8fe3ff30; stroke: #a5e8ff; stroke-width: 1.4; animation: sway 2.2s ease-in-out infinite alternate }
 .rotifer .gut { fill: #ffb35c99; stroke: none }
 .rotifer .eyespot { fill: #ff6b7d; stroke: none }
@@ -67,6 +67,9 @@
   animation: pop 0.5s ease-out;
 }
 
+.tavern .string { fill: none; stroke: #c9a558; stroke-width: 2.5 }
+.tavern text { fill: #fff3cf; font: 700 30px var(--font-serif); letter-spacing: 4px; text-anchor: middle }
+
 .sparks { fill: #b8fff0; stroke: #4dffd233; stroke-width: 9; paint-order: stroke }
 .sparks circle { animation: appear 1.6s ease-out infinite alternate }
 
@@ -76,6 +79,8 @@
 [data-ending=lamp] .lamp .bulb { fill: #fff3cf }
 [data-ending=lamp] .lamp .lamplight, [data-ending=lamp] .gilding { opacity: 1 }
 [data-ending=let_go] .gilding, [data-ending=burst] .gilding { opacity: 0 }
+[data-ending=regulars] .moth { opacity: 1; transform: translate(865px, 405px) scale(1.4) }
+[data-ending=regulars] .cup { display: none }
 [data-ending=moon] .moth { opacity: 1; transform: translate(500px, 245px) scale(2.2) }
 [data-ending=moon] .sparks { fill: white; stroke: none; transform: translateY(-230px) scale(1.25) }
 [data-ending=sea] .moth { transform: translate(780px, 45px) scale(0.55) }

@@ -5,7 +5,7 @@ import ../helpers {
   shown_membrane,
 }
 import ../rules/helpers as tales {
-  allowed_moves, befriender, moth_biter, moth_jam, played, speaker_eater,
+  allowed_moves, moth_biter, moth_jam, played, speaker_eater,
 }
 import ../rules/tale { Tale }
 import ../rules/walkthroughs { Walkthrough, moves_to }
@@ -29,7 +29,7 @@ test "the omen names the friends who'd help, and no belief whose answer a foe ha
     == ["NEVER CLOSE", "YOU ARE LIGHT", "LOVED ···", "FREE ···"]
   expect friendless.count(css(".omen .friends")) == 0
 
-  expect page_resumed(befriender.moves()[..30]).texts(css(".omen .friends"))
+  expect page_resumed(moves_to(:regulars)[..30]).texts(css(".omen .friends"))
     == ["Friends who'd help: the rotifers and the moth."]
 }
 

@@ -65,7 +65,7 @@ test "an ending counts once, and outlives its amoeba" {
 
   tab.click("Swallow YOU")
   tab.click(offer("Let go, with dignity"))
-  expect tab.is_visible("1 of 9 endings found")
+  expect tab.is_visible("1 of 10 endings found")
   tab.click("Endings")
   expect tab.texts(css(".found dt")) == ["The Setting Down"]
 }

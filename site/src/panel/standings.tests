@@ -2,8 +2,7 @@ import test_tabs { BrowserTab, css, open_tab }
 import ../helpers {
   card, make_move, offer, page_resumed, shown_beliefs, shown_membrane, shown_standings,
 }
-import ../rules/encounter { Choice }
-import ../rules/helpers as tales { befriender, first_meeting, moth_biter, speaker_eater, toaster }
+import ../rules/helpers as tales { complainer, first_meeting, moth_biter, speaker_eater, toaster }
 import ../rules/walkthroughs { Walkthrough, moves_to }
 
 with test_tabs
@@ -103,8 +102,7 @@ test "at the flood, friends will moor you, and a stranger won't shelter you" {
 }
 
 test "a friendly moth will shelter you, and strangers won't moor you" {
-  way = Walkthrough { ..befriender, answers: [Choice.see_the_manager] + befriender.answers[1..] }
-  tab = page_resumed(way.moves()[..31])
+  tab = page_resumed(complainer()[..31])
   expect closed_card(tab, "Let the rotifers moor you").contains("The rotifers aren't friends.")
   expect shown_membrane(tab).contains(" of 24:")
 
@@ -144,4 +142,31 @@ test "a refused answer is no way out of a jam, and a friend's help is warned of 
   expect tab.has_text(card("Let the rotifers moor you"), "This would burst you")
   tab.click(offer("Let the rotifers moor you"))
   expect tab.is_visible("That would stretch the membrane to 20, when it could bear only 19.")
+}
+
+test "with both friends and LOVED AGAIN, you can stay, and find The Regulars" {
+  moves = moves_to(:regulars)
+  before = page_resumed(moves[..34], browser: "before")
+  expect before.texts(css(".omen .belief")).has("LOVED ···")
+  expect before.texts(css(".omen .friends")) == ["Friends who'd help: the rotifers and the moth."]
+
+  tab = page_resumed(moves[..35])
+  expect shown_membrane(tab).starts_with("Stretched 22 of 23:")
+    and shown_beliefs(tab).has("LOVED AGAIN")
+  expect shown_standings(tab) == ["Rotifers: friends at 2", "Moth: a friend at 4"]
+  tab.click(offer("Stay with your friends"))
+  expect tab.texts(css(".finale .book")) == ["An ending · The Regulars"]
+  expect tab.is_visible("1 of 10 endings found") and tab.count(css(".props .tavern")) == 1
+}
+
+test "with one friend you can't stay, and the omen doesn't urge it" {
+  before = page_resumed(complainer()[..34], browser: "before")
+  expect before.texts(css(".omen .belief")) == ["YOU ···", "LIGHT ···", "COME CLOSE"]
+  expect before.count(css(".omen .friends")) == 0
+
+  tab = page_resumed(complainer()[..35])
+  expect shown_standings(tab)[0] == "Rotifers: strangers at 0"
+    and shown_beliefs(tab).has("LOVED AGAIN")
+  expect closed_card(tab, "Stay with your friends").contains("The rotifers aren't friends.")
+  expect not tab.has_text(card("Stay with your friends"), "moth")
 }

@@ -55,6 +55,7 @@ pub table Choice  | encounter: Encounter | needs: Belief?     | regard: Int | ou
   begin_again     | :corner              | :you_again         | 0           | :end(:ring)
   move_in         | :corner              | :light_again       | 0           | :end(:lamp)
   gather_them     | :corner              | :come_close        | 0           | :end(:telling)
+  stay | :corner | :loved_again | 0 | :end(:regulars)
   stop            | :corner              | none               | 0           | :end(:full_stop)
 }
 
@@ -62,7 +63,8 @@ pub Choice is Json
 
 pub table needs_friend(choice: Choice, creature: Creature) -> Bool {
   :moor | :rotifers => true
-  :shelter | :moth => true
+  :shelter | :moth     => true
+  :stay | _ => true
   _ | _ => false
 }
 

@@ -4,7 +4,7 @@ import ./coil { Coil }
 import ./encounter { Choice }
 import ./sentence
 import ./tale { Move, Tale }
-import ./walkthroughs { Walkthrough }
+import ./walkthroughs { Walkthrough, moves_to }
 
 // The twelfth word leaves no swallow or tug that wouldn't burst the amoeba.
 pub const early_jam = Walkthrough { folds: "→↙→↙→↙→↙→↙→", answers: [:shove_through] }
@@ -42,10 +42,10 @@ pub const moth_biter = Walkthrough {
   answers: [:crown_them, :eat_her, :console_them, :tiptoe],
 }
 
-// The End of the Block waits. The rotifers are friends at 2, and the moth is a friend at 4.
-pub const befriender = Walkthrough {
-  folds: "→↗↖←↘←↖↗→↖←↙↙←↖→↗←←↗→→↖←←↙↙↘↘",
-  answers: [:toast_them, :ask_about_death, :abstain, :level_with_her, :shelter],
+// The way to The Regulars, but the rotifers are asked for their manager, and stay strangers.
+pub fn complainer() -> List<Move> {
+  moves_to(:regulars)
+    .map(move => if move == :choose(:toast_them) { Move.choose(:see_the_manager) } else { move })
 }
 
 // YOU, and then a word in each of these directions that has room for one.

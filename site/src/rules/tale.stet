@@ -91,6 +91,7 @@ spec fn has_friends_for(choice: Choice, earlier: [Choice]) -> Bool {
   match choice {
     :moor => regard.after(earlier, :rotifers) >= 2
     :shelter => regard.after(earlier, :moth) >= 2
+    :stay => regard.after(earlier, :rotifers) >= 2 and regard.after(earlier, :moth) >= 2
     else => true
   }
 }

@@ -26,6 +26,10 @@ table way_to(ending: Ending) -> Walkthrough {
     folds: "→↙↘↘←↖↖↙↘↘→→↗↖↖→↘↗↗←←↖→→↖←↖↙↙",
     answers: [:crown_them, :nod, :console_them, :tiptoe, :float, :begin_again],
   }
+  :regulars  => Walkthrough {
+    folds: "→↗↖←↘←↖↗→↖←↙↙←↖→↗←←↗→→↖←←↙↙↘↘",
+    answers: [:toast_them, :ask_about_death, :abstain, :level_with_her, :shelter, :stay],
+  }
   :moon      => Walkthrough {
     folds: "→↙←↖↖↗↘↗→↙→↘↘←↙←←↖↖↙↘↘→→→↗",
     answers: [:crown_them, :nod, :abstain, :love_her, :look_up],

@@ -57,6 +57,31 @@ view Sparks() {
   </g>
 }
 
+// The paper cup stands upside down on the sill, with the full stop for its lamp.
+view Tavern() {
+  <g class="tavern">
+    <circle cx="800" cy="600" r="520" fill="url(#lamplight)" opacity="0.7"/>
+    for swag in -2..6 {
+      <g transform="translate({swag * 250} 168)">
+        <path class="string" d="M0 0q125 70 250 0"/>
+        for (x, y, hue) in [(50, 22, 330), (125, 35, 42), (200, 22, 155)] key x {
+          <path d="M{x - 16} {y}h32l-16 36z" fill="hsl({hue} 95% 72%)"/>
+        }
+      </g>
+    }
+    <g transform="translate(865 712)">
+      <path d="M-100 0l26 -226h148l26 226z" fill="#d8d2e6"/>
+      <path d="M-86 -122l7.5 -64h157l7.5 64z" fill="#b3546f"/>
+      <text y="-143">"OPEN"</text>
+      <path d="M-34 0v-62a34 34 0 0 1 68 0v62z" fill="#ffd98f" stroke="#8a5a2b" stroke-width="4"/>
+      <path d="M-106 0h72M34 0h72" stroke="white" stroke-width="9" stroke-linecap="round"/>
+      <path class="string" d="M-88 -108h-30v16"/>
+      <circle cx="-118" cy="-82" r="60" fill="url(#lamplight)"/>
+      <circle class="full-stop" cx="-118" cy="-82" r="9"/>
+    </g>
+  </g>
+}
+
 pub view Props(outcome: Ending) {
   <g class="props">
     match outcome {
@@ -82,6 +107,7 @@ pub view Props(outcome: Ending) {
         />
         <ellipse class="halo current" cx="500" cy="440" rx="410" ry="245" stroke-width="6"/>
       }
+      :regulars => <Tavern/>
       :full_stop => {
         <circle cx="1050" cy="700" r="950" fill="url(#lamplight)"/>
         <circle cx="500" cy="82" r="70" fill="url(#lamplight)"/>

@@ -55,6 +55,22 @@ pub table of(outcome: Ending) -> Epilogue {
       its church.
       """,
   }
+  :regulars => Epilogue {
+    faith: "The usual, please.",
+    event: """
+      It looks at the cross street, and the morning, and all the rest of literature. Then it looks
+      behind it. The rotifers are pretending that they were coming this way anyhow. The moth has
+      something in her eye, in four hundred places. LOVED lies against AGAIN, and the amoeba, who
+      has believed every word, at last understands one. It turns round.
+      """,
+    legacy: """
+      They haul the paper cup ashore, cut a door in it, and hang out the full stop for a lamp.
+      There, every wet night, the same company takes the same places. The moth announces the end
+      of the world, the rotifers move that it be minuted, and the amoeba is begged to do the one
+      about the customer. Empires have been founded on more, and not been so well attended. The
+      shop has closed forever. They come again.
+      """,
+  }
   :moon      => Epilogue {
     faith: "Somebody came.",
     event: """

@@ -250,6 +250,7 @@ pub table answer(choice: Choice) -> Passage {
   :begin_again     => Passage { title: "Decline to stop" }
   :move_in         => Passage { title: "Go in through the keyhole" }
   :gather_them     => Passage { title: "Call everyone near" }
+  :stay => Passage { title: "Stay with your friends" }
   :stop            => Passage { title: "Come to a full stop" }
 }
 
