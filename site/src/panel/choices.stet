@@ -14,6 +14,7 @@ import ./standings { Impression }
 pub view Scene(meeting: Encounter) {
   <section class="scene">
     <h3>{scenes.opening(meeting).title}</h3>
+    if recalled(game.current, meeting) is some(memory) { <p class="recalled">{memory}</p> }
     <p>{scenes.opening(meeting).telling}</p>
     <ul class="offers answers">
       for choice in meeting.choices() {
@@ -26,6 +27,10 @@ pub view Scene(meeting: Encounter) {
       }
     </ul>
   </section>
+}
+
+fn recalled(tale: Tale, meeting: Encounter) -> Text? {
+  "{try scenes.recollection(try tale.first_answer_to(try meeting.creature))}"
 }
 
 fn describe(outcome: Outcome) -> Text {

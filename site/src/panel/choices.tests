@@ -5,7 +5,7 @@ import ../helpers {
   shown_membrane,
 }
 import ../rules/helpers as tales {
-  allowed_moves, moth_biter, moth_jam, played, speaker_eater,
+  allowed_moves, moth_biter, moth_jam, played, speaker_eater, toaster,
 }
 import ../rules/tale { Tale }
 import ../rules/walkthroughs { Walkthrough, moves_to }
@@ -37,6 +37,21 @@ test "the omen doesn't urge a belief whose words were given away, or name a frie
   tab = page_resumed(moves_to(:telling)[..25])
   expect tab.texts(css(".omen .belief")) == ["LIGHT NEVER ···", "EVERYTHING ···", "FREE LIGHT"]
   expect tab.count(css(".omen .friends")) == 0
+}
+
+test "a creature's second scene opens by recalling its own earlier answer" {
+  (moves, memory) = each(
+    (toaster.moves()[..19].list(), "the toast"),
+    (toaster.moves()[..26].list(), "they both exist"),
+    (moth_biter.moves()[..19].list(), "told them that they win"),
+    (moth_biter.moves()[..26].list(), "part of the prize"),
+  )
+  expect page_resumed(moves).texts(css(".scene p"))[0].contains(memory)
+}
+
+test "no other scene recalls anything" {
+  tab = page_resumed(moves_to(:regulars)[..each(8, 14, 31, 35)])
+  expect tab.count(css(".answers")) == 1 and tab.count(css(".scene p")) == 1
 }
 
 test "answers open and close as the coil is refolded" {

@@ -121,6 +121,10 @@ pub fn Tale.regard(self, creature: Creature) -> Int { regard.after(@choices, cre
 
 pub fn Tale.standing(self, creature: Creature) -> Standing { regard.standing_at(@regard(creature)) }
 
+pub fn Tale.first_answer_to(self, creature: Creature) -> Choice? {
+  @choices.first_where(choice => choice.encounter.creature == creature)
+}
+
 // A creature is met as soon as its first encounter begins, answered or not.
 pub fn Tale.has_met(self, creature: Creature) -> Bool {
   Encounter.all.any(meeting => meeting.creature == creature and meeting.after <= @coil.end())

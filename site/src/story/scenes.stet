@@ -54,6 +54,51 @@ pub table opening(meeting: Encounter) -> Passage {
   }
 }
 
+// How a creature's second encounter recalls the answer that it got at its first.
+pub table recollection(earlier: Choice) -> Str? {
+  :crown_them      => """
+    The rotifers rise for the herald who told them that they win. They date their calendar from
+    it. They have yet to learn what they won, but a shelf has been built.
+    """
+  :toast_them      => """
+    The rotifers have not forgotten the toast. Some are still drinking it. “Cousin!” they cry, and
+    shove up along the benches to make room for a yard of lit jelly.
+    """
+  :see_the_manager => """
+    A shudder goes along the gutter: it is the customer who asked for the manager. The manager, who
+    has aged terribly, hopes that everything has been all right with its night so far.
+    """
+  :deny_them       => """
+    The rotifers have been trying not to exist, as it explained, and have found the hours long.
+    They regret to inform it that there has been a relapse.
+    """
+  :shove_through   => """
+    The rotifers know that shape. It shoved through their wheels without a word, and several of
+    them have been going round the other way ever since.
+    """
+  :greet_her       => """
+    The moth is back. She was told that they both exist, and has been returning every few minutes
+    to see whether it is still so.
+    """
+  :ask_about_death => """
+    The moth is back. It once asked her whether it would die, and she has been so pleased with the
+    question that she has made the mistake of asking it of herself.
+    """
+  :show_the_void   => """
+    The moth is back, to inquire after the void that it showed her. Only the bit between lamps, she
+    called it, and has been quoting herself all night. It supposes a next lamp.
+    """
+  :eat_her         => """
+    The moth is back, and settles just out of reach, with one foot tucked up. She has not forgotten
+    being part of the prize. She has come only to see whether it has choked.
+    """
+  :nod             => """
+    The moth is back. It nodded at her prophecy, or else slipped, and she has come to find out
+    which, and if need be to say it all again louder.
+    """
+  else             => none
+}
+
 // An answer that ends the tale has no telling here, since its ending has one.
 pub table answer(choice: Choice) -> Passage {
   :crown_them      => Passage {
@@ -221,7 +266,7 @@ pub table answer(choice: Choice) -> Passage {
       bicycle. Nobody is missing.
       """,
   }
-  :moor => Passage {
+  :moor            => Passage {
     title: "Let the rotifers moor you",
     telling: """
       It has not asked. They are simply there, by ten thousands, cementing their toes to the brick
@@ -229,7 +274,7 @@ pub table answer(choice: Choice) -> Passage {
       cathedral on living ropes. Afterward they apologize for the tooth marks.
       """,
   }
-  :shelter => Passage {
+  :shelter         => Passage {
     title: "Shelter under her wings",
     telling: """
       She has foretold this water all her life, and knows to the inch where it will not be. There
@@ -250,11 +295,19 @@ pub table answer(choice: Choice) -> Passage {
   :begin_again     => Passage { title: "Decline to stop" }
   :move_in         => Passage { title: "Go in through the keyhole" }
   :gather_them     => Passage { title: "Call everyone near" }
-  :stay => Passage { title: "Stay with your friends" }
+  :stay            => Passage { title: "Stay with your friends" }
   :stop            => Passage { title: "Come to a full stop" }
 }
 
 test "every answer that the tale goes on from is told" {
   choice = each(Choice.all)
   expect answer(choice).telling.is_empty() == (choice.outcome is :end(_))
+}
+
+test "each first answer to a creature is recalled, in words of its own" {
+  choice = each(Choice.all)
+  expect (recollection(choice) is not none) == (choice.encounter is :toll | :prophecy)
+  if recollection(choice) is some(words) {
+    expect Choice.all.count(other => recollection(other) == words) == 1
+  }
 }
