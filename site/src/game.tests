@@ -229,7 +229,11 @@ test "an old save that linked arms with foes opens with its steps, and can't do 
   steps = List.filled_by(moves.size + 1, count => played(Tale(), moves[..count]))
   tab = page_resumed([])
   tab.store(:local, "tale", old_linked_save)
-  tab.store(:local, "steps", json.fill(`{"tale":0,"steps":?}`, steps).replace(`"tale":0`, `"tale":` + old_linked_save))
+  tab.store(
+    :local,
+    "steps",
+    json.fill(`{"tale":0,"steps":?}`, steps).replace(`"tale":0`, `"tale":` + old_linked_save),
+  )
   tab.reload()
   expect tab.count(css(".word")) == 27 and shown_membrane(tab).starts_with("Stretched 19 of 21:")
   expect shown_standings(tab)[0] == "Rotifers: foes at −2" and not tab.is_visible(apology)
@@ -254,6 +258,7 @@ test "an old save that was rescued by a foe keeps its ending" {
   tab.reload()
   expect tab.texts(css(".finale .book")) == ["An ending · The Assumption"]
   expect shown_standings(tab)[1] == "Moth: a foe at −3"
+  expect tab.has_text(css(".finale"), "she had foreseen herself saving a foe")
 }
 
 test "each tab that opens a cut-off save says so, until a swallow, even an unsaved one" {

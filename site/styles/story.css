@@ -78,6 +78,7 @@
 
 .story .finale { gap: 0.9rem }
 .finale .book { color: var(--gold) }
+.farewell { padding-left: 0.8rem; border-left: 2px solid var(--regard) }
 .finale .row { font: 0.9rem var(--font-sans) }
 
 .guide { display: grid; gap: 0.6rem; padding: 0; color: #c5bedd; font-size: 0.9rem; list-style: none }

@@ -1,8 +1,10 @@
 // The ways out of the tale, how it ended, and which endings have been found.
 import widgets/dialog
 import ../game
+import ../rules/encounter { Creature }
 import ../rules/ending { Ending }
 import ../rules/tale { belief_in_division }
+import ../story/creatures
 import ../story/epilogues
 import ./choices { Offer }
 
@@ -23,6 +25,12 @@ pub view Finale(outcome: Ending) {
     <h2>"“{@epilogue.faith}”"</h2>
     <p>{@epilogue.event}</p>
     <p>{@epilogue.legacy}</p>
+    for creature in Creature.all.filter(it => game.current.first_answer_to(it) is not none) {
+      standing = game.current.standing(creature)
+      <p class="farewell" data-standing={standing.name}>
+        {creatures.farewell(creature, standing, outcome)}
+      </p>
+    }
     <div class="row">
       <button class="primary" on.click={game.start_over()}>"Be another amoeba"</button>
       <small>{tally()}</small>

@@ -1,5 +1,6 @@
 import test_tabs { css, wait }
 import ../helpers { drawn_at, offer, page_after, page_fed, page_resumed, shown_beliefs }
+import ../rules/helpers as tales { first_meeting }
 import ../rules/walkthroughs { moves_to }
 
 with test_tabs
@@ -87,4 +88,27 @@ test "words that are let go lie on the sill in reading order" {
   (you, win) = (drawn_at(tab, "YOU"), drawn_at(tab, "WIN"))
   expect you.x < drawn_at(tab, "ARE").x < win.x and you.y == win.y
   expect win.y < drawn_at(tab, "NOTHING").y
+}
+
+test "an ending has no passage on a creature that was met and never answered" {
+  tab = page_resumed(first_meeting.moves())
+  tab.click(offer("Let go, with dignity"))
+  expect tab.count(css(".finale")) == 1 and tab.count(css(".farewell")) == 0
+
+  tab.click("Undo")
+  tab.click(offer("Shove through the wheels"))
+  tab.click(offer("Let go, with dignity"))
+  expect tab.count(css(".farewell")) == 1
+  expect tab.has_text(css(".farewell"), "The rotifers have never made up their minds.")
+}
+
+test "an ending has a passage on each creature that was answered, by its standing" {
+  (outcome, rotifers, moth) = each(
+    (Ending.telling, "In the gutter they keep its day.", "The moth revises her prophecies."),
+    (Ending.divided, "The rotifers do not forgive.", "The moth has a limp"),
+    (Ending.ring, "In the gutter they keep its day.", "The moth, when asked,"),
+    (Ending.moon, "The rotifers have never made up", "The moth never mentions the weight."),
+  )
+  passages = page_resumed(moves_to(outcome)).texts(css(".farewell"))
+  expect passages.size == 2 and passages[0].starts_with(rotifers) and passages[1].starts_with(moth)
 }

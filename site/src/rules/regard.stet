@@ -1,5 +1,5 @@
 // What the rotifers and the moth think of the amoeba.
-import ./encounter { Choice, Creature }
+import ./encounter { Choice, Creature, Encounter }
 
 pub type Standing = foe | stranger | friend
 
@@ -31,4 +31,15 @@ pub fn standing_at(regard: Int) -> Standing {
     -1..=1 => :stranger
     else => :friend
   }
+}
+
+// The endings count on this when they say what a foe can't forgive.
+test "a foe has always been bitten, and a friend never" {
+  (first, second, creature, bite) = each(
+    (Encounter.toll, Encounter.parliament, Creature.rotifers, Choice.eat_the_speaker),
+    (Encounter.prophecy, Encounter.despair, Creature.moth, Choice.eat_her),
+  )
+  answers = [each(first.choices()), each(second.choices())][..each(1, 2)].list()
+  standing = standing_at(after(answers, creature))
+  expect standing == :stranger or answers.has(bite) == (standing == :foe)
 }
