@@ -18,11 +18,11 @@ pub view Exits() {
 }
 
 pub view Finale(outcome: Ending) {
-  live epilogue = epilogues.of(outcome)
+  live epilogue = epilogues.of(outcome, game.current)
 
   <section class="verse finale">
     <p class="book">"An ending · {outcome.title}"</p>
-    <h2>"“{@epilogue.faith}”"</h2>
+    <h2>"“{epilogues.faith(outcome)}”"</h2>
     <p>{@epilogue.event}</p>
     <p>{@epilogue.legacy}</p>
     for creature in Creature.all.filter(it => game.current.first_answer_to(it) is not none) {
@@ -53,7 +53,7 @@ pub view Gallery(on.close) {
             if is_found { {outcome.title} } else { "Untold" }
           </dt>
           <dd>
-            if is_found { "“{epilogues.of(outcome).faith}”" } else { {outcome.clue} }
+            if is_found { "“{epilogues.faith(outcome)}”" } else { {outcome.clue} }
           </dd>
         </div>
       }

@@ -1,5 +1,7 @@
 import test_tabs { css, wait }
-import ../helpers { drawn_at, offer, page_after, page_fed, page_resumed, shown_beliefs }
+import ../helpers {
+  drawn_at, offer, page_after, page_fed, page_resumed, shown_beliefs, shown_standings,
+}
 import ../rules/helpers as tales { first_meeting }
 import ../rules/walkthroughs { moves_to }
 
@@ -16,7 +18,7 @@ test "every ending can be played to on the page, with all thirty words accounted
   counts = tab.texts(css(".ledger dt")).filter_map(line => line.cut_last(' ').1?.to_int())
   expect counts.sum() == 30
 
-  expect tab.texts(css(".finale h2")) == ["“{epilogues.of(outcome).faith}”"]
+  expect tab.texts(css(".finale h2")) == ["“{epilogues.faith(outcome)}”"]
   tab.click("Endings")
   expect tab.texts(css(".found dt")) == ["{outcome.title}"]
 }
@@ -111,4 +113,16 @@ test "an ending has a passage on each creature that was answered, by its standin
   )
   passages = page_resumed(moves_to(outcome)).texts(css(".farewell"))
   expect passages.size == 2 and passages[0].starts_with(rotifers) and passages[1].starts_with(moth)
+}
+
+test "The Full Stop doesn't speak of thirty words when five were given away" {
+  tab = page_resumed(moves_to(:telling)[..35])
+  tab.click(offer("Come to a full stop"))
+  expect shown_standings(tab) == ["Rotifers: friends at 5", "Moth: a friend at 4"]
+  expect tab.count(css(".farewell[data-standing=friend]")) == 2
+  expect tab.has_text(css(".finale"), "the words that it has not given away")
+  expect not tab.has_text(css(".finale"), "thirty")
+
+  tab.click("Be another amoeba")
+  expect shown_standings(tab).is_empty()
 }
