@@ -45,10 +45,25 @@
 .moth.speaking, [data-ending=telling] .moth { opacity: 1; transform: translate(860px, 215px) rotate(-18deg) scale(1.5) }
 .moth.laden { transform: translate(800px, 735px) rotate(-14deg) scale(0.55) }
 .moth .wings { animation: flutter 0.5s ease-in-out infinite alternate }
+.moth .fore { fill: #c9bbd8 }
+.moth .hind { fill: #8e7fa8 }
 .moth .veins { fill: none; stroke: #6f5f8f }
 .moth .feeler { fill: none; stroke: #e9dff0; stroke-width: 7; stroke-dasharray: 1 1.6 }
 
 @keyframes flutter { to { scale: 0.72 1 } }
+
+/* Friends and foes */
+
+:is(.rotifers, .moth):not([data-standing=stranger]) { opacity: 1 }
+.rotifers:not([data-standing=stranger]) .rotifer { stroke: var(--regard) }
+.rotifers[data-standing=friend] .rotifer { fill: #ff8cc355 }
+.rotifers[data-standing=foe] .rotifer { fill: #5c160acc; animation-duration: 0.5s }
+.rotifer .manner { fill: none; stroke-width: 2.4; stroke-linecap: round }
+.moth[data-standing=friend] .fore { fill: #ffd6e9 }
+.moth[data-standing=friend] .hind { fill: #f28bbd }
+.moth[data-standing=foe] :is(.fore, .hind) { fill: #5c1c12; stroke: var(--regard); stroke-width: 2.5 }
+.moth .brow { stroke: var(--regard); stroke-width: 7; stroke-linecap: round }
+.heart, .bolt { fill: var(--regard); stroke: var(--night); stroke-width: 1.5 }
 
 /* Endings */
 

@@ -31,10 +31,14 @@ pub view Stage() {
     <Rain/>
     <Layer aria-hidden="true">
       <Flood level={water_level(game.current)}/>
-      <Rotifers is_speaking={@meeting is some(:toll | :parliament | :corner)}/>
+      <Rotifers
+        is_speaking={@meeting is some(:toll | :parliament | :corner)}
+        standing={game.current.standing(:rotifers)}
+      />
       <Moth
         is_speaking={@meeting is some(:prophecy | :despair)}
         has_word={game.current.gifts.has(:moth)}
+        standing={game.current.standing(:moth)}
       />
     </Layer>
     <Layer aria-hidden="true"><Membranes/></Layer>

@@ -1,5 +1,6 @@
 import test_tabs { BrowserTab, css }
 import ../helpers { offer, page_at_the_toll, page_resumed }
+import ../rules/helpers as tales { moth_biter }
 import ../rules/walkthroughs { moves_to }
 import ./neon
 
@@ -16,6 +17,17 @@ test "the next word lights up only once the rotifers have been answered" {
   tab.click(offer("Shove through the wheels"))
   expect tab.attribute(css(lit_tube), "d") == neon.on_sign[sentence.words_of("NOTHING")[0]]
   expect tab.count(css(".speaking")) == 0
+}
+
+test "friends and foes look it, and strangers look as they did" {
+  looks = [".rotifers .heart", ".rotifers .bolt", ".moth .heart", ".moth .bolt"]
+  (moves, expected) = each(
+    (moves_to(:let_go), [0, 0, 0, 0]),
+    (moth_biter.moves(), [1, 0, 0, 1]),
+    (moves_to(:lamp)[..31].list(), [0, 1, 1, 0]),
+  )
+  tab = page_resumed(moves)
+  expect looks.map(look => tab.count(css(look))) == expected
 }
 
 test "the water creeps up, floods the window, and drains" {
