@@ -28,6 +28,17 @@
 .wave.far { fill: #1b2a5c77; stroke: #8f86e055; translate: 60px -9px; animation: roll 8s linear infinite reverse }
 .cup { animation: sway 1.7s ease-in-out infinite alternate }
 
+/* The flood is black, so it's drawn against the glare of the night bus. */
+.glare { fill: #aab4e8; opacity: 0.38; animation: appear 2.5s }
+.breaking .wave { fill: #020207; stroke: #8d97b8; animation-duration: 1.6s }
+.breaker { animation: heave 1.9s ease-in-out infinite alternate }
+.swell { fill: #020207 }
+.sinew { fill: none; stroke: #39415e; stroke-width: 3; stroke-linecap: round }
+.foam { fill: none; stroke: #e8ecf7; stroke-width: 6; stroke-linecap: round }
+.claws, .spray { fill: #e8ecf7 }
+.spray { animation: appear 0.8s infinite alternate }
+
+@keyframes heave { to { translate: 14px 7px } }
 @keyframes roll { to { transform: translateX(-200px) } }
 @keyframes sway { from { rotate: -7deg } to { rotate: 8deg } }
 

@@ -30,7 +30,7 @@ pub view Stage() {
     </Layer>
     <Rain/>
     <Layer aria-hidden="true">
-      <Flood level={water_level(game.current)}/>
+      <Flood level={water_level(game.current)} is_breaking={@meeting == :flood}/>
       <Rotifers
         is_speaking={@meeting is some(:toll | :parliament | :corner)}
         standing={game.current.standing(:rotifers)}

@@ -1,5 +1,6 @@
 import test_tabs { BrowserTab, css }
 import ../helpers { offer, page_at_the_toll, page_resumed }
+import ../rules/ending { Ending }
 import ../rules/helpers as tales { moth_biter }
 import ../rules/walkthroughs { moves_to }
 import ./neon
@@ -38,4 +39,21 @@ test "the water creeps up, floods the window, and drains" {
   expect shown_water(tab).contains("(365px)")
   tab.click(offer("Hold on, believing nothing"))
   expect shown_water(tab).contains("(785px)")
+}
+
+test "the flood is a wave with the cup at its head, clear of the coil, until it's answered" {
+  set_time_limit(120s)
+  tab = page_resumed(moves_to(each(Ending.sea, Ending.lamp, Ending.regulars))[..31])
+  (width, height) = each((1400, 850), (390, 800))
+  tab.resize(width, height)
+
+  // The wave heaves, so these are all measured at one moment.
+  [picture, cup, swell, skin] = tab.bounding_boxes(css(".stage, .breaker .cup, .swell, .membrane"))
+    else panic("a part is missing")
+  expect tab.count(css(".cup")) == 1 and cup.y >= picture.y
+  expect cup.y < swell.y < cup.y + cup.height
+  expect cup.y + cup.height < skin.y
+
+  tab.click(offer("Let go, with dignity"))
+  expect tab.count(css(".breaking, .breaker")) == 0 and tab.count(css(".cup")) == 1
 }
