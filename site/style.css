@@ -85,7 +85,8 @@ dialog h2 { font: 400 1.5rem/1.2 var(--font-serif) }
   .masthead h1 { font-size: 0.98rem }
   .story { padding: 0.8rem 0.9rem }
   .vitals { grid-template: auto auto auto 1fr / minmax(0, 1fr) }
-  .vitals .prompt { height: 2lh; margin-bottom: 0.25rem }
+  .cue { margin-bottom: 0.25rem }
+  .vitals .prompt { height: 2lh }
   .standings { margin: 0.15rem 0 }
   .beliefs { grid-area: auto }
   .gauge, .beliefs { display: flex; flex-wrap: wrap; align-items: center; align-content: start; gap: 0.15rem 0.25rem }
@@ -108,6 +109,13 @@ dialog h2 { font: 400 1.5rem/1.2 var(--font-serif) }
   .spot .cost { font-size: 26px; translate: 0 -8px }
   .spot .jam { font-size: 36px; translate: 0 6px }
   .spot.jams .marking { translate: 0 19px; scale: 0.75 }
+  .show-answers { width: min-content; padding: 0.15rem 0.5rem; font-size: 0.72rem; line-height: 1.1; white-space: normal }
+  .answers { gap: 0.25rem }
+  .answers .offer > .plain { gap: 0.1rem; padding: 0.25rem 0.4rem }
+  .answers strong { font-size: 0.88rem }
+  .answers .offer :is(small, .price, .impression, .objection) { font-size: 0.68rem }
+  .answers .belief { padding-inline: 0.3rem; font-size: 0.58rem; line-height: 1.4; letter-spacing: 0 }
+  .answers .hint { padding: 0.5rem 0.4rem 0.25rem }
   .telling { gap: 0.5rem }
   .recital { font-size: 0.68rem }
   .verse, .scene { font-size: 1rem }

@@ -1,6 +1,6 @@
 import test_tabs { css, open_tab }
 import ./helpers { card, control_for, controls_of, page_fed, page_resumed }
-import ./rules/helpers as tales { allowed_moves, is_dead_end, played, taut_games }
+import ./rules/helpers as tales { allowed_moves, is_dead_end, played, speaker_eater, taut_games }
 import ./rules/sentence
 import ./rules/tale { Tale }
 import ./rules/walkthroughs { Walkthrough, moves_to }
@@ -111,6 +111,46 @@ test "many beliefs don't push the story off a small phone" {
   tab = page_resumed(zealot.moves())
   tab.resize(320, 568)
   expect tab.count(css(".beliefs li")) == 13 and tab.bounding_box(css("#story")).y < 468.0
+}
+
+test "on a phone, one tap shows every answer, with the coil still showing" {
+  set_time_limit(120s)
+  moves = each(
+    moves_to(:telling)[..8].list(),
+    moves_to(:telling)[..14].list(),
+    moves_to(:telling)[..19].list(),
+    moves_to(:telling)[..26].list(),
+    moves_to(:regulars)[..35].list(),
+    speaker_eater.moves(),
+    zealot.moves(),
+  )
+  tab = page_resumed(moves)
+  tab.resize(390, 800)
+
+  // The answers may be below what's being read, or above it.
+  for distance in [0.0, 2000.0] {
+    tab.scroll_by(css("#story"), 0.0, distance)
+    button = tab.bounding_box("Show answers")
+    story = tab.bounding_box(css("#story"))
+    expect button.y + button.height <= story.y and button.height >= 24.0
+
+    tab.tap("Show answers")
+    for answer in tab.bounding_boxes(css(".answers .offer")) {
+      expect story.y <= answer.y and answer.y + answer.height <= 800.0
+    }
+
+    for word in tab.bounding_boxes(css(".word")) {
+      expect 0.0 <= word.y and word.y + word.height <= story.y
+    }
+  }
+}
+
+test "Show answers is there only while some are waiting, and takes the keyboard to them" {
+  tab = page_resumed(moves_to(:let_go)[..8])
+  tab.press_in("Show answers", "enter")
+  expect tab.is_focused(css(".answers"))
+  tab.click(card("Shove through the wheels"))
+  expect not tab.is_visible("Show answers")
 }
 
 test "in any window, the picture and the story have room, and no forecast moves the picture" {

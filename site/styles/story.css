@@ -37,6 +37,7 @@
 .scene h3 { color: var(--alive) }
 
 .offers { display: grid; grid-template-columns: repeat(auto-fit, minmax(max(10.5rem, 40%), 1fr)); gap: 0.35rem }
+.answers { outline: none; scroll-margin: 0.25rem }
 .offer { position: relative; margin: 0 }
 
 .offer > .plain {

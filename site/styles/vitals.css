@@ -19,15 +19,19 @@
 
 .vitals p { margin: 0; color: var(--faint); font-size: 0.85rem }
 
+.cue { display: flex; grid-column: 1 / -1; align-items: center; gap: 0.5rem; margin-bottom: 0.5rem }
+
+/* It overhangs its row, so that the picture doesn't shift when it comes. */
+.show-answers { flex: none; margin-block: -1rem; border-color: var(--alive); color: var(--alive) }
+
 /* A long forecast spills upward, since resizing the picture would move its place from the pointer. */
 .vitals .prompt {
   position: relative;
   display: flex;
+  flex: 1;
   flex-direction: column;
-  grid-column: 1 / -1;
   justify-content: flex-end;
   height: 1lh;
-  margin-bottom: 0.5rem;
   color: var(--ink);
   font: italic 1.08rem/1.3 var(--font-serif);
   text-align: center;

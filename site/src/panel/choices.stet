@@ -16,7 +16,7 @@ pub view Scene(meeting: Encounter) {
     <h3>{scenes.opening(meeting).title}</h3>
     if recalled(game.current, meeting) is some(memory) { <p class="recalled">{memory}</p> }
     <p>{scenes.opening(meeting).telling}</p>
-    <ul class="offers answers">
+    <ul id="answers" class="offers answers" aria-label="Answers" tabindex="-1">
       for choice in meeting.choices() {
         <Offer
           move={:choose(choice)}
@@ -27,6 +27,19 @@ pub view Scene(meeting: Encounter) {
       }
     </ul>
   </section>
+}
+
+// The answers come after the verse and the scene, which in a small window is out of sight.
+pub view ShowAnswers() {
+  <button
+    class="small show-answers"
+    on.click={
+      Window.scroll_into_view("answers")
+      Window.focus("answers")
+    }
+  >
+    "Show answers"
+  </button>
 }
 
 fn recalled(tale: Tale, meeting: Encounter) -> Text? {

@@ -1,12 +1,16 @@
 // The strip under the picture, which always shows the membrane and the beliefs.
 import ../game
 import ../rules/forecast { Forecast }
+import ./choices { ShowAnswers }
 import ./prompt { Prompt }
 import ./standings { Standings }
 
 pub view Vitals() {
   <section class="vitals" aria-label="Vital signs">
-    <Prompt/>
+    <div class="cue">
+      <Prompt/>
+      if game.current.encounter() is not none { <ShowAnswers/> }
+    </div>
     <Gauge/>
     <Standings/>
     <div class="beliefs">
