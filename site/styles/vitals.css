@@ -67,6 +67,9 @@
 
 .beliefs { grid-area: 2 / 2 / span 2 }
 .beliefs ul { display: flex; flex-wrap: wrap; gap: 0.3rem; margin: 0; padding: 0; list-style: none }
+.half { display: flex; flex-wrap: wrap; align-items: center; gap: 0.15rem 0.3rem; width: 100%; margin-bottom: 0.15rem }
+.half h3 { margin: 0; font: 0.75rem var(--font-sans) }
+.beliefs .half ul { display: contents }
 
 .belief {
   margin: 0;

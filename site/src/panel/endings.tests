@@ -1,8 +1,8 @@
-import test_tabs { css, wait }
+import test_tabs { BrowserTab, css, wait }
 import ../helpers {
   drawn_at, offer, page_after, page_fed, page_resumed, shown_beliefs, shown_standings,
 }
-import ../rules/helpers as tales { first_meeting }
+import ../rules/helpers as tales { first_meeting, flood_jam }
 import ../rules/walkthroughs { moves_to }
 
 with test_tabs
@@ -125,4 +125,22 @@ test "The Full Stop doesn't speak of thirty words when five were given away" {
 
   tab.click("Be another amoeba")
   expect shown_standings(tab).is_empty()
+}
+
+fn beliefs_by_half(tab: BrowserTab) -> List<List<Text>> {
+  expect tab.texts(css(".half h3")) == ["Elder half:", "Younger half:"]
+  [1, 2].map(half => tab.texts(css(".half:nth-of-type({half}) li")))
+}
+
+test "after dividing, each belief is listed under the half that holds it" {
+  tab = page_resumed(moves_to(:divided))
+  expect beliefs_by_half(tab) == [["ONE CUSTOMER", "YOU WIN"], ["NEVER ENOUGH", "HALF EVERYTHING"]]
+}
+
+test "a half that believes nothing says so" {
+  tab = page_resumed(flood_jam.moves())
+  expect tab.count(css(".half")) == 0
+  tab.click(offer("Divide in two"))
+  expect beliefs_by_half(tab) == [["ONE CUSTOMER", "THE NOTHING", "WE WIN"], []]
+  expect tab.texts(css(".half:nth-of-type(2) p")) == ["None."]
 }

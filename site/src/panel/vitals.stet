@@ -1,6 +1,8 @@
 // The strip under the picture, which always shows the membrane and the beliefs.
 import ../game
+import ../rules/belief { Belief }
 import ../rules/forecast { Forecast }
+import ../rules/ledger
 import ./choices { ShowAnswers }
 import ./prompt { Prompt }
 import ./standings { Standings }
@@ -15,17 +17,12 @@ pub view Vitals() {
     <Standings/>
     <div class="beliefs">
       <h2>"Beliefs"</h2>
-      if game.beliefs.is_empty() {
-        <p>
-          "None."
-          if game.current.ending is none { " They form where a fold presses words together." }
-        </p>
+      if ledger.bodies(game.current) is [elder, younger] {
+        <div class="half"><h3>"Elder half: "</h3><Beliefs beliefs={belief.held_by(elder)}/></div>
+        <div class="half"><h3>"Younger half: "</h3><Beliefs beliefs={belief.held_by(younger)}/></div>
+      } else {
+        <Beliefs beliefs={game.beliefs}/>
       }
-      <ul>
-        for held in game.beliefs {
-          <li class="belief held" tabindex="0" data-tip={held.creed}>{held.phrase}</li>
-        }
-      </ul>
       <p class="news" role="status">
         if game.news is some(news) and game.current.ending is none { {report(news)} }
         if game.was_unreadable {
@@ -34,6 +31,20 @@ pub view Vitals() {
       </p>
     </div>
   </section>
+}
+
+view Beliefs(beliefs: [Belief]) {
+  if beliefs.is_empty() {
+    <p>
+      "None."
+      if game.current.ending is none { " They form where a fold presses words together." }
+    </p>
+  }
+  <ul>
+    for held in beliefs {
+      <li class="belief held" tabindex="0" data-tip={held.creed}>{held.phrase}</li>
+    }
+  </ul>
 }
 
 fn report(news: Forecast) -> Text {
