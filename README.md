@@ -1,6 +1,6 @@
 # The Amoeba and the Sentence
 
-An epic on a wet shopfront, in HTML and SVG. An amoeba swallows a neon sentence of thirty words, one at a time, and believes everything so far. On the way it meets the gutter's rotifers, a prophetic moth and a flood. There are 24 beliefs to fold and nine endings.
+An epic on a wet shopfront, in HTML and SVG. An amoeba swallows a neon sentence of thirty words, one at a time, and believes everything so far. On the way it meets the gutter's rotifers, a prophetic moth and a flood. There are 25 beliefs to fold, two friends or foes to make, and ten endings.
 
     stet run    # serves the page, and prints its address
     stet test
@@ -27,7 +27,7 @@ It's written in Stet, whose pages are experimental. It has only been tried in Ch
   | −3 | Eat the Speaker | Claim her as part of the prize |
 
 - **Friends open answers, and foes close them.** At the flood, "Let the rotifers moor you" and "Shelter under her wings" each need that friend and no belief, and cost 1 membrane. As foes, the rotifers close "Link arms with the gutter", and the moth "Wait to be rescued". "Stay with your friends" needs both friends and LOVED AGAIN, and leads to The Regulars. A card that's closed by someone's standing says so, and has no Hint.
-- **An omen names the friends who'd help,** and doesn't urge a belief whose answer can no longer open.
+- **An omen names the friends who'd help,** and doesn't urge a belief whose answer can no longer open, whether a standing has closed it or one of its words was given away.
 - **The telling remembers.** The Parliament and The Moth Despairs open by recalling the earlier answer. An ending has a passage on each creature that was answered, by its standing, and never contradicts the life.
 - **Saves from before there was regard still open,** with the regard that their answers earned, even if a foe would now refuse one of them. Once undone, that answer is closed.
 - **The flood is drawn as a black wave,** with a paper cup at its head. On a phone, the answers are one tap away at most, with the coil still showing. After dividing, the page says which half holds each belief.
@@ -36,7 +36,8 @@ It's written in Stet, whose pages are experimental. It has only been tried in Ch
 
 - **Swallow** each word by choosing a place for it beside the last one. Words lie like bricks, so each can touch six others. A place's number is how much it would stretch the membrane. A gold place makes a belief, and a red one would burst you. One that says JAMS leaves no safe move to follow it.
 - **Refold** by dragging a word, or by pressing it and then a place. The sentence trails after it like a rope. Tab and Enter work too.
-- **Answer** those you meet. Most answers need a belief, and you can refold while they wait. Hint leads you there a tug at a time, if it can find a way.
+- **Answer** those you meet. Most answers need a belief, and you can refold while they wait. Hint leads you there a tug at a time, if it can find a way. Show answers brings them into view.
+- **Be remembered.** The strip under the picture shows how you stand with the rotifers and the moth. Friends open answers at the flood and after it, and foes refuse you.
 - **End** by finishing the sentence, letting go, dividing or bursting, or in what you make of the flood.
 
 The tale, Undo's steps and the endings that you've found are kept in the browser.
@@ -47,8 +48,13 @@ The rules are in site/src/rules, which has no vars or views. The proofs cover ca
 
 **A belief is available exactly when its words are touching.**
 - Proved: a belief is listed exactly when the words of its phrase are inside one living amoeba, each touching the next. A forecast lists exactly the beliefs that its move would gain and lose.
-- Proved: until the tale ends, an encounter waits from when its word is swallowed until it's answered. An answer is allowed exactly when its encounter is waiting and any belief that it needs is held. Dividing is allowed exactly when HALF EVERYTHING is held.
-- Only tested: that words which touch are drawn touching, and that the page shows those beliefs, answers and forecasts, each card's price, and the news of the last move. The proofs take the tables of encounters and answers as given.
+- Proved: until the tale ends, an encounter waits from when its word is swallowed until it's answered. An answer is allowed exactly when its encounter is waiting, any belief that it needs is held, any friend that it needs is a friend, and no foe refuses it. Whoever is waiting, some answer is allowed, though it may burst you. Dividing is allowed exactly when HALF EVERYTHING is held.
+- Only tested: that words which touch are drawn touching, and that the page shows those beliefs, answers and forecasts, each card's price, which half holds each belief, and the news of the last move. The proofs take each encounter's place, and each answer's belief and cost, as given.
+
+**Each regard is exactly the sum of this tale's answers.**
+- Proved: a regard is the sum of the tale's answers by the owner's table above, and a standing follows from it by the owner's limits. A new tale's is 0. No move but an answer changes it, and an answer changes only its own creature's. It isn't stored, so whatever brings back a tale brings back its regard.
+- Proved: the answers that an omen draws on are the next encounter's, less just those that a standing or a gift has closed. No answer that it leaves out is open, and no swallow or tug brings one back.
+- Only tested: what the strip, the cards and the omens say, when a standing is first shown, and that it's right after a reload, an Undo or a new life. So are the recollections, the endings' passages and how friends and foes are drawn. That no ending contradicts the life was checked by reading, and the phrases that vary are tested.
 
 **Swallowed words keep their order, and none disappears unaccounted for.**
 - Proved: the coil is an unbroken run of the sentence, in which each word touches the next and no two share a place. The ledger lists every word at just one place, in order. A word leaves the sign only by being swallowed in its turn, leaves the amoeba only as a gift or at an ending, and then stays put.
@@ -73,7 +79,7 @@ The rules are in site/src/rules, which has no vars or views. The proofs cover ca
 
 **Every ending can be reached.**
 - Proved: the build plays a walkthrough to each ending through the real rules.
-- Only tested: that the same walkthroughs work through the page's controls, and that between them they give every answer.
+- Only tested: that the same walkthroughs work through the page's controls, and that with one more game they give every answer.
 
 **Undo brings back the same tales in the same order, reloaded or not.**
 - Proved: a move adds the tale before it to the steps, unless it continues a drag, and the newest thousand are kept. Undo brings back the newest, and Start over clears them. No step has ended, so Undo can't burst the amoeba.
@@ -81,20 +87,21 @@ The rules are in site/src/rules, which has no vars or views. The proofs cover ca
 - Only tested: that a drag is one step, that the steps come back after a reload and in other tabs, and that they make way for the tale and the endings in a full browser.
 
 **A saved tale has to add up.**
-- Proved of every move, and checked at run time whenever a save is read: the coil is whole, and the encounters were answered in turn, with no word that had been given away. The membrane and the gifts are just what those answers gave, and any ending was earned.
+- Proved of every move, and checked at run time whenever a save is read: the coil is whole, and the encounters were answered in turn, with no word that had been given away and no friend that hadn't been made. The membrane and the gifts are just what those answers gave, and any ending was earned.
 - A save that fails is replaced by a new tale, as is one that's over a billion cells from the start. So changing what an answer costs would refuse honest saves, and `stet check` stops that until they're dealt with.
 - Proved: an ending counts once, however often it's in the saved list.
 - Only tested: that an honest save is accepted, that the player is told of one that isn't, and that an unknown name in the list of endings is dropped without costing the others.
-- Not checked: a save has no list of moves, so it can't show that its folds were reached safely, or that an earlier answer's words were touching at the time. The list of endings found is taken on trust.
+- Only tested: that saves from before there was regard still open. `stet check` couldn't prove it, so saved/ vouches for it, and a test reads every run of answers that such a tale could go on from.
+- Not checked: that no foe would have refused a saved answer, since older saves may hold one. And a save has no list of moves, so it can't show that its folds were reached safely, or that an earlier answer's words were touching at the time. The list of endings found is taken on trust.
 
-All that's drawn is only tested, as are dragging, keys, hints, saving, two open tabs, and keeping the coil, its beliefs and its membrane on a phone's screen.
+All that's drawn is only tested, as are dragging, keys, hints, saving, two open tabs, and keeping the coil, its beliefs, its membrane and the standings on a phone's screen, with the answers a tap away.
 
 ## The code
 
 | In site/src | What it has |
 |-|-|
-| rules/ | The coil, beliefs, encounters, the tale, its ledger, the session, reading saves, the search for hints, and the walkthroughs, which are spoilers |
-| story/ | The verses, scenes and epilogues |
+| rules/ | The coil, beliefs, encounters, regard, the tale, its ledger, the session, reading saves, the search for hints, and the walkthroughs, which are spoilers |
+| story/ | The verses, scenes and epilogues, and what's said of the rotifers and the moth |
 | game.stet, hand.stet, hint.stet | The state: the session, the gesture in progress, and the hint being followed |
 | stage/ | The picture, including an alphabet of neon tubes |
 | panel/ | The text and controls round the picture |

@@ -84,6 +84,7 @@ test "the guide is there at the start, and can be asked for later" {
   expect not tab.is_visible(css(".guide"))
   tab.click("How to play")
   expect tab.is_visible(css("dialog .guide"))
+  expect tab.has_text(css("dialog .guide"), "At 2 or more they're friends")
 }
 
 test "the coil, the beliefs and the membrane stay on a phone's screen as the story scrolls" {

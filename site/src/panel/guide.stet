@@ -9,7 +9,13 @@ pub view Guide() {
     <li>
       <b>"Believe. "</b>
       "Certain words become a belief for as long as they touch, side by side or on a slant. "
-      "Beliefs open answers to those you meet."
+      "Beliefs open answers to those you meet, and Show answers brings them into view."
+    </li>
+    <li>
+      <b>"Be remembered. "</b>
+      "Your answers change the regard of the rotifers and the moth, as each card shows. "
+      "At 2 or more they're friends, who open answers at the flood and after. "
+      "At −2 or less they're foes, who refuse to help, whatever you believe."
     </li>
     <li>
       <b>"Hold together. "</b>
