@@ -19,7 +19,9 @@ pub view Vitals() {
       <h2>"Beliefs"</h2>
       if ledger.bodies(game.current) is [elder, younger] {
         <div class="half"><h3>"Elder half: "</h3><Beliefs beliefs={belief.held_by(elder)}/></div>
-        <div class="half"><h3>"Younger half: "</h3><Beliefs beliefs={belief.held_by(younger)}/></div>
+        <div class="half">
+          <h3>"Younger half: "</h3><Beliefs beliefs={belief.held_by(younger)}/>
+        </div>
       } else {
         <Beliefs beliefs={game.beliefs}/>
       }

@@ -27,7 +27,7 @@ pub table Belief    | phrase: Str         | creed: Str {
   come_close        | "COME CLOSE"        | "It is all that any sign has ever meant."
   light_again       | "LIGHT AGAIN"       | "A dark shop is only waiting for somebody bright."
   you_again         | "YOU AGAIN"         | "The sentence has no end. It has a far side."
-  loved_again | "LOVED AGAIN" | "Once might have been a misprint."
+  loved_again       | "LOVED AGAIN"       | "Once might have been a misprint."
 }
 
 const words_by_belief: List<List<Word>> = Belief.all.map(belief => sentence.words_of(belief.phrase))

@@ -47,31 +47,31 @@ pub table Choice  | encounter: Encounter | needs: Belief?     | regard: Int | ou
   open_every_pore | :flood               | :never_close       | 0           | :thicken(2)
   float           | :flood               | :you_are_light     | 0           | :thicken(1)
   link_up         | :flood               | :we_win            | 0           | :thin(1)
-  moor | :flood | none | 0 | :thin(1)
-  shelter | :flood | none | 0 | :thin(1)
+  moor            | :flood               | none               | 0           | :thin(1)
+  shelter         | :flood               | none               | 0           | :thin(1)
   look_up         | :flood               | :loved_forever     | 0           | :end(:moon)
   ride_it         | :flood               | :free_forever      | 0           | :end(:sea)
   brace           | :flood               | none               | 0           | :thin(4)
   begin_again     | :corner              | :you_again         | 0           | :end(:ring)
   move_in         | :corner              | :light_again       | 0           | :end(:lamp)
   gather_them     | :corner              | :come_close        | 0           | :end(:telling)
-  stay | :corner | :loved_again | 0 | :end(:regulars)
+  stay            | :corner              | :loved_again       | 0           | :end(:regulars)
   stop            | :corner              | none               | 0           | :end(:full_stop)
 }
 
 pub Choice is Json
 
 pub table needs_friend(choice: Choice, creature: Creature) -> Bool {
-  :moor | :rotifers => true
+  :moor    | :rotifers => true
   :shelter | :moth     => true
-  :stay | _ => true
-  _ | _ => false
+  :stay    | _         => true
+  _        | _         => false
 }
 
 pub table is_closed_by_foe(choice: Choice, creature: Creature) -> Bool {
   :link_up | :rotifers => true
-  :look_up | :moth => true
-  _ | _ => false
+  :look_up | :moth     => true
+  _        | _         => false
 }
 
 pub fn Encounter.choices(self) -> List<Choice> {
@@ -79,7 +79,9 @@ pub fn Encounter.choices(self) -> List<Choice> {
 }
 
 test "every encounter has one answer that takes no faith and no friend" {
-  friendless = each(Encounter.all).choices().filter(it => not Creature.all.any(creature => needs_friend(it, creature)))
+  friendless = each(Encounter.all)
+    .choices()
+    .filter(it => not Creature.all.any(creature => needs_friend(it, creature)))
   expect friendless.count(choice => choice.needs is none) == 1
 }
 

@@ -5,7 +5,7 @@ pub table Ending | title: Str             | clue: Str {
   telling        | "The Telling"          | "Finish the sentence with an invitation."
   lamp           | "Under New Management" | "Finish the sentence, and pity the dark shop."
   ring           | "The Ring"             | "Bring the last word home to the first."
-  regulars | "The Regulars" | "Finish the sentence with two friends, and be loved once more."
+  regulars       | "The Regulars"         | "Finish the sentence with two friends, and be loved once more."
   moon           | "The Assumption"       | "Meet the flood, sure that somebody is coming."
   sea            | "The Sea"              | "Meet the flood, and be free for good."
   divided        | "The Schism"           | "Believe in halves."

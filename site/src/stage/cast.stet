@@ -10,7 +10,9 @@ const sparks: List<Pose> = scatter(seed: 3, count: 160)
 pub view Rotifers(is_speaking: Bool, standing: Standing) {
   <g class="rotifers" class.speaking={is_speaking} data-standing={standing.name}>
     for i, (x, size) in [(20, 0.8), (62, 1.05), (106, 0.72), (144, 0.92), (180, 0.6)] key i {
-      <g transform="translate({x} 0) scale({size})"><Rotifer delay={i * -700} standing={standing}/></g>
+      <g transform="translate({x} 0) scale({size})">
+        <Rotifer delay={i * -700} standing={standing}/>
+      </g>
     }
     <g transform="translate(108 -92)"><Mood standing={standing}/></g>
   </g>
@@ -22,9 +24,15 @@ view Rotifer(delay: Int, standing: Standing) {
     <path d="M-6 -22q6 3 12 0"/>
     // A friend grins with open arms, and a foe scowls and bristles.
     match standing {
-      :friend => <path class="manner" d="M-7 -56q7 9 14 0M-15 -42q-10 -3 -13 -16M15 -42q10 -3 13 -16"/>
+      :friend => <path
+        class="manner"
+        d="M-7 -56q7 9 14 0M-15 -42q-10 -3 -13 -16M15 -42q10 -3 13 -16"
+      />
       :stranger => <path d="M-4 -52q4 4 8 0"/>
-      :foe => <path class="manner" d="M-5 -50q5 -7 10 0M-10 -71l8 5M10 -71l-8 5M-15 -52l-10 -5M-15 -42h-11M-11 -31l-9 5M15 -52l10 -5M15 -42h11M11 -31l9 5"/>
+      :foe => <path
+        class="manner"
+        d="M-5 -50q5 -7 10 0M-10 -71l8 5M10 -71l-8 5M-15 -52l-10 -5M-15 -42h-11M-11 -31l-9 5M15 -52l10 -5M15 -42h11M11 -31l9 5"
+      />
     }
     <ellipse class="gut" cy="-37" rx="6" ry="8"/>
     for side in [-1, 1] {

@@ -16,7 +16,7 @@ const younger_area = Area { x: 745.0, y: 480.0, width: 480.0, height: 440.0 }
 pub table area_for(ending: Ending?) -> Area {
   some(:moon)               => Area { x: 500.0, y: 450.0, width: 700.0, height: 380.0 }
   some(:sea) or some(:ring) => Area { x: 500.0, y: 440.0, width: 760.0, height: 440.0 }
-  some(:regulars) => Area { x: 395.0, y: 450.0, width: 760.0, height: 440.0 }
+  some(:regulars)           => Area { x: 395.0, y: 450.0, width: 760.0, height: 440.0 }
   else                      => camera.glass
 }
 
@@ -40,10 +40,10 @@ fn pose_of(tale: Tale, lens: Camera, word: Word) -> Pose {
 
 // She carries her word down to the sill, since the coil may need any part of the glass.
 table with_the_moth(ending: Ending?) -> Pose {
-  some(:moon) => Pose { x: 500.0, y: 165.0, size: 0.6 }
-  some(:sea)  => Pose { x: 780.0, y: 90.0, size: 0.6 }
+  some(:moon)     => Pose { x: 500.0, y: 165.0, size: 0.6 }
+  some(:sea)      => Pose { x: 780.0, y: 90.0, size: 0.6 }
   some(:regulars) => Pose { x: 865.0, y: 470.0, size: 0.6 }
-  else        => Pose { x: 800.0, y: 770.0, size: 0.6 }
+  else            => Pose { x: 800.0, y: 770.0, size: 0.6 }
 }
 
 fn in_half(half: Coil, area: Area, word: Word) -> Pose {

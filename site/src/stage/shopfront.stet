@@ -92,7 +92,9 @@ view Materials() {
 // `level` is the height of the water's surface in the picture.
 pub view Flood(level: Int, is_breaking: Bool) {
   <g class="flood" class.breaking={is_breaking} style.transform="translateY({level}px)">
-    if is_breaking { <rect class="glare" x="-1600" y="-199" width="4400" height="230"/> }
+    if is_breaking {
+      <rect class="glare" x="-1600" y="-199" width="4400" height="230"/>
+    }
     <path class="wave far" d={waves}/>
     if not is_breaking { <g transform="translate(945 -8)"><Cup/></g> }
     <path class="wave" d={waves}/>
@@ -104,12 +106,23 @@ pub view Flood(level: Int, is_breaking: Bool) {
 view Breaker() {
   <g class="breaker">
     <g transform="translate(262 -300) rotate(16) scale(1.35)"><Cup/></g>
-    <path class="swell" d="{crest}C330 -215 215 -215 190 -135C165 -40 290 60 560 130C760 180 1100 190 2800 190V2000H-1600z"/>
-    <path class="sinew" d="M-200 10C-20 -30 20 -225 200 -245M-90 70C70 10 50 -190 190 -218M60 120C150 60 70 -90 160 -180M190 -135C165 -40 290 60 560 130C760 180 1100 190 2800 190"/>
-    <path class="sinew" d="M-300 200C-100 220 40 170 90 60M150 200C300 330 600 300 1200 260M330 380C560 400 800 350 1300 350"/>
+    <path
+      class="swell"
+      d="{crest}C330 -215 215 -215 190 -135C165 -40 290 60 560 130C760 180 1100 190 2800 190V2000H-1600z"
+    />
+    <path
+      class="sinew"
+      d="M-200 10C-20 -30 20 -225 200 -245M-90 70C70 10 50 -190 190 -218M60 120C150 60 70 -90 160 -180M190 -135C165 -40 290 60 560 130C760 180 1100 190 2800 190"
+    />
+    <path
+      class="sinew"
+      d="M-300 200C-100 220 40 170 90 60M150 200C300 330 600 300 1200 260M330 380C560 400 800 350 1300 350"
+    />
     <path class="foam" d={crest}/>
     <path class="claws" d={claws}/>
-    for i, (x, y, radius) in spray key i { <circle class="spray" cx={x} cy={y} r={radius} style.animation-delay="{i * -230}ms"/> }
+    for i, (x, y, radius) in spray key i {
+      <circle class="spray" cx={x} cy={y} r={radius} style.animation-delay="{i * -230}ms"/>
+    }
   </g>
 }
 
@@ -119,7 +132,8 @@ const crest = "M-1600 0H-330C-60 -10 -20 -270 215 -275C320 -277 400 -235 415 -16
 const claws = "M225 -274q34 8 34 40q10 -16 6 -38q40 12 38 48q12 -18 8 -38q38 18 32 52q14 -14 12 -32q32 24 22 60q16 -12 16 -28q20 30 4 66q34 -24 18 -62C385 -260 310 -286 225 -274z"
 
 const spray: List<(Int, Int, Int)> = [
-  (150, -292, 5), (108, -276, 3), (352, -284, 6), (396, -262, 4), (432, -226, 7), (452, -184, 4), (466, -236, 3),
+  (150, -292, 5), (108, -276, 3), (352, -284, 6), (396, -262, 4), (432, -226, 7), (452, -184, 4),
+  (466, -236, 3),
 ]
 
 view Cup() {
