@@ -16,9 +16,16 @@ claim before Session.play(playing, move) {
     or any game.agrees_to_burst(next) returned true { playing.tale.after(move) == next }
 }
 
+// Nor can Redo, even though the player agreed to that burst once before.
+claim before Session.put_back(playing) {
+  playing.undone.first()?.ending != :burst
+    or any game.agrees_to_burst(next) returned true { playing.undone.first() == next }
+}
+
 // These close the ways round that, with a line in package.stet. What `resumed` loads and what
 // `save` writes are only tested.
 claim never uses Session.play except [game.advance]
+claim never uses Session.put_back except [game.put_back]
 claim never uses Session.new except [game.resumed]
 claim never uses Storage.set except [game.save]
 

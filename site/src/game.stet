@@ -28,6 +28,7 @@ pub live current = @playing.tale
 pub live news = @playing.news
 pub live beliefs = ledger.beliefs(@current)
 pub live can_take_back = @playing.can_take_back()
+pub live can_put_back = not @playing.undone.is_empty()
 pub live endings_found = saves.endings_found(@saved_endings.value)
 
 pub action play(move: Move) {
@@ -69,6 +70,21 @@ pub fn advance(move: Move, is_same_step: Bool = false) {
 pub fn take_back() {
   if not @can_take_back { return }
   @playing.take_back()
+  save()
+}
+
+pub action put_back() {
+  skip if running
+
+  next = copy (@playing.undone.first() else return)
+  if next.ending == :burst {
+    is_willing = await agrees_to_burst(next)
+
+    // It's no longer waiting if another tab changed the tale while the question was open.
+    if not is_willing or @playing.undone.first() != next { return }
+  }
+
+  @playing.put_back()
   save()
 }
 

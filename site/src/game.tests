@@ -1,12 +1,14 @@
 import json
 import random
-import test_tabs { css, open_tab, wait }
+import test_tabs { BrowserTab, css, open_tab, wait }
 import ./helpers {
   card, controls_of, make_move, offer, page_after, page_at_the_toll, page_fed, page_resumed,
   shown_beliefs, shown_membrane, shown_standings,
 }
-import ./rules/helpers as tales { allowed_moves, early_jam, fed, moth_biter, played, speaker_eater }
-import ./rules/walkthroughs { moves_to }
+import ./rules/helpers as tales {
+  allowed_moves, early_jam, fed, first_meeting, moth_biter, played, speaker_eater,
+}
+import ./rules/walkthroughs { Walkthrough, moves_to }
 
 with test_tabs
 
@@ -107,6 +109,146 @@ test "Undo agrees with a plain list of tales, whichever tab plays and whenever i
     expect tab.stored(:local, "tale") == json.encode(told[told.size - 1])
     expect shown_membrane(tabs[0]) == shown_membrane(tabs[1])
     for either in tabs { expect either.is_disabled("Undo") == (told.size == 1) }
+  }
+}
+
+test "Redo puts back the steps in order, and then has nothing to do" {
+  expect open_tab("/", browser: "new").is_disabled("Redo")
+  tab = page_fed([:right, :up_left])
+  expect tab.is_disabled("Redo")
+  for _ in 0..3 { tab.click("Undo") }
+  expect shown_membrane(tab).starts_with("Stretched 0 of 14:") and tab.count(css(".word")) == 0
+
+  for stretch in [3, 5, 6] {
+    tab.click("Redo")
+    expect shown_membrane(tab).starts_with("Stretched {stretch} of 14:")
+  }
+
+  expect tab.stored(:local, "tale") == json.encode(fed([:right, :up_left]))
+  expect tab.is_disabled("Redo")
+  shown = tab.screen()
+  tab.press("ctrl+shift+z")
+  expect tab.screen() == shown
+}
+
+fn page_with_a_toast_undone() -> BrowserTab {
+  tab = page_after(first_meeting.moves() + [:choose(:toast_them)])
+  tab.click("Undo")
+  tab
+}
+
+test "an answer that's put back by the keys is saved, and can be undone after a reload" {
+  tab = page_with_a_toast_undone()
+  expect shown_standings(tab) == ["Rotifers: strangers at 0"] and tab.is_visible("Show answers")
+  expect shown_membrane(tab).starts_with("Stretched 10 of 14:")
+
+  tab.press(each("ctrl+shift+z", "meta+shift+z"))
+  for _ in 0..2 {
+    expect shown_standings(tab) == ["Rotifers: friends at 2"] and not tab.is_visible("Show answers")
+    expect shown_membrane(tab).starts_with("Stretched 10 of 17:")
+    tab.reload()
+  }
+
+  tab.click("Undo")
+  expect shown_membrane(tab).starts_with("Stretched 10 of 14:") and tab.is_visible("Show answers")
+}
+
+test "Redo outlasts a word in hand, a hint and any dialog, but not a new move" {
+  tab = page_with_a_toast_undone()
+  for control in [
+    "Pick up WIN", "Pick up WIN", "How to play", "Close", "Endings", "Close", "Start over",
+    "Keep going", "Hint for ONE CUSTOMER",
+  ] {
+    tab.click(control)
+  }
+
+  expect tab.is_enabled("Redo")
+  tab.click(offer("Tell them that they win"))
+  expect shown_membrane(tab).starts_with("Stretched 10 of 18:") and tab.is_disabled("Redo")
+  expect shown_standings(tab) == ["Rotifers: strangers at 1"]
+}
+
+test "Redo gives a gift again, and tells of the beliefs that it cost" {
+  giver = Walkthrough {
+    folds: "→↖→↘↗↖→↘↙↙←←↘↘→↖",
+    answers: [:shove_through, :greet_her, :give_alms],
+  }
+
+  tab = page_after(giver.moves())
+  lapsed = tab.texts(css(".news"))
+  tab.click("Undo")
+  expect shown_membrane(tab).starts_with("Stretched 16 of 19:")
+  expect tab.texts(css(".ledger dt"))[0] == "Inside the amoeba: 17"
+
+  tab.click("Redo")
+  expect tab.texts(css(".ledger dd"))[0] == "YOU ARE THE ONE"
+  expect tab.texts(css(".ledger dt"))[0] == "Given to the rotifers: 4"
+  expect shown_standings(tab)[0] == "Rotifers: friends at 3"
+  expect shown_membrane(tab).starts_with("Stretched 16 of 22:")
+  expect shown_beliefs(tab) == ["FREE EVERYTHING"]
+  expect tab.texts(css(".news")) == lapsed and lapsed[0].starts_with("Lapsed:")
+}
+
+test "an ending that's put back counts once, and Start over forgets it" {
+  tab = page_fed([:right])
+  for control in [offer("Let go, with dignity"), "Undo", "Redo"] { tab.click(control) }
+  expect tab.texts(css(".finale .book")) == ["An ending · The Setting Down"]
+  expect tab.is_visible("1 of 10 endings found")
+
+  for control in ["Undo", "Start over", "Forget it"] { tab.click(control) }
+  expect tab.is_disabled("Redo")
+}
+
+test "what waits for Redo isn't saved or shared, and goes when another tab changes the tale" {
+  first = page_fed([:right, :right])
+  first.click("Undo")
+  first.reload()
+  expect first.count(css(".word")) == 2 and first.is_disabled("Redo")
+
+  first.click("Undo")
+  second = open_tab("/")
+  expect first.is_enabled("Redo") and second.is_disabled("Redo")
+  second.click("Swallow ARE left")
+  expect first.texts(css(".recital")) == ["YOU ARE"] and first.is_disabled("Redo")
+  expect first.stored(:local, "tale") == json.encode(fed([:left]))
+}
+
+test "Redo goes on when nothing can be saved" {
+  tab = page_fed([:right, :right])
+  tab.set_storage_full(true)
+  for control in ["Swallow ONE right", "Undo", "Undo", "Undo", "Redo", "Redo", "Redo"] {
+    tab.click(control)
+  }
+
+  expect tab.texts(css(".recital")) == ["YOU ARE THE ONE"] and tab.is_disabled("Redo")
+}
+
+fn page_with_a_burst_undone() -> BrowserTab {
+  tab = page_fed([:right, :right, :right, :right, :right])
+  for control in ["Swallow TO right", "Burst anyway", "Undo"] { tab.click(control) }
+  tab
+}
+
+test "Redo warns before it puts back a burst, and a no leaves that waiting" {
+  tab = page_with_a_burst_undone()
+  tab.press("ctrl+shift+z")
+  expect tab.is_visible("That would stretch the membrane to 15, when it could bear only 14.")
+  tab.click("Hold together")
+  expect shown_membrane(tab) == "Stretched 13 of 14: a soap film"
+
+  tab.click("Redo")
+  tab.click("Burst anyway")
+  expect shown_membrane(tab) == "Stretched 15 of 14: burst" and tab.is_disabled("Redo")
+}
+
+test "a yes to Redo's warning doesn't burst a tale that another tab has since changed" {
+  tab = page_with_a_burst_undone()
+  other = open_tab("/")
+  tab.click("Redo")
+  other.click("Swallow TO down and left")
+  tab.click("Burst anyway")
+  for either in [tab, other] {
+    expect shown_membrane(either) == "Stretched 14 of 14: a rumor"
   }
 }
 

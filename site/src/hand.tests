@@ -1,7 +1,9 @@
+import json
 import test_tabs { BrowserTab, css, open_tab, wait }
 import ./helpers {
   drawn_at, page_at_the_toll, page_fed, page_resumed, shown_beliefs, shown_membrane,
 }
+import ./rules/helpers as tales { fed }
 import ./rules/walkthroughs { moves_to }
 
 with test_tabs
@@ -99,6 +101,53 @@ test "a drag is still one step after a reload" {
   expect shown_beliefs(tab) == ["THE CUSTOMER", "TO YOU", "YOU WIN"]
   tab.click("Undo")
   expect tab.count(css(".word")) == 7
+}
+
+test "Redo puts back a whole drag as one step" {
+  set_time_limit(120s)
+  tab = page_fed([:right, :right, :right])
+  straight = tab.stored(:local, "tale")
+  expect shown_membrane(tab) == "Stretched 9 of 14: supple"
+
+  start_dragging(tab, "ONE", -0.5, 1.0)
+  wait(2s)
+  (are, the) = (drawn_at(tab, "ARE"), drawn_at(tab, "THE"))
+  tab.point_at(css("#coil"), (are.x + the.x) / 2.0, drawn_at(tab, "ONE").y)
+  tab.pointer_up()
+  folded = json.encode(fed([:right, :right, :down_left]))
+  expect tab.stored(:local, "tale") == folded
+
+  for (button, saved, stretch) in [
+    ("Undo", straight, 9),
+    ("Redo", some(folded), 8),
+    ("Undo", straight, 9),
+  ] {
+    tab.click(button)
+    expect tab.stored(:local, "tale") == saved
+    expect shown_membrane(tab) == "Stretched {stretch} of 14: supple"
+  }
+}
+
+test "a drag forgets what was waiting for Redo" {
+  set_time_limit(120s)
+  tab = page_fed([:right, :right, :right])
+  tab.click("Undo")
+  start_dragging(tab, "THE", -0.5, 1.0)
+  tab.pointer_up()
+  expect tab.stored(:local, "tale") == json.encode(fed([:right, :down_right]))
+  expect tab.is_disabled("Redo")
+}
+
+test "Redo puts down a word in hand, but only if there's a step to put back" {
+  tab = page_fed([:right, :right])
+  tab.click("Undo")
+  tab.click("Pick up YOU")
+  tab.press("ctrl+shift+z")
+  expect prompt(tab).starts_with("Choose a place for ONE.")
+
+  tab.click("Pick up YOU")
+  tab.press("ctrl+shift+z")
+  expect prompt(tab) == "Choose where to tug YOU, or press it again to put it down."
 }
 
 test "another tab hears of an Undo that changes nothing, after a drag there and back" {

@@ -7,16 +7,20 @@ import ../hand
 import ./endings { Gallery }
 import ./guide { Guide }
 
-pub type Command = undo | put_down
+pub type Command = undo | redo | put_down
 
 pub live commands: List<shortcuts.Command<Command>> = [
   shortcuts.Command { id: Command.undo, label: "Take back a move", keys: "mod+z" },
+  shortcuts.Command { id: Command.redo, label: "Put a move back", keys: "mod+shift+z" },
   shortcuts.Command { id: Command.put_down, label: "Put a word down", keys: "escape" },
 ]
 
 pub fn run(command: Command) {
+  // With nothing to put back, Redo's keys don't even put a word down.
+  if command == :redo and not game.can_put_back { return }
   hand.put_down()
   if command == :undo { game.take_back() }
+  if command == :redo { game.put_back() }
 }
 
 pub view Masthead() {
@@ -27,6 +31,9 @@ pub view Masthead() {
     <h1>"The Amoeba and the Sentence"</h1>
     <Tool label="Undo" disabled={not game.can_take_back} on.click={run(:undo)}>
       <Icon name={icons.undo_2}/>
+    </Tool>
+    <Tool label="Redo" disabled={not game.can_put_back} on.click={run(:redo)}>
+      <Icon name={icons.redo_2}/>
     </Tool>
     <Tool label="Start over" disabled={game.current.coil.end() == 0} on.click={game.start_over()}>
       <Icon name={icons.refresh_ccw}/>

@@ -1,4 +1,4 @@
-// The tale that's being played, and the earlier ones that Undo can bring back.
+// The tale that's being played, and the ones that Undo and Redo can bring back.
 import ./forecast { Forecast }
 import ./tale { Move, Tale }
 
@@ -11,17 +11,31 @@ pub type Unfinished = Tale where it.ending is none
 pub type Steps = List<Unfinished> where it.size <= most_steps
 
 // Other files can't write these fields, so the page has to change the tale by a call, which a claim
-// can see. `news` is what the latest move did.
+// can see. `news` is what the latest move did, and `undone` has the tales that Redo can put back,
+// in the order that it would.
 pub type Session {
   pub readonly tale: Tale,
   pub readonly news: Forecast? = none,
   pub readonly steps: Steps,
+  pub readonly undone: List<Tale> = [],
 }
-  // Only a move ends a tale, so no other method can burst the amoeba.
-  claim every method except [play] { @tale.ending is none or @tale == old @tale }
+  // Whatever is put back can be a step again: there's room for it, and nothing follows an ending.
+  claim @steps.size + @undone.size <= most_steps
+  claim if @tale.ending is not none { @undone.is_empty() }
+  claim every i in 1..@undone.size { @undone[i - 1].ending is none }
+  // Only a move or a Redo ends a tale, so no other method can burst the amoeba.
+  claim every method except [play, put_back] { @tale.ending is none or @tale == old @tale }
+  // Redo never leads into a tale that's been left. If anything still waits, the whole run of tales
+  // from first to last is just as it was.
+  claim every method { @undone.is_empty() or @timeline() == (old self).timeline() }
+
+spec fn Session.timeline(self) -> [Tale] {
+  earlier: [Tale] = @steps
+  earlier + [@tale] + @undone
+}
 
 pub fn Session.new(take tale: Tale, take steps: Steps) -> Session {
-  claim result.tale == tale and result.steps == steps
+  claim result.tale == tale and result.steps == steps and result.undone.is_empty()
 
   Session { tale, steps }
 }
@@ -35,7 +49,10 @@ pub fn Session.play(edit self, move: Move, is_same_step: Bool) {
     @steps == old @steps
   }
 
+  claim if (old @tale).allows(move) { @undone.is_empty() } else { @undone == old @undone }
+
   next = @tale.after(move) else return
+  @undone = []
   if not is_same_step {
     if @steps.size == most_steps { @steps.remove(0) }
     @steps.push(@tale)
@@ -49,15 +66,33 @@ pub fn Session.can_take_back(self) -> Bool { not @steps.is_empty() }
 
 pub fn Session.take_back(edit self) {
   claim if (old @steps).is_empty() { self == old self } else { @steps + [@tale] == old @steps }
+  claim if not (old @steps).is_empty() { @undone == [old @tale] + old @undone }
 
-  @tale = @steps.pop() else return
+  earlier = @steps.pop() else return
+  @undone.insert(0, @tale)
+  @tale = earlier
   @news = none
 }
 
+pub fn Session.put_back(edit self) {
+  claim if (old @undone).is_empty() {
+    self == old self
+  } else {
+    @steps == old @steps + [old @tale] and [@tale] + @undone == old @undone
+  }
+
+  if @undone.is_empty() { return }
+  next = @undone.remove(0)
+  @steps.push(@tale)
+  @news = forecast.between(@tale, next)
+  @tale = next
+}
+
 pub fn Session.start_over(edit self) {
-  claim @steps.is_empty()
+  claim @steps.is_empty() and @undone.is_empty()
 
   @tale = Tale()
   @news = none
   @steps = []
+  @undone = []
 }
