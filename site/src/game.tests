@@ -223,6 +223,49 @@ test "Redo goes on when nothing can be saved" {
   expect tab.texts(css(".recital")) == ["YOU ARE THE ONE"] and tab.is_disabled("Redo")
 }
 
+test "Redo agrees with a plain list for each tab, whichever plays and whenever it's reloaded" {
+  set_time_limit(120s)
+  opening = moves_to(:telling)[..each(0, 8, 19, 35)]
+  var dice = random.new(opening.size), told: List<Tale> = [played(Tale(), opening)]
+  var waiting: List<List<Tale>> = [[], []], active = 0, redone = 0
+  tabs = [page_resumed(opening), open_tab("/")]
+  for tab in tabs { tab.set_frame_rate(1) }
+  for _ in 0..40 {
+    if dice.below(8) == 0 { active = 1 - active }
+    (tab, now) = (tabs[active], told[told.size - 1])
+    if dice.below(10) == 0 {
+      tab.reload()
+      waiting[active] = []
+    }
+
+    (moves, roll) = (allowed_moves(now), dice.below(5))
+    if roll < 2 and waiting[active].pop() is some(next) {
+      tab.click("Redo")
+      if next.ending == :burst { tab.click("Burst anyway") }
+      told.push(next)
+      redone += 1
+    } else if moves.is_empty() or (told.size > 1 and roll is 2 | 3) {
+      tab.click("Undo")
+      waiting[active].push(now)
+      told.truncate(told.size - 1)
+    } else {
+      move = moves[dice.below(moves.size)]
+      make_move(tab, move, now.coil.end())
+      if now.would_burst(move) { tab.click("Burst anyway") }
+      told.push(played(now, [move]))
+      waiting[active] = []
+    }
+
+    waiting[1 - active] = []
+    expect tab.stored(:local, "steps") == trail(told[told.size - 1], told[..told.size - 1])
+    expect tab.stored(:local, "tale") == json.encode(told[told.size - 1])
+    expect shown_membrane(tabs[0]) == shown_membrane(tabs[1])
+    for i, either in tabs { expect either.is_disabled("Redo") == waiting[i].is_empty() }
+  }
+
+  expect redone > 0
+}
+
 fn page_with_a_burst_undone() -> BrowserTab {
   tab = page_fed([:right, :right, :right, :right, :right])
   for control in ["Swallow TO right", "Burst anyway", "Undo"] { tab.click(control) }
@@ -265,6 +308,17 @@ test "the newest thousand steps survive a reload" {
   tab.reload()
   tab.click("Undo")
   expect tab.stored(:local, "steps") == trail(latest, List.filled(999, earlier))
+}
+
+test "Undo and Redo cost none of a thousand steps" {
+  set_time_limit(120s)
+  moves = moves_to(:ring)
+  (oldest, earlier, latest) = (Tale(), played(Tale(), moves[..33]), played(Tale(), moves[..34]))
+  tab = page_resumed(moves[..34])
+  full = trail(latest, [oldest] + List.filled(999, earlier))
+  tab.store(:local, "steps", full)
+  for control in ["Undo", "Undo", "Redo", "Redo"] { tab.click(control) }
+  expect tab.stored(:local, "steps") == full and tab.is_disabled("Redo")
 }
 
 test "damaged steps are lost, and the tale and the endings aren't" {

@@ -164,6 +164,43 @@ test "another tab hears of an Undo that changes nothing, after a drag there and 
   expect tab.is_disabled("Undo")
 }
 
+test "a drag there and back can be put back, unless another tab has undone a step since" {
+  set_time_limit(120s)
+  tab = page_resumed(moves_to(:burst)[..2])
+  start = drawn_at(tab, "ARE")
+  for _ in 0..2 {
+    start_dragging(tab, "ARE", -0.5, 1.0)
+    tab.point_at(css("#coil"), start.x, start.y)
+    tab.pointer_up()
+  }
+
+  (saved, steps) = (tab.stored(:local, "tale"), tab.stored(:local, "steps"))
+  tab.click("Undo")
+  expect tab.stored(:local, "steps") != steps
+  tab.click("Redo")
+  expect tab.stored(:local, "steps") == steps
+
+  tab.click("Undo")
+  open_tab("/").click("Undo")
+  expect tab.stored(:local, "tale") == saved and tab.is_disabled("Redo")
+}
+
+test "the keys still work once the button that was pressed is disabled" {
+  set_time_limit(120s)
+  tab = page_fed([])
+
+  // This moves the test to Chromium, which decides where the focus goes.
+  _ = tab.bounding_box("Redo")
+  tab.click("Undo")
+  tab.press("ctrl+shift+z")
+  expect tab.count(css(".word")) == 1
+
+  tab.click("Undo")
+  tab.click("Redo")
+  tab.press("ctrl+z")
+  expect tab.count(css(".word")) == 0
+}
+
 test "a drag stops short of bursting, and says why" {
   set_time_limit(120s)
   tab = page_fed([:right, :right, :right, :right, :right, :down_left])
