@@ -83,6 +83,9 @@ dialog h2 { font: 400 1.5rem/1.2 var(--font-serif) }
 @media (max-width: 62rem) {
   .masthead { padding: 0 0.2rem 0 0.9rem }
   .masthead h1 { font-size: 0.98rem }
+
+  /* A touch screen's buttons are 44px square, and five of those would wrap the title. */
+  .masthead button { min-width: 0; max-width: 2.2rem }
   .story { padding: 0.8rem 0.9rem }
   .vitals { grid-template: auto auto auto 1fr / minmax(0, 1fr) }
   .cue { margin-bottom: 0.25rem }

@@ -1,4 +1,4 @@
-import test_tabs { css, open_tab }
+import test_tabs { css, open_blank_tab, open_tab }
 import ./helpers { card, control_for, controls_of, page_fed, page_resumed }
 import ./rules/helpers as tales { allowed_moves, is_dead_end, played, speaker_eater, taut_games }
 import ./rules/sentence
@@ -99,6 +99,27 @@ test "the coil, the beliefs and the membrane stay on a phone's screen as the sto
     expect part.x >= 0.0 and part.x + part.width <= 375.0
     expect part.y >= 0.0 and part.y + part.height <= story_top
   }
+}
+
+test "on a phone, the title and all five buttons fit on one line, with or without touch" {
+  set_time_limit(120s)
+  tab = open_blank_tab()
+  if each(false, true) { tab.add_touch_screen() }
+  tab.visit("/")
+  tab.resize(390, 800)
+  title = tab.bounding_box(css(".masthead h1"))
+  expect title.x >= 0.0 and title.height < 20.0
+  expect not tab.overflows_horizontally(css(".masthead h1"))
+
+  var edge = title.x + title.width
+  for label in ["Undo", "Redo", "Start over", "Endings", "How to play"] {
+    button = tab.bounding_box(label)
+    expect button.x >= edge - 0.1 and button.width >= 32.0
+    expect button.y <= title.y and title.y + title.height <= button.y + button.height
+    edge = button.x + button.width
+  }
+
+  expect edge <= 390.0
 }
 
 // This meets the flood with thirteen beliefs.
