@@ -45,9 +45,10 @@ It's written in Stet, whose pages are experimental. It has only been tried in Ch
 - **Refold** by dragging a word, or by pressing it and then a place. The sentence trails after it like a rope. Tab and Enter work too.
 - **Answer** those you meet. Most answers need a belief, and you can refold while they wait. Hint leads you there a tug at a time, if it can find a way. Show answers brings them into view.
 - **Be remembered.** The strip under the picture shows how you stand with the rotifers and the moth. Friends open answers at the flood and after it, and foes refuse you.
+- **Go back** with Undo, or Ctrl+Z. Redo, or Ctrl+Shift+Z, puts back what Undo took. On a Mac, use Cmd.
 - **End** by finishing the sentence, letting go, dividing or bursting, or in what you make of the flood.
 
-The tale, Undo's steps and the endings that you've found are kept in the browser.
+The tale, Undo's steps and the endings that you've found are kept in the browser. What's waiting for Redo isn't.
 
 ## The rules, and how they're kept
 
@@ -76,13 +77,13 @@ The rules are in site/src/rules, which has no vars or views. The proofs cover ca
 
 **You're warned before any choice that could burst you.**
 - Proved: the amoeba has burst exactly when its stretch, which is half of the coil's bare sides, is more than its membrane. A move's forecast says that it bursts exactly when it would. From the first word on, a living tale can always end by letting go instead.
-- Proved of the whole page, on Stet's experimental model of one: no move bursts the amoeba unless the player has just said yes to the warning about that very burst. The tale is inside a `Session`, and only the method that plays a move can end it.
-- Checked by the compiler: only `game.advance` calls that method, only `game.resumed` makes a session, and only `game.save` writes to storage. The page can call nothing in the session's file that the claims don't cover. That the right tale is loaded and saved is only tested. No claim stops a view from drawing some other tale than the session's.
+- Proved of the whole page, on Stet's experimental model of one: no move or Redo bursts the amoeba unless the player has just said yes to the warning about that very burst. The tale is inside a `Session`, and only the methods that play a move and put one back can end it.
+- Checked by the compiler: only `game.advance` and `game.put_back` call those methods, only `game.resumed` makes a session, and only `game.save` writes to storage. The page can call nothing in the session's file that the claims don't cover. That the right tale is loaded and saved is only tested. No claim stops a view from drawing some other tale than the session's.
 - Only tested: the dialog's figures and buttons, that a yes goes ahead, the red markings, and how thin the membrane is said and drawn to be.
 
 **A move is marked as jamming exactly when it would leave the amoeba jammed.**
 - Proved: a move's forecast says that it jams exactly when the tale would go on, and every swallow, tug and answer that's then allowed would burst the amoeba. After any other move that doesn't end the tale, there's one more to make besides bursting, dividing and letting go.
-- Only tested: that the places, the answers and the prompt show it, and that a jammed amoeba is told its ways out, whatever is in hand. It isn't offered the hint on making room.
+- Only tested: that the places, the answers and the prompt show it, and that a jammed amoeba is told its ways out, whatever is in hand. It isn't offered the hint on making room. Redo has no such mark, and puts back a jam unasked.
 
 **Every ending can be reached.**
 - Proved: the build plays a walkthrough to each ending through the real rules.
@@ -92,6 +93,11 @@ The rules are in site/src/rules, which has no vars or views. The proofs cover ca
 - Proved: a move adds the tale before it to the steps, unless it continues a drag, and the newest thousand are kept. Undo brings back the newest, and Start over clears them. No step has ended, so Undo can't burst the amoeba.
 - Checked at run time whenever steps are read: they're saved for this very tale, and each is an unfinished tale that adds up. Otherwise they're all dropped.
 - Only tested: that a drag is one step, that the steps come back after a reload and in other tabs, and that they make way for the tale and the endings in a full browser.
+
+**Redo puts back exactly what Undo took back, and never a step from a tale that's been left.**
+- Proved: Undo puts the whole tale that it leaves, with its folds, answers, gifts and membrane, first among those waiting. Redo brings back the first, and the tale that it leaves is a step again, at the cost of no older one. With nothing waiting, it changes nothing.
+- Proved: nothing is waiting in a new session, or after any move or Start over. For as long as anything is, the steps, the tale and what's waiting make the same run of tales in the same order.
+- Only tested: that a reload or another tab's change begins a new session, and that a word in hand, a Hint or a dialog doesn't. So are the button and the keys, putting down the word, that a drag comes back whole, that what's put back is saved, and that the buttons fit on a phone.
 
 **A saved tale has to add up.**
 - Proved of every move, and checked at run time whenever a save is read: the coil is whole, and the encounters were answered in turn, with no word that had been given away and no friend that hadn't been made. The membrane and the gifts are just what those answers gave, and any ending was earned.

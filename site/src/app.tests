@@ -85,6 +85,16 @@ test "the guide is there at the start, and can be asked for later" {
   tab.click("How to play")
   expect tab.is_visible(css("dialog .guide"))
   expect tab.has_text(css("dialog .guide"), "At 2 or more they're friends")
+  expect tab.has_text(css("dialog .guide"), "Redo puts it back")
+  expect tab.has_text(css("dialog dl"), "Put a move back")
+}
+
+test "on a phone, How to play opens at its heading" {
+  set_time_limit(120s)
+  tab = open_tab("/")
+  tab.resize(390, 700)
+  tab.click("How to play")
+  expect tab.bounding_box(css("dialog h2")).y >= tab.bounding_box(css("dialog")).y
 }
 
 test "the coil, the beliefs and the membrane stay on a phone's screen as the story scrolls" {

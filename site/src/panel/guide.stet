@@ -27,5 +27,10 @@ pub view Guide() {
       <b>"Think again. "</b>
       "Drag a word, or press it and then a place, and the sentence trails after it like a rope."
     </li>
+    <li>
+      <b>"Go back. "</b>
+      "Undo takes back a step, and Redo puts it back. "
+      "Redo forgets once you make a new move, start over, reload or play in another tab."
+    </li>
   </ul>
 }

@@ -47,7 +47,8 @@ pub view Masthead() {
 
 view Help(on.close) {
   <dialog.Dialog aria-label="How to play" on.close={on.close()}>
-    <h2>"How to read, if you are an amoeba"</h2>
+    // If Close had the focus, a phone would open this scrolled to its end.
+    <h2 tabindex="-1" autofocus>"How to read, if you are an amoeba"</h2>
     <Guide/>
     <shortcuts.Sheet commands={@commands}/>
     <footer><button on.click={on.close()}>"Close"</button></footer>
