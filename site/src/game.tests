@@ -66,7 +66,7 @@ test "an old save opens with no steps, and an ending that's undone after a reloa
   tab.click(offer("Let go, with dignity"))
   tab.reload()
   tab.click("Undo")
-  expect tab.screen() == jammed
+  expect tab.screen() == jammed.replace("[Redo, disabled]", "[Redo]")
   tab.click("Endings")
   expect tab.texts(css(".found dt")) == ["The Setting Down"]
 }
