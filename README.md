@@ -52,7 +52,9 @@ The tale, Undo's steps and the endings that you've found are kept in the browser
 
 ## The rules, and how they're kept
 
-The rules are in site/src/rules, which has no vars or views. The proofs cover calls that return. Working out a move, its forecast or the ledger is proved not to panic, unless a word is some two billion cells from the start. Nothing else is proved not to.
+The rules are in site/src/rules, which has no vars or views. Most proofs are about those rules alone, so that each button and key makes the right move is only tested. The two that say "of the whole page" cover every control, and rest on Stet's experimental model of a page.
+
+Working out a move, its forecast or the ledger of where the words are is proved not to crash, unless a word is some two billion cells from the start. The rest of the code has no such proof.
 
 **A belief is available exactly when its words are touching.**
 - Proved: a belief is listed exactly when the words of its phrase are inside one living amoeba, each touching the next. A forecast lists exactly the beliefs that its move would gain and lose.
@@ -61,14 +63,14 @@ The rules are in site/src/rules, which has no vars or views. The proofs cover ca
 
 **Each regard is exactly the sum of this tale's answers.**
 - Proved: a regard is the sum of the tale's answers by the owner's table above, and a standing follows from it by the owner's limits. A new tale's is 0. No move but an answer changes it, and an answer changes only its own creature's. It isn't stored, so whatever brings back a tale brings back its regard.
-- Proved: the answers that an omen draws on are the next encounter's, less just those that a standing or a gift has closed. No answer that it leaves out is open, and no swallow or tug brings one back.
+- Proved: an omen, which tells of the next encounter, leaves out an answer only if a standing or a gift has closed it, and leaves out all of those. No swallow or tug could open one again.
 - Only tested: what the strip, the cards and the omens say, when a standing is first shown, and that it's right after a reload, an Undo or a new life. So are the recollections, the endings' passages and how friends and foes are drawn. That no ending contradicts the life was checked by reading, and the phrases that vary are tested.
 
 **Swallowed words keep their order, and none disappears unaccounted for.**
 - Proved: the coil is an unbroken run of the sentence, in which each word touches the next and no two share a place. The ledger lists every word at just one place, in order. A word leaves the sign only by being swallowed in its turn, leaves the amoeba only as a gift or at an ending, and then stays put.
 - Proved: dividing shares out the words in order, and the halves differ by one word at most. Each keeps its folds, and so loses only the beliefs that spanned the cut.
 - Only tested: the ledger's headings, and the words shown under them.
-- Proved of the whole page: Start over forgets an unfinished tale only after a yes about that tale, just as it stands. That it then begins a new one is only tested.
+- Proved of the whole page: Start over forgets an unfinished tale only after a yes about that tale, just as it stands. A tale that has ended goes without asking, and so do its steps. That a new one then begins is only tested.
 
 **You choose where to fold.**
 - Proved: until the tale ends, the next word can be laid in any empty place beside the last, unless an encounter is waiting. A word can be tugged to any empty place beside it, if it's at an end of the coil or would still touch the word before or after it. No other swallow or tug is allowed.
@@ -77,8 +79,8 @@ The rules are in site/src/rules, which has no vars or views. The proofs cover ca
 
 **You're warned before any choice that could burst you.**
 - Proved: the amoeba has burst exactly when its stretch, which is half of the coil's bare sides, is more than its membrane. A move's forecast says that it bursts exactly when it would. From the first word on, a living tale can always end by letting go instead.
-- Proved of the whole page, on Stet's experimental model of one: no move or Redo bursts the amoeba unless the player has just said yes to the warning about that very burst. The tale is inside a `Session`, and only the methods that play a move and put one back can end it.
-- Checked by the compiler: only `game.advance` and `game.put_back` call those methods, only `game.resumed` makes a session, and only `game.save` writes to storage. The page can call nothing in the session's file that the claims don't cover. That the right tale is loaded and saved is only tested. No claim stops a view from drawing some other tale than the session's.
+- Proved of the whole page: no move or Redo bursts the amoeba unless the player has just said yes to the warning about that very burst.
+- Checked by the compiler: the page has no other way to end a tale, apart from loading one that has ended. Only `game.resumed` loads a tale, and only `game.save` saves one. That the right tale is loaded, saved and drawn is only tested.
 - Only tested: the dialog's figures and buttons, that a yes goes ahead, the red markings, and how thin the membrane is said and drawn to be.
 
 **A move is marked as jamming exactly when it would leave the amoeba jammed.**
@@ -90,17 +92,18 @@ The rules are in site/src/rules, which has no vars or views. The proofs cover ca
 - Only tested: that the same walkthroughs work through the page's controls, and that with one more game they give every answer.
 
 **Undo brings back the same tales in the same order, reloaded or not.**
-- Proved: a move adds the tale before it to the steps, unless it continues a drag, and the newest thousand are kept. Undo brings back the newest, and Start over clears them. No step has ended, so Undo can't burst the amoeba.
+- Proved: each move keeps the tale before it as a step, unless the page says that it's part of the same drag. The newest thousand steps are kept. Undo brings back the newest, and Start over clears them. Undo never brings back an ending, so it can't burst the amoeba.
 - Checked at run time whenever steps are read: they're saved for this very tale, and each is an unfinished tale that adds up. Otherwise they're all dropped.
-- Only tested: that a drag is one step, that the steps come back after a reload and in other tabs, and that they make way for the tale and the endings in a full browser.
+- Only tested: that a drag is one step and any other move is its own, that Undo is enabled when there's a step, that the steps come back after a reload and in other tabs, and that they make way for the tale and the endings in a full browser.
 
 **Redo puts back exactly what Undo took back, and never a step from a tale that's been left.**
-- Proved: Undo puts the whole tale that it leaves, with its folds, answers, gifts and membrane, first among those waiting. Redo brings back the first, and the tale that it leaves is a step again, at the cost of no older one. With nothing waiting, it changes nothing.
-- Proved: nothing is waiting in a new session, or after any move or Start over. For as long as anything is, the steps, the tale and what's waiting make the same run of tales in the same order.
-- Only tested: that a reload or another tab's change begins a new session, and that a word in hand, a Hint or a dialog doesn't. So are the button and the keys, putting down the word, that a drag comes back whole, that what's put back is saved, and that the buttons fit on a phone.
+- Proved: Redo brings back the tale that Undo last left, with the same folds, answers, gifts and membrane, and then the later ones in order. Each can be undone again, and no older step is lost. With nothing waiting, Redo changes nothing.
+- Proved: a move or Start over in this tab forgets all that's waiting, and a tale that has just been loaded has nothing waiting.
+- Only tested: that a reload or another tab's change forgets what's waiting, and that a word in hand, a Hint or a dialog doesn't. So are putting down the word, that a drag comes back whole, that what's put back is saved, and that the buttons fit on a phone.
+- Known to fail: if you leave the page and return by the browser's Back, Redo can outlast another tab's changes. REVIEWS.md has the case.
 
 **A saved tale has to add up.**
-- Proved of every move, and checked at run time whenever a save is read: the coil is whole, and the encounters were answered in turn, with no word that had been given away and no friend that hadn't been made. The membrane and the gifts are just what those answers gave, and any ending was earned.
+- Proved of every move, and checked at run time whenever a save is read: the coil is whole, and the encounters were answered in turn. No answer needed a word that had been given away, or a friend that hadn't been made. The membrane and the gifts are just what those answers gave, and any ending was earned.
 - A save that fails is replaced by a new tale, as is one that's over a billion cells from the start. So changing what an answer costs would refuse honest saves, and `stet check` stops that until they're dealt with.
 - Proved: an ending counts once, however often it's in the saved list.
 - Only tested: that an honest save is accepted, that the player is told of one that isn't, and that an unknown name in the list of endings is dropped without costing the others.
