@@ -52,7 +52,7 @@ The tale, Undo's steps and the endings that you've found are kept in the browser
 
 ## The rules, and how they're kept
 
-The rules are in site/src/rules, which has no vars or views. Most proofs are about those rules alone, so that each button and key makes the right move is only tested. The two that say "of the whole page" cover every control, and rest on Stet's experimental model of a page.
+The rules are in site/src/rules, which has no vars or views. Most proofs are about those rules alone. Whether each button and key makes the right move is only tested. The two proofs that say "of the whole page" cover every control, and rest on Stet's experimental model of a page.
 
 Working out a move, its forecast or the ledger of where the words are is proved not to crash, unless a word is some two billion cells from the start. The rest of the code has no such proof.
 
