@@ -8,19 +8,21 @@ An epic on a wet shopfront, in HTML and SVG. An amoeba swallows a neon sentence 
 
 It's written in Stet, whose pages are experimental. It has only been tried in Chromium.
 
-## A question for the owner
-
-**Should Redo ask before it puts back a burst?** It does for now. One press is meant to put back any ending, but SPEC.md says that you're warned before any choice that could burst you, and that outranks it. So Redo shows the usual warning, and a no leaves the burst waiting. Every other step takes one press.
-
 ## What the owner has decided
 
 - **Undo's steps belong to the tale.** There are up to a thousand, a drag is one, and they outlast a reload and reach every tab. An ending that's undone stays found. Start over clears the steps. Steps that are damaged, or that the browser has no room for, may be lost, but never cost the tale or the endings.
 - **Redo puts back the step that Undo last took back,** just as it was, and then those that followed it, in order. It puts down any word in hand. With nothing to put back, its button is disabled and its keys do nothing. A step that's put back is an ordinary step again, which is saved, reaches other tabs and can be undone.
+- **Redo asks before it puts back a burst,** and a no leaves the burst waiting. It puts back a jam unasked.
 - **What's waiting for Redo belongs to the tab,** and isn't saved. It's forgotten on any new move, Start over or a reload, and when another tab changes the tale. Picking up a word, a Hint or a dialog doesn't forget it.
 - **On a phone of 390 by 800, the title and all five buttons fit on one line.**
 - **An amoeba may jam.** It's jammed when its tale hasn't ended, and every swallow, tug and answer that's allowed would burst it. Each place or answer that would leave it so is marked, and goes ahead unasked. The mark looks just one move ahead, so an unmarked move may still lead to a dead end. A jammed amoeba is told so, and which of Undo, dividing and letting go it has.
+- **An encounter may be out of reach.** The least stretch of n words is the square root of 12n − 3, rounded up. The next encounter is out of reach when that, for the words that would then be inside, is more than the membrane. Words given away don't count. Being in reach doesn't promise a safe way to that fold, and the rule doesn't look beyond that encounter.
+  - An open answer that would leave the tale going on, with the next encounter out of reach, says so on its card, alongside any jam mark. It goes ahead unasked.
+  - The omen then names the encounter, says that it's out of reach, and gives the membrane that it needs. It has no countdown, and urges no belief or friend.
+- **A Hint finds a belief,** and doesn't promise that its answer is safe. The card's mark tells that.
 - **Gifts, dividing and letting go don't ask first.** While a gift or Divide in two is open, its card names the beliefs that it would lose. For a gift that would burst the amoeba, that's all of them.
 - **The player is told of a save that can't be read,** until the first swallow of the new tale. The browser keeps the old text, under "tale.unread".
+- **An unreadable list of endings counts as none found,** with no notice.
 - **A belief of three words must touch in order.** YOU ARE LOVED needs LOVED against ARE, and against YOU won't do.
 - **A save needn't prove how it was played,** since whoever edits one fools only themselves.
 - **The rotifers and the moth each have a regard for the amoeba,** which is the sum of this tale's answers to them. At 2 or more they're a friend, at −2 or less a foe, and otherwise a stranger. It's shown from each one's first encounter, and a card shows any change and any new standing.
