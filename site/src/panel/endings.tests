@@ -1,6 +1,7 @@
 import test_tabs { BrowserTab, css, wait }
 import ../helpers {
-  drawn_at, offer, page_after, page_fed, page_resumed, shown_beliefs, shown_standings,
+  drawn_at, offer, page_after, page_fed, page_resumed, shown_beliefs, shown_membrane,
+  shown_standings,
 }
 import ../rules/helpers as tales { first_meeting, flood_jam }
 import ../rules/walkthroughs { moves_to }
@@ -82,6 +83,24 @@ test "starting over in the middle asks first" {
   tab.click("Start over")
   tab.click("Forget it")
   expect tab.count(css(".word")) == 0
+}
+
+test "a tale that has ended is forgotten only on a yes, and a no keeps its steps" {
+  tab = page_fed([:right])
+  for control in [offer("Let go, with dignity"), "Start over", "Keep going"] { tab.click(control) }
+  expect tab.texts(css(".finale .book")) == ["An ending · The Setting Down"]
+  tab.click("Undo")
+  expect tab.count(css(".word")) == 2 and shown_membrane(tab).starts_with("Stretched 5 of 14:")
+
+  tab.click("Redo")
+  (shown, steps) = (tab.screen(), tab.stored(:local, "steps"))
+  for control in ["Be another amoeba", "Keep going"] { tab.click(control) }
+  expect tab.screen() == shown and tab.stored(:local, "steps") == steps
+
+  for control in ["Be another amoeba", "Forget it"] { tab.click(control) }
+  expect tab.count(css(".word")) == 0 and tab.is_disabled("Undo") and tab.is_disabled("Redo")
+  tab.click("Endings")
+  expect tab.texts(css("dialog h2")) == ["1 of 10 endings found"]
 }
 
 test "words that are let go lie on the sill in reading order" {
