@@ -29,11 +29,10 @@ claim never uses Session.put_back except [game.put_back]
 claim never uses Session.new except [game.resumed]
 claim never uses Storage.set except [game.save]
 
-// Starting over can't be undone, so an unfinished tale goes only if the player has agreed to forget
-// it just as it stands.
+// Starting over can't be undone, so a tale goes, ended or not, only if the player has agreed to
+// forget it just as it stands.
 claim before Session.start_over(playing) {
-  playing.tale.ending is not none
-    or any game.agrees_to_forget(unfinished) returned true { playing.tale == unfinished }
+  any game.agrees_to_forget(told) returned true { playing.tale == told }
 }
 
 view Page() {
