@@ -11,6 +11,7 @@ It's written in Stet, whose pages are experimental. It has only been tried in Ch
 ## What the owner has decided
 
 - **Undo's steps belong to the tale.** There are up to a thousand, a drag is one, and they outlast a reload and reach every tab. An ending that's undone stays found. Start over clears the steps. Steps that are damaged, or that the browser has no room for, may be lost, but never cost the tale or the endings.
+- **Start over and "Be another amoeba" ask first,** whether or not the tale has ended. A no changes nothing.
 - **Redo puts back the step that Undo last took back,** just as it was, and then those that followed it, in order. It puts down any word in hand. With nothing to put back, its button is disabled and its keys do nothing. A step that's put back is an ordinary step again, which is saved, reaches other tabs and can be undone.
 - **Redo asks before it puts back a burst,** and a no leaves the burst waiting. It puts back a jam unasked.
 - **What's waiting for Redo belongs to the tab,** and isn't saved. It's forgotten on any new move, Start over or a reload, and when another tab changes the tale. Picking up a word, a Hint or a dialog doesn't forget it.
@@ -72,7 +73,7 @@ Working out a move, its forecast or the ledger of where the words are is proved 
 - Proved: the coil is an unbroken run of the sentence, in which each word touches the next and no two share a place. The ledger lists every word at just one place, in order. A word leaves the sign only by being swallowed in its turn, leaves the amoeba only as a gift or at an ending, and then stays put.
 - Proved: dividing shares out the words in order, and the halves differ by one word at most. Each keeps its folds, and so loses only the beliefs that spanned the cut.
 - Only tested: the ledger's headings, and the words shown under them.
-- Proved of the whole page: Start over forgets an unfinished tale only after a yes about that tale, just as it stands. A tale that has ended goes without asking, and so do its steps. That a new one then begins is only tested.
+- Proved of the whole page: Start over and "Be another amoeba" forget a tale, ended or not, only after a yes about that tale, just as it stands. That a no changes nothing, and that after a yes a new tale begins, is only tested.
 
 **You choose where to fold.**
 - Proved: until the tale ends, the next word can be laid in any empty place beside the last, unless an encounter is waiting. A word can be tugged to any empty place beside it, if it's at an end of the coil or would still touch the word before or after it. No other swallow or tug is allowed.

@@ -92,21 +92,19 @@ pub action start_over() {
   skip if running
 
   before = copy @current
-  if before.ending is none {
-    is_sure = await agrees_to_forget(before)
-    if not is_sure or @current != before { return }
-  }
+  is_sure = await agrees_to_forget(before)
+  if not is_sure or @current != before { return }
 
   @playing.start_over()
   save()
 }
 
-fn agrees_to_forget(unfinished: Tale) -> Bool {
+fn agrees_to_forget(told: Tale) -> Bool {
   claim if result { dialog.confirm(title: "Start over?") returned true }
 
   await dialog.confirm(
     "Start over?",
-    detail: "This amoeba and its {unfinished.coil.cells.size.with_noun("word", "words")}"
+    detail: "This amoeba and its {told.coil.cells.size.with_noun("word", "words")}"
       + " will be forgotten. The endings that you've found won't be.",
     accept: "Forget it",
     decline: "Keep going",

@@ -571,6 +571,21 @@ test "a yes to starting over doesn't erase what another tab has since played" {
   for either in [tab, other] { expect either.texts(css(".recital")) == ["YOU ARE"] }
 }
 
+test "a yes about an ended tale doesn't erase the ending that another tab has since tried" {
+  tab = page_fed([])
+  other = open_tab("/")
+  tab.click(offer("Let go, with dignity"))
+  tab.click(each("Start over", "Be another amoeba"))
+  for control in ["Undo", "Swallow ARE right", offer("Let go, with dignity")] {
+    other.click(control)
+  }
+
+  tab.click("Forget it")
+  for either in [tab, other] {
+    expect either.count(css(".finale")) == 1 and either.count(css(".word")) == 2
+  }
+}
+
 test "one yes is good for one burst" {
   tab = page_fed([:right, :right, :right, :right, :right])
   tab.click("Swallow TO right")

@@ -65,6 +65,7 @@ test "an ending counts once, and outlives its amoeba" {
   tab = page_fed([:right])
   tab.click(offer("Let go, with dignity"))
   tab.click("Be another amoeba")
+  tab.click("Forget it")
   expect tab.is_disabled("Undo")
 
   tab.click("Swallow YOU")
@@ -143,6 +144,7 @@ test "The Full Stop doesn't speak of thirty words when five were given away" {
   expect not tab.has_text(css(".finale"), "thirty")
 
   tab.click("Be another amoeba")
+  tab.click("Forget it")
   expect shown_standings(tab).is_empty()
 }
 

@@ -44,6 +44,7 @@ test "a new amoeba has met nobody, and inherits no regard" {
   tab = page_resumed(moves_to(:telling))
   expect shown_standings(tab) == ["Rotifers: friends at 5", "Moth: a friend at 4"]
   tab.click("Be another amoeba")
+  tab.click("Forget it")
   expect shown_standings(tab).is_empty()
 
   for i, move in first_meeting.moves() { make_move(tab, move, i) }
