@@ -213,6 +213,40 @@ test "what waits for Redo isn't saved or shared, and goes when another tab chang
   expect first.stored(:local, "tale") == json.encode(fed([:left]))
 }
 
+// Measuring moves the test to Chromium, whose Back brings a page back without reloading it.
+fn go_elsewhere(tab: BrowserTab) {
+  _ = tab.bounding_box("Undo")
+  tab.visit("/elsewhere")
+}
+
+test "after Back, Redo doesn't bring in a tale that another tab has started over from" {
+  set_time_limit(120s)
+  first = page_fed([:right, :up_left])
+  for _ in 0..3 { first.click("Undo") }
+  go_elsewhere(first)
+  second = page_fed([:left, :left])
+  for control in ["Start over", "Forget it"] { second.click(control) }
+
+  first.back()
+  expect first.is_disabled("Redo")
+  first.press("ctrl+shift+z")
+  for either in [first, second] { expect either.count(css(".word")) == 0 }
+}
+
+test "after Back, Redo is left to the tab that has since made a move and undone it" {
+  set_time_limit(120s)
+  first = page_fed([:right, :up_left])
+  first.click("Undo")
+  go_elsewhere(first)
+  second = open_tab("/")
+  for control in ["Swallow THE right", "Undo"] { second.click(control) }
+
+  first.back()
+  expect shown_membrane(first).starts_with("Stretched 5 of 14:") and first.is_disabled("Redo")
+  second.click("Redo")
+  expect second.stored(:local, "tale") == json.encode(fed([:right, :right]))
+}
+
 test "Redo goes on when nothing can be saved" {
   tab = page_fed([:right, :right])
   tab.set_storage_full(true)
