@@ -247,6 +247,64 @@ test "after Back, Redo is left to the tab that has since made a move and undone 
   expect second.stored(:local, "tale") == json.encode(fed([:right, :right]))
 }
 
+// What another tab might press at YOU ARE. All but the first two end just where they began.
+fn errands() -> List<List<Text>> {
+  [
+    ["Undo"],
+    ["Swallow THE right"],
+    ["Swallow THE right", "Undo"],
+    ["Undo", "Redo"],
+    ["Undo", "Swallow ARE right"],
+    ["Pick up ARE", "Tug ARE up and left", "Undo"],
+    [offer("Let go, with dignity"), "Undo"],
+    ["Start over", "Forget it", "Swallow YOU", "Swallow ARE right"],
+  ]
+}
+
+test "whatever another tab plays while this one is away, Back leaves Redo nothing to put back" {
+  set_time_limit(120s)
+  first = page_after([:swallow(:right), :swallow(:right), :swallow(:up_left)])
+  first.click("Undo")
+  go_elsewhere(first)
+  second = open_tab("/")
+  second.set_frame_rate(1)
+  for control in each(errands()) { second.click(control) }
+  (shown, steps) = (second.screen(), second.stored(:local, "steps"))
+
+  first.back()
+  expect first.is_disabled("Redo") and shown_membrane(first) == shown_membrane(second)
+  first.press("ctrl+shift+z")
+  expect second.stored(:local, "steps") == steps and second.screen() == shown
+}
+
+test "a frozen tab that hears only the last of another's changes has nothing to put back" {
+  tab = page_fed([:right, :up_left])
+  tab.click("Undo")
+  expect tab.is_enabled("Redo")
+
+  // The other tab's saves are copied over from a second browser. A nearly full one has no steps.
+  keys: List<Text> = each(["tale", "steps"], ["tale"])
+  (other, errand) = (page_fed([:right], browser: "other"), each(errands()))
+  for i, control in errand {
+    other.click(control)
+    for key in keys {
+      tab.store(:local, key, other.stored(:local, key), is_heard: i == errand.size - 1)
+    }
+  }
+
+  expect tab.is_disabled("Redo")
+}
+
+test "whatever another tab plays while Start over is asking, a yes forgets nothing" {
+  tab = page_fed([:right])
+  other = open_tab("/")
+  tab.click("Start over")
+  for control in each(errands()) { other.click(control) }
+  (shown, steps) = (other.screen(), other.stored(:local, "steps"))
+  tab.click("Forget it")
+  expect other.stored(:local, "steps") == steps and other.screen() == shown
+}
+
 test "Redo goes on when nothing can be saved" {
   tab = page_fed([:right, :right])
   tab.set_storage_full(true)

@@ -8,8 +8,8 @@ import ./stage/camera { Pose }
 import ./story/scenes
 
 // A page on which YOU has been swallowed, and then a word in each of these directions.
-pub fn page_fed(directions: [Direction]) -> BrowserTab {
-  tab = open_tab("/")
+pub fn page_fed(directions: [Direction], browser: Str = "tab") -> BrowserTab {
+  tab = open_tab("/", browser: browser)
   tab.click("Swallow YOU")
   for i, direction in directions {
     tab.click("Swallow {sentence.spell(i + 1)} {direction.label}")
