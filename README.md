@@ -14,7 +14,7 @@ It's written in Stet, whose pages are experimental. It has only been tried in Ch
 - **Start over and "Be another amoeba" ask first,** whether or not the tale has ended. A no changes nothing.
 - **Redo puts back the step that Undo last took back,** just as it was, and then those that followed it, in order. It puts down any word in hand. With nothing to put back, its button is disabled and its keys do nothing. A step that's put back is an ordinary step again, which is saved, reaches other tabs and can be undone.
 - **Redo asks before it puts back a burst,** and a no leaves the burst waiting. It puts back a jam unasked.
-- **What's waiting for Redo belongs to the tab,** and isn't saved. It's forgotten on any new move, Start over or a reload, and when another tab changes the tale. Picking up a word, a Hint or a dialog doesn't forget it.
+- **What's waiting for Redo belongs to the tab,** and isn't saved. It's forgotten on any new move, Start over or a reload, and when another tab changes the tale, even if that ends just where it began. Leaving the page and returning by the browser's Back forgets it too, whether or not another tab has played. Picking up a word, a Hint or a dialog doesn't forget it.
 - **On a phone of 390 by 800, the title and all five buttons fit on one line.**
 - **An amoeba may jam.** It's jammed when its tale hasn't ended, and every swallow, tug and answer that's allowed would burst it. Each place or answer that would leave it so is marked, and goes ahead unasked. The mark looks just one move ahead, so an unmarked move may still lead to a dead end. A jammed amoeba is told so, and which of Undo, dividing and letting go it has.
 - **An encounter may be out of reach.** The least stretch of n words is the square root of 12n − 3, rounded up. The next encounter is out of reach when that, for the words that would then be inside, is more than the membrane. Words given away don't count. Being in reach doesn't promise a safe way to that fold, and the rule doesn't look beyond that encounter.
@@ -73,7 +73,7 @@ Working out a move, its forecast or the ledger of where the words are is proved 
 - Proved: the coil is an unbroken run of the sentence, in which each word touches the next and no two share a place. The ledger lists every word at just one place, in order. A word leaves the sign only by being swallowed in its turn, leaves the amoeba only as a gift or at an ending, and then stays put.
 - Proved: dividing shares out the words in order, and the halves differ by one word at most. Each keeps its folds, and so loses only the beliefs that spanned the cut.
 - Only tested: the ledger's headings, and the words shown under them.
-- Proved of the whole page: Start over and "Be another amoeba" forget a tale, ended or not, only after a yes about that tale, just as it stands. That a no changes nothing, and that after a yes a new tale begins, is only tested.
+- Proved of the whole page: Start over and "Be another amoeba" forget a tale, ended or not, only after a yes about that tale, just as it stands. That a no changes nothing, that a yes lapses if another tab has played meanwhile, even back to the same tale, and that a new tale otherwise begins, are only tested.
 
 **You choose where to fold.**
 - Proved: until the tale ends, the next word can be laid in any empty place beside the last, unless an encounter is waiting. A word can be tugged to any empty place beside it, if it's at an end of the coil or would still touch the word before or after it. No other swallow or tug is allowed.
@@ -102,8 +102,7 @@ Working out a move, its forecast or the ledger of where the words are is proved 
 **Redo puts back exactly what Undo took back, and never a step from a tale that's been left.**
 - Proved: Redo brings back the tale that Undo last left, with the same folds, answers, gifts and membrane, and then the later ones in order. Each can be undone again, and no older step is lost. With nothing waiting, Redo changes nothing.
 - Proved: a move or Start over in this tab forgets all that's waiting, and a tale that has just been loaded has nothing waiting.
-- Only tested: that a reload or another tab's change forgets what's waiting, and that a word in hand, a Hint or a dialog doesn't. So are putting down the word, that a drag comes back whole, that what's put back is saved, and that the buttons fit on a phone.
-- Known to fail: if you leave the page and return by the browser's Back, Redo can outlast another tab's changes. REVIEWS.md has the case.
+- Only tested: that a reload, Back or another tab's change forgets what's waiting, even in a tab that was frozen, and that a word in hand, a Hint or a dialog doesn't. So are putting down the word, that a drag comes back whole, that what's put back is saved, and that the buttons fit on a phone.
 
 **A saved tale has to add up.**
 - Proved of every move, and checked at run time whenever a save is read: the coil is whole, and the encounters were answered in turn. No answer needed a word that had been given away, or a friend that hadn't been made. The membrane and the gifts are just what those answers gave, and any ending was earned.

@@ -5,6 +5,6 @@ limits site
   may connect to self
   // Any function in the session's file could write its tale, so the page may call only these, which
   // the claims about bursting cover.
-  nobody may use site/src/rules/session.stet except site/src/rules/session.Session.new, site/src/rules/session.Session.play, site/src/rules/session.Session.can_take_back, site/src/rules/session.Session.take_back, site/src/rules/session.Session.put_back, site/src/rules/session.Session.start_over
+  nobody may use site/src/rules/session.stet except site/src/rules/session.Session.new, site/src/rules/session.Session.play, site/src/rules/session.Session.can_take_back, site/src/rules/session.Session.take_back, site/src/rules/session.Session.put_back, site/src/rules/session.Session.forget_undone, site/src/rules/session.Session.start_over
 
 ui site/

@@ -18,6 +18,13 @@ const steps_key = "steps"
 
 live steps_watch = storage.watch(steps_key, on.outside_change: follow_other_steps())
 
+// The slot is silent if another tab's changes end where they began, and this isn't.
+live tale_watch = storage.watch("tale", on.outside_change: note_interruption())
+
+// How often another tab may have played. A return by Back counts, since anything may have been
+// missed.
+var interruptions = 0
+
 // This is kept apart from the slot, so that the tale goes on in a browser that won't save it.
 var playing = resumed()
 
@@ -91,9 +98,11 @@ pub action put_back() {
 pub action start_over() {
   skip if running
 
-  before = copy @current
+  (before, interruptions_before) = (copy @current, @interruptions)
   is_sure = await agrees_to_forget(before)
-  if not is_sure or @current != before { return }
+
+  // A tale that another tab has played since may look the same, and still be a different one.
+  if not is_sure or @current != before or @interruptions != interruptions_before { return }
 
   @playing.start_over()
   save()
@@ -135,5 +144,12 @@ fn follow_other_tab() {
 
 // Another tab's steps may come after its tale, or change while the tale stays the same.
 fn follow_other_steps() {
+  note_interruption()
   if saved_steps() is some(steps) and steps != @playing.steps { follow_other_tab() }
+}
+
+// This leaves the tale alone, since it may have moves that there was no room to save.
+fn note_interruption() {
+  @interruptions += 1
+  @playing.forget_undone()
 }

@@ -305,6 +305,23 @@ test "whatever another tab plays while Start over is asking, a yes forgets nothi
   expect other.stored(:local, "steps") == steps and other.screen() == shown
 }
 
+test "Back forgets what's waiting even if nobody has played, but no move, saved or not" {
+  set_time_limit(120s)
+  tab = page_fed([:right])
+  tab.set_storage_full(each(false, true))
+  for control in ["Swallow THE right", "Swallow ONE right", "Undo"] { tab.click(control) }
+  tab.hide()
+  tab.show()
+  expect tab.is_enabled("Redo")
+
+  go_elsewhere(tab)
+  tab.back()
+  expect tab.texts(css(".recital")) == ["YOU ARE THE"] and tab.is_disabled("Redo")
+  tab.click("Undo")
+  tab.click("Redo")
+  expect tab.texts(css(".recital")) == ["YOU ARE THE"]
+}
+
 test "Redo goes on when nothing can be saved" {
   tab = page_fed([:right, :right])
   tab.set_storage_full(true)

@@ -30,7 +30,7 @@ pub view Guide() {
     <li>
       <b>"Go back. "</b>
       "Undo takes back a step, and Redo puts it back. "
-      "Redo forgets once you make a new move, start over, reload or play in another tab."
+      "Redo forgets once you make a new move, start over, reload, leave the page or play in another tab."
     </li>
   </ul>
 }

@@ -88,6 +88,12 @@ pub fn Session.put_back(edit self) {
   @tale = next
 }
 
+pub fn Session.forget_undone(edit self) {
+  claim @undone.is_empty() and @tale == old @tale and @steps == old @steps
+
+  @undone = []
+}
+
 pub fn Session.start_over(edit self) {
   claim @steps.is_empty() and @undone.is_empty()
 
