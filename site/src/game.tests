@@ -528,18 +528,23 @@ const old_linked_save = `{"coil":{"first":0,"cells":[`
   + `]},"membrane":21,"gifts":[],`
   + `"choices":["crown_them","nod","eat_the_speaker","tiptoe","link_up"]}`
 
-test "an old save that linked arms with foes opens with its steps, and can't do it again" {
-  set_time_limit(120s)
-  moves = speaker_eater.moves()
+// Opens a save that was made by these moves and one more, with a step for each.
+fn page_with_old_save(saved: Str, moves: [Move]) -> BrowserTab {
   steps = List.filled_by(moves.size + 1, count => played(Tale(), moves[..count]))
   tab = page_resumed([])
-  tab.store(:local, "tale", old_linked_save)
+  tab.store(:local, "tale", saved)
   tab.store(
     :local,
     "steps",
-    json.fill(`{"tale":0,"steps":?}`, steps).replace(`"tale":0`, `"tale":` + old_linked_save),
+    json.fill(`{"tale":0,"steps":?}`, steps).replace(`"tale":0`, `"tale":` + saved),
   )
   tab.reload()
+  tab
+}
+
+test "an old save that linked arms with foes opens with its steps, and can't do it again" {
+  set_time_limit(120s)
+  tab = page_with_old_save(old_linked_save, speaker_eater.moves())
   expect tab.count(css(".word")) == 27 and shown_membrane(tab).starts_with("Stretched 19 of 21:")
   expect shown_standings(tab)[0] == "Rotifers: foes at −2" and not tab.is_visible(apology)
 
@@ -549,6 +554,27 @@ test "an old save that linked arms with foes opens with its steps, and can't do 
   for _ in 0..2 { tab.click("Undo") }
   expect shown_membrane(tab).starts_with("Stretched 19 of 22:")
   expect tab.is_disabled(card("Link arms with the gutter"))
+}
+
+test "Redo stops short of linking arms with foes, and forgets what followed it" {
+  set_time_limit(120s)
+  tab = page_with_old_save(old_linked_save, speaker_eater.moves())
+  if each(false, true) {
+    for control in ["Swallow PLEASE left", "Undo"] { tab.click(control) }
+    expect tab.is_enabled("Redo")
+  }
+
+  tab.click("Undo")
+  expect shown_membrane(tab).starts_with("Stretched 19 of 22:") and tab.is_disabled("Redo")
+  waiting = tab.screen()
+  tab.press("ctrl+shift+z")
+  expect tab.screen() == waiting
+
+  for _ in 0..19 { tab.click("Undo") }
+  expect tab.count(css(".word")) == 11 and shown_membrane(tab).starts_with("Stretched 15 of 18:")
+  for _ in 0..19 { tab.click("Redo") }
+  expect shown_membrane(tab).starts_with("Stretched 19 of 22:") and tab.is_disabled("Redo")
+  expect tab.texts(css(".scene h3")) == ["The Flood"] and tab.is_visible("Show answers")
 }
 
 // `moth_biter` with FOREVER down and right, as it was saved once the moth had rescued it.
@@ -564,6 +590,12 @@ test "an old save that was rescued by a foe keeps its ending" {
   expect tab.texts(css(".finale .book")) == ["An ending · The Assumption"]
   expect shown_standings(tab)[1] == "Moth: a foe at −3"
   expect tab.has_text(css(".finale"), "she had foreseen herself saving a foe")
+}
+
+test "Redo doesn't put back a rescue by a foe" {
+  tab = page_with_old_save(old_rescued_save(), moth_biter.moves() + [:swallow(:down_right)])
+  tab.click("Undo")
+  expect tab.is_disabled(card("Wait to be rescued")) and tab.is_disabled("Redo")
 }
 
 test "each tab that opens a cut-off save says so, until a swallow, even an unsaved one" {
