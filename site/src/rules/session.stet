@@ -81,6 +81,11 @@ pub fn Session.put_back(edit self) {
     @steps == old @steps + [old @tale] and [@tale] + @undone == old @undone
   }
 
+  // Redo gives no answer that the player couldn't have given by its card.
+  claim every i in (old @tale).choices.size..@tale.choices.size {
+    (old @tale).allows(:choose(@tale.choices[i]))
+  }
+
   if @undone.is_empty() { return }
   next = @undone.remove(0)
   @steps.push(@tale)
