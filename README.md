@@ -39,7 +39,7 @@ It's written in Stet, whose pages are experimental. It has only been tried in Ch
 - **Friends open answers, and foes close them.** At the flood, "Let the rotifers moor you" and "Shelter under her wings" each need that friend and no belief, and cost 1 membrane. As foes, the rotifers close "Link arms with the gutter", and the moth "Wait to be rescued". "Stay with your friends" needs both friends and LOVED AGAIN, and leads to The Regulars. A card that's closed by someone's standing says so, and has no Hint.
 - **An omen names the friends who'd help,** and doesn't urge a belief whose answer can no longer open, whether a standing has closed it or one of its words was given away.
 - **The telling remembers.** The Parliament and The Moth Despairs open by recalling the earlier answer. An ending has a passage on each creature that was answered, by its standing, and never contradicts the life.
-- **Saves from before there was regard still open,** with the regard that their answers earned, even if a foe would now refuse one of them. Once undone, that answer is closed.
+- **Saves from before there was regard still open,** with the regard that their answers earned, even if a foe would now refuse one of them. Once undone, that answer is closed. Redo stops short of it, and it's forgotten with all that followed it. Earlier steps can still be put back.
 - **The flood is drawn as a black wave,** with a paper cup at its head. On a phone, the answers are one tap away at most, with the coil still showing. After dividing, the page says which half holds each belief.
 
 ## How to play
@@ -99,8 +99,9 @@ Working out a move, its forecast or the ledger of where the words are is proved 
 - Checked at run time whenever steps are read: they're saved for this very tale, and each is an unfinished tale that adds up. Otherwise they're all dropped.
 - Only tested: that a drag is one step and any other move is its own, that Undo is enabled when there's a step, that the steps come back after a reload and in other tabs, and that they make way for the tale and the endings in a full browser.
 
-**Redo puts back exactly what Undo took back, and never a step from a tale that's been left.**
+**Redo puts back exactly what Undo took back, and never a step from a tale that's been left, or an answer that's closed.**
 - Proved: Redo brings back the tale that Undo last left, with the same folds, answers, gifts and membrane, and then the later ones in order. Each can be undone again, and no older step is lost. With nothing waiting, Redo changes nothing.
+- Proved: Redo gives an answer only if it's open. Undoing one that's closed forgets it and all that followed. That's the one exception to the line above, and no move made by today's rules meets it.
 - Proved: a move or Start over in this tab forgets all that's waiting, and a tale that has just been loaded has nothing waiting.
 - Only tested: that a reload, Back or another tab's change forgets what's waiting, even in a tab that was frozen, and that a word in hand, a Hint or a dialog doesn't. So are putting down the word, that a drag comes back whole, that what's put back is saved, and that the buttons fit on a phone.
 

@@ -23,6 +23,9 @@ pub type Session {
   claim @steps.size + @undone.size <= most_steps
   claim if @tale.ending is not none { @undone.is_empty() }
   claim every i in 1..@undone.size { @undone[i - 1].ending is none }
+  // No answer that's waiting will be closed when its turn comes.
+  claim if @undone.first() is some(next) { are_answers_open(@tale, next) }
+  claim every i in 1..@undone.size { are_answers_open(@undone[i - 1], @undone[i]) }
   // Only a move or a Redo ends a tale, so no other method can burst the amoeba.
   claim every method except [play, put_back] { @tale.ending is none or @tale == old @tale }
   // Redo never leads into a tale that's been left. If anything still waits, the whole run of tales
@@ -32,6 +35,15 @@ pub type Session {
 spec fn Session.timeline(self) -> [Tale] {
   earlier: [Tale] = @steps
   earlier + [@tale] + @undone
+}
+
+// A save from before there was regard may have a step whose answer a foe would now refuse.
+fn are_answers_open(from: Tale, to: Tale) -> Bool {
+  for i in from.choices.size..to.choices.size {
+    if not from.allows(:choose(to.choices[i])) { return false }
+  }
+
+  true
 }
 
 pub fn Session.new(take tale: Tale, take steps: Steps) -> Session {
@@ -66,12 +78,23 @@ pub fn Session.can_take_back(self) -> Bool { not @steps.is_empty() }
 
 pub fn Session.take_back(edit self) {
   claim if (old @steps).is_empty() { self == old self } else { @steps + [@tale] == old @steps }
-  claim if not (old @steps).is_empty() { @undone == [old @tale] + old @undone }
+  claim if not (old @steps).is_empty() {
+    if are_answers_open(@tale, old @tale) {
+      @undone == [old @tale] + old @undone
+    } else {
+      @undone.is_empty()
+    }
+  }
 
   earlier = @steps.pop() else return
-  @undone.insert(0, @tale)
+  if are_answers_open(earlier, @tale) { @undone.insert(0, @tale) } else { @undone = [] }
   @tale = earlier
   @news = none
+}
+
+// So stopping short of a closed answer never costs Redo a move that was made by today's rules.
+pub proof fn any_move_can_be_put_back(tale: Tale, move: Move) {
+  claim if tale.after(move) is some(next) { are_answers_open(tale, next) }
 }
 
 pub fn Session.put_back(edit self) {
