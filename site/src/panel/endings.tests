@@ -75,6 +75,21 @@ test "an ending counts once, and outlives its amoeba" {
   expect tab.texts(css(".found dt")) == ["The Setting Down"]
 }
 
+test "on a phone held sideways, Endings opens at its count, with the endings found under it" {
+  set_time_limit(120s)
+  tab = page_resumed([])
+  tab.store(:local, "endings", `["full_stop","telling"]`)
+  tab.resize(844, 390)
+  tab.click("Endings")
+  expect tab.texts(css("dialog h2, .found dt"))
+    == ["2 of 10 endings found", "The Full Stop", "The Telling"]
+
+  frame = tab.bounding_box(css("dialog"))
+  for part in tab.bounding_boxes(css("dialog h2, .found")) {
+    expect frame.y <= part.y and part.y + part.height <= frame.y + frame.height
+  }
+}
+
 test "starting over in the middle asks first" {
   tab = page_fed([:right])
   tab.click("Start over")
