@@ -89,12 +89,29 @@ test "the guide is there at the start, and can be asked for later" {
   expect tab.has_text(css("dialog dl"), "Put a move back")
 }
 
-test "on a phone, How to play opens at its heading" {
+test "on any screen, every dialog opens at its heading, and closes by its button or by Escape" {
   set_time_limit(120s)
-  tab = open_tab("/")
-  tab.resize(390, 700)
-  tab.click("How to play")
-  expect tab.bounding_box(css("dialog h2")).y >= tab.bounding_box(css("dialog")).y
+  (opener, closer, endings) = each(
+    ("How to play", "Close", `[]`),
+    ("Endings", "Close", `[]`),
+    ("Endings", "Close", `["full_stop","telling"]`),
+    ("Start over", "Keep going", `[]`),
+    ("Swallow TO right", "Hold together", `[]`),
+  )
+  tab = page_resumed(moves_to(:burst)[..6])
+  tab.store(:local, "endings", endings)
+  for (width, height) in [(390, 700), (844, 390), (375, 553), (320, 568), (320, 240), (1400, 800)] {
+    tab.resize(width, height)
+    for uses_escape in [false, true] {
+      tab.press_in(opener, "enter")
+      (frame, heading) = (tab.bounding_box(css("dialog")), tab.bounding_box(css("dialog h2")))
+      expect max(frame.y, 0.0) <= heading.y
+      expect heading.y + heading.height <= min(frame.y + frame.height, F64(height))
+
+      if uses_escape { tab.press("escape") } else { tab.click(closer) }
+      expect tab.count(css("dialog")) == 0
+    }
+  }
 }
 
 test "the coil, the beliefs and the membrane stay on a phone's screen as the story scrolls" {
