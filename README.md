@@ -16,6 +16,7 @@ It's written in Stet, whose pages are experimental. It has only been tried in Ch
 - **Redo asks before it puts back a burst,** and a no leaves the burst waiting. It puts back a jam unasked.
 - **What's waiting for Redo belongs to the tab,** and isn't saved. It's forgotten on any new move, Start over or a reload, and when another tab changes the tale, even if that ends just where it began. Leaving the page and returning by the browser's Back forgets it too, whether or not another tab has played. Picking up a word, a Hint or a dialog doesn't forget it.
 - **On a phone of 390 by 800, the title and all five buttons fit on one line.**
+- **Endings opens at its heading,** on any screen, and so does How to play.
 - **An amoeba may jam.** It's jammed when its tale hasn't ended, and every swallow, tug and answer that's allowed would burst it. Each place or answer that would leave it so is marked, and goes ahead unasked. The mark looks just one move ahead, so an unmarked move may still lead to a dead end. A jammed amoeba is told so, and which of Undo, dividing and letting go it has.
 - **An encounter may be out of reach.** The least stretch of n words is the square root of 12n − 3, rounded up. The next encounter is out of reach when that, for the words that would then be inside, is more than the membrane. Words given away don't count. Being in reach doesn't promise a safe way to that fold, and the rule doesn't look beyond that encounter.
   - An open answer that would leave the tale going on, with the next encounter out of reach, says so on its card, alongside any jam mark. It goes ahead unasked.

@@ -1,5 +1,4 @@
 // The ways out of the tale, how it ended, and which endings have been found.
-import widgets/dialog
 import ../game
 import ../rules/encounter { Creature }
 import ../rules/ending { Ending }
@@ -7,6 +6,7 @@ import ../rules/tale { belief_in_division }
 import ../story/creatures
 import ../story/epilogues
 import ./choices { Offer }
+import ./leaflet { Leaflet }
 
 pub view Exits() {
   <ul class="offers exits">
@@ -43,8 +43,7 @@ fn tally() -> Text {
 }
 
 pub view Gallery(on.close) {
-  <dialog.Dialog aria-label="Endings" on.close={on.close()}>
-    <h2>{tally()}</h2>
+  <Leaflet label="Endings" heading={tally()} on.close={on.close()}>
     <dl class="gallery">
       for outcome in Ending.all {
         is_found = game.endings_found.has(outcome)
@@ -58,6 +57,5 @@ pub view Gallery(on.close) {
         </div>
       }
     </dl>
-    <footer><button on.click={on.close()}>"Close"</button></footer>
-  </dialog.Dialog>
+  </Leaflet>
 }

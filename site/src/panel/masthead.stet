@@ -1,11 +1,11 @@
 // The title, and the commands that apply to the whole tale.
 import icons { Icon }
-import widgets/dialog
 import widgets/shortcuts
 import ../game
 import ../hand
 import ./endings { Gallery }
 import ./guide { Guide }
+import ./leaflet { Leaflet }
 
 pub type Command = undo | redo | put_down
 
@@ -46,13 +46,10 @@ pub view Masthead() {
 }
 
 view Help(on.close) {
-  <dialog.Dialog aria-label="How to play" on.close={on.close()}>
-    // If Close had the focus, a phone would open this scrolled to its end.
-    <h2 tabindex="-1" autofocus>"How to read, if you are an amoeba"</h2>
+  <Leaflet label="How to play" heading="How to read, if you are an amoeba" on.close={on.close()}>
     <Guide/>
     <shortcuts.Sheet commands={@commands}/>
-    <footer><button on.click={on.close()}>"Close"</button></footer>
-  </dialog.Dialog>
+  </Leaflet>
 }
 
 view Tool(label: Str, children: view(), ...button) {
