@@ -15,6 +15,7 @@
   --alive: #7cf5c4;
   --alarm: #ff7468;
   --jam: #7cc8ff;
+  --far: #d2a8ff;
   --font-serif: "Iowan Old Style", "Palatino Linotype", Palatino, Georgia, "Liberation Serif", serif;
   --font-heading: var(--font-serif);
 

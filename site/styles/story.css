@@ -89,6 +89,7 @@
 
 .omen p { display: flex; flex-wrap: wrap; align-items: center; gap: 0.35rem; color: var(--faint) }
 .omen .friends { color: var(--regard) }
+.omen.unreachable h3 { color: var(--far) }
 
 .story :is(.omen, .ledger) { padding-top: 0.9rem; border-top: 1px solid var(--line); font-size: 0.85rem }
 .ledger dl { display: block }

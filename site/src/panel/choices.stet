@@ -141,6 +141,20 @@ pub view Aftermath(choice: Choice) {
 }
 
 pub view Omen(meeting: Encounter) {
+  if game.current.unmet_need() is some(need) {
+    <section class="omen unreachable">
+      <h3>"Out of reach: {scenes.opening(meeting).title}"</h3>
+      <p>
+        "It needs a membrane of {need}, however tightly you fold, "
+        "and yours is {game.current.membrane}."
+      </p>
+    </section>
+  } else {
+    <Countdown meeting={meeting}/>
+  }
+}
+
+view Countdown(meeting: Encounter) {
   live distance = meeting.after - game.current.coil.end()
   live prospects = game.current.prospects()
   live friends =

@@ -1,11 +1,12 @@
 import random
-import test_tabs { css }
+import test_tabs { BrowserTab, css }
 import ../helpers {
   card, make_move, offer, open_answers, page_at_the_toll, page_fed, page_resumed, shown_beliefs,
   shown_membrane,
 }
 import ../rules/helpers as tales {
-  allowed_moves, moth_biter, moth_jam, played, speaker_eater, toaster,
+  allowed_moves, denier, light_traveler, moth_biter, moth_jam, played, scraper, speaker_eater,
+  toaster,
 }
 import ../rules/tale { Tale }
 import ../rules/walkthroughs { Walkthrough, moves_to }
@@ -37,6 +38,52 @@ test "the omen doesn't urge a belief whose words were given away, or name a frie
   tab = page_resumed(moves_to(:telling)[..25])
   expect tab.texts(css(".omen .belief")) == ["LIGHT NEVER ···", "EVERYTHING ···", "FREE LIGHT"]
   expect tab.count(css(".omen .friends")) == 0
+}
+
+fn shown_omen(tab: BrowserTab) -> List<Text> { tab.texts(css(".omen h3, .omen p")) }
+
+test "an omen that's out of reach gives the membrane that it needs, until that's undone" {
+  tab = page_resumed(denier.moves())
+  expect shown_membrane(tab).starts_with("Stretched 13 of 16:")
+  tab.click(offer("Claim her as part of the prize"))
+  expect shown_membrane(tab).starts_with("Stretched 13 of 14:")
+  omen: List<Text> = [
+    "Out of reach: The Parliament of the Gutter",
+    "It needs a membrane of 15, however tightly you fold, and yours is 14.",
+  ]
+  expect shown_omen(tab) == omen
+
+  for place in ["Swallow NEVER right", "Swallow LOVED up and right"] { tab.click(place) }
+  expect shown_omen(tab) == omen and tab.is_visible("Hint: how to make room")
+  tab.reload()
+  expect shown_omen(tab) == omen
+
+  for _ in 0..3 { tab.click("Undo") }
+  tab.click(offer("Nod, as well as you can"))
+  expect shown_omen(tab)[0] == "In 4 words: The Parliament of the Gutter"
+  expect tab.texts(css(".omen .belief")) == ["··· EVERYTHING", "YOU ARE ···", "··· ···"]
+}
+
+test "an encounter is in reach with just enough membrane, and out of it with one less" {
+  expect shown_omen(page_resumed(scraper.moves()[..15]))[0]
+    == "In 4 words: The Parliament of the Gutter"
+
+  tab = page_resumed(scraper.moves())
+  expect shown_membrane(tab).starts_with("Stretched 15 of 15:")
+  tab.click(offer("Abstain"))
+  expect shown_membrane(tab).starts_with("Stretched 15 of 16:")
+  expect shown_omen(tab) == [
+    "Out of reach: The Moth Despairs",
+    "It needs a membrane of 17, however tightly you fold, and yours is 16.",
+  ]
+}
+
+test "words that were given away don't put an encounter out of reach" {
+  tab = page_resumed(light_traveler.moves())
+  expect shown_membrane(tab).starts_with("Stretched 18 of 22:")
+  tab.click(offer("Hold on, believing nothing"))
+  expect shown_membrane(tab).starts_with("Stretched 18 of 18:")
+  expect shown_omen(tab)[0] == "In 3 words: The End of the Block"
 }
 
 test "a creature's second scene opens by recalling its own earlier answer" {

@@ -21,7 +21,7 @@ pub view Panel() {
     <div class="telling" aria-live="polite">
       if game.current.ending is some(outcome) { <Finale outcome={outcome}/> } else { <Episode/> }
     </div>
-    if game.current.next_encounter() is some(meeting) and 0 < @swallowed < meeting.after {
+    if game.current.omen() is some(meeting) {
       if game.current.is_full() and not game.current.is_jammed() {
         <button on.click={hand.ask_instinct(:make_room)}>"Hint: how to make room"</button>
       }

@@ -53,6 +53,14 @@ pub fn Coil.stretch(self) -> Int {
   3 * @cells.size - contacts
 }
 
+// The stretch of the tightest coil of this many words: the square root of 12n − 3, rounded up.
+pub fn least_stretch(words: Int) -> Int {
+  require 1 <= words <= sentence.length
+  claim result > 0 and (result - 1) * (result - 1) < 12 * words - 3 <= result * result
+
+  (12 * words - 4).isqrt() + 1
+}
+
 // How many sides of these cells have one of the others against them.
 spec fn covered_sides(cells: [Cell], others: [Cell]) -> Int {
   cells.sum(cell => others.count(other => cell.touches(other)))

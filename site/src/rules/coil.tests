@@ -55,3 +55,45 @@ test "the stretch is half of the bare sides" (
   bare = coil.cells.sum(it => Direction.all.count(side => not coil.cells.has(it.step(side))))
   expect coil.stretch() * 2 == bare
 }
+
+// Each word turns as sharply to the right as there's room to.
+fn spiral(words: Int) -> Coil {
+  var laid = coiled([]), heading = 0
+  for _ in 1..words {
+    heading += 2
+    while laid.swallowing(Direction.all[heading.floor_mod(6)]) is none { heading -= 1 }
+    laid = laid.swallowing(Direction.all[heading.floor_mod(6)]) else panic("there was room")
+  }
+
+  laid
+}
+
+test "a spiral has just the least stretch, so no encounter in reach needs more" {
+  words = each(1..=30)
+  expect spiral(words).stretch() == least_stretch(words)
+}
+
+// Each of the three sets of lines through the cells bares two sides for every line that has a word,
+// so a coil's stretch is at least the number of lines that it crosses. A coil is unbroken, so it
+// skips none. This is the most cells that so few lines can hold.
+fn most_cells_on(lines: Int) -> Int {
+  var most = 0
+  for columns in 1..lines {
+    for rows in 1..lines - columns {
+      var slants = List.filled(columns + rows, 0)
+      for column in 0..columns {
+        for row in 0..rows { slants[column + row] += 1 }
+      }
+
+      fullest = slants.sorted().reversed()
+      most = max(most, fullest[..min(lines - columns - rows, fullest.size)].sum())
+    }
+  }
+
+  most
+}
+
+test "no smaller stretch has room for the words, so no encounter is written off too soon" {
+  words = each(1..=30)
+  expect most_cells_on(least_stretch(words) - 1) < words <= most_cells_on(least_stretch(words))
+}

@@ -42,6 +42,18 @@ pub const moth_biter = Walkthrough {
   answers: [:crown_them, :eat_her, :console_them, :tiptoe],
 }
 
+// The moth waits at 13 of 16. Claiming her leaves too little membrane for the Parliament.
+pub const denier = Walkthrough { folds: "→→→↘←↘←↖←↘↘→", answers: [:deny_them] }
+
+// The Parliament waits at 15 of 15, which was just enough to reach it.
+pub const scraper = Walkthrough { folds: "→→→↘←↘←↖←↘↘→→↗↗↖", answers: [:see_the_manager, :eat_her] }
+
+// The flood waits at 18 of 22, with four words given away.
+pub const light_traveler = Walkthrough {
+  folds: "→↘→↗←↗↗↘↗↘↘←↙→↘↗→↙→↗↖←↗↖↙↖",
+  answers: [:see_the_manager, :nod, :give_alms, :tiptoe],
+}
+
 // The way to The Regulars, but the rotifers are asked for their manager, and stay strangers.
 pub fn complainer() -> List<Move> {
   moves_to(:regulars)

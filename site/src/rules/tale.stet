@@ -2,7 +2,7 @@
 import json { Json }
 import ./belief { Belief }
 import ./cell { Direction }
-import ./coil { Coil }
+import ./coil { Coil, least_stretch }
 import ./encounter { Choice, Encounter, Creature }
 import ./ending { Ending }
 import ./regard { Standing }
@@ -143,6 +143,35 @@ pub fn Tale.objectors(self, choice: Choice) -> List<Creature> {
 
 pub fn Tale.next_encounter(self) -> Encounter? {
   if @ending is none { Encounter.all.get(@choices.size) } else { none }
+}
+
+// The encounter that's foretold, from the first word on, while it's still some words away.
+pub fn Tale.omen(self) -> Encounter? {
+  next = try @next_encounter()
+  if 0 < @coil.end() < next.after { next } else { none }
+}
+
+// The membrane that the next encounter needs, if that's out of reach however the words are folded.
+pub fn Tale.unmet_need(self) -> Int? {
+  claim if @next_encounter() is some(meeting) {
+    square = 12 * (meeting.after - @gifts.size) - 3
+    match result {
+      some(need) => need > @membrane and (need - 1) * (need - 1) < square <= need * need
+      none => @membrane > 0 and square <= @membrane * @membrane
+    }
+  } else {
+    result is none
+  }
+
+  need = least_stretch((try @next_encounter()).after - @coil.first)
+  if need > @membrane { need } else { none }
+}
+
+// Only an answer puts an encounter out of reach, so no swallow or tug needs a mark for it.
+pub proof fn folding_changes_no_reach(tale: Tale, move: Move) {
+  claim if tale.after(move) is some(next) and next.ending is none and move is not :choose(_) {
+    next.unmet_need() == tale.unmet_need()
+  }
 }
 
 // The next encounter's answers, but for those that a standing or a gift has closed for good.
