@@ -1,6 +1,8 @@
 import test_tabs { css, open_blank_tab, open_tab }
 import ./helpers { card, control_for, controls_of, page_fed, page_resumed }
-import ./rules/helpers as tales { allowed_moves, is_dead_end, played, speaker_eater, taut_games }
+import ./rules/helpers as tales {
+  allowed_moves, is_dead_end, moth_jam, played, scraper, speaker_eater, taut_games,
+}
 import ./rules/sentence
 import ./rules/tale { Tale }
 import ./rules/walkthroughs { Walkthrough, moves_to }
@@ -172,6 +174,8 @@ test "on a phone, one tap shows every answer, with the coil still showing" {
     moves_to(:regulars)[..35].list(),
     speaker_eater.moves(),
     zealot.moves(),
+    moth_jam.moves()[..14].list(),
+    scraper.moves(),
   )
   tab = page_resumed(moves)
   tab.resize(390, 800)

@@ -68,6 +68,7 @@
 .offer :is(.impression, .objection) { font: 0.75rem var(--font-sans) }
 .offer .impression b { color: var(--regard); font-weight: 600 }
 .offer > .plain:disabled .impression b { color: inherit }
+.offer .strands { color: var(--far); font: 0.75rem var(--font-sans) }
 .offer .price { color: #e6d3a3; font: 0.75rem var(--font-sans) }
 .offer .belief { padding-block: 0; font-size: 0.65rem }
 .offer .hint { position: absolute; right: 0; bottom: 0; padding: 0.4rem 0.6rem; font: 0.75rem var(--font-sans) }

@@ -5,8 +5,8 @@ import ../helpers {
   shown_membrane,
 }
 import ../rules/helpers as tales {
-  allowed_moves, denier, light_traveler, moth_biter, moth_jam, played, scraper, speaker_eater,
-  toaster,
+  allowed_moves, denier, flood_jam, light_traveler, moth_biter, moth_jam, played, random_game,
+  scraper, speaker_eater, toaster,
 }
 import ../rules/tale { Tale }
 import ../rules/walkthroughs { Walkthrough, moves_to }
@@ -42,9 +42,16 @@ test "the omen doesn't urge a belief whose words were given away, or name a frie
 
 fn shown_omen(tab: BrowserTab) -> List<Text> { tab.texts(css(".omen h3, .omen p")) }
 
+fn stranding_answers(tab: BrowserTab) -> List<Text> {
+  tab.texts(css(".offer:has(.strands) strong"))
+}
+
 test "an omen that's out of reach gives the membrane that it needs, until that's undone" {
   tab = page_resumed(denier.moves())
   expect shown_membrane(tab).starts_with("Stretched 13 of 16:")
+  expect open_answers(tab)
+    == ["Show her the void within", "Claim her as part of the prize", "Nod, as well as you can"]
+  expect stranding_answers(tab) == ["Claim her as part of the prize"]
   tab.click(offer("Claim her as part of the prize"))
   expect shown_membrane(tab).starts_with("Stretched 13 of 14:")
   omen: List<Text> = [
@@ -65,11 +72,15 @@ test "an omen that's out of reach gives the membrane that it needs, until that's
 }
 
 test "an encounter is in reach with just enough membrane, and out of it with one less" {
-  expect shown_omen(page_resumed(scraper.moves()[..15]))[0]
-    == "In 4 words: The Parliament of the Gutter"
+  earlier = page_resumed(scraper.moves()[..14], browser: "earlier")
+  expect shown_membrane(earlier).starts_with("Stretched 13 of 17:")
+  expect stranding_answers(earlier).is_empty()
+  earlier.click(offer("Claim her as part of the prize"))
+  expect shown_omen(earlier)[0] == "In 4 words: The Parliament of the Gutter"
 
   tab = page_resumed(scraper.moves())
   expect shown_membrane(tab).starts_with("Stretched 15 of 15:")
+  expect stranding_answers(tab).has("Abstain")
   tab.click(offer("Abstain"))
   expect shown_membrane(tab).starts_with("Stretched 15 of 16:")
   expect shown_omen(tab) == [
@@ -81,9 +92,52 @@ test "an encounter is in reach with just enough membrane, and out of it with one
 test "words that were given away don't put an encounter out of reach" {
   tab = page_resumed(light_traveler.moves())
   expect shown_membrane(tab).starts_with("Stretched 18 of 22:")
+  expect stranding_answers(tab).is_empty()
   tab.click(offer("Hold on, believing nothing"))
   expect shown_membrane(tab).starts_with("Stretched 18 of 18:")
   expect shown_omen(tab)[0] == "In 3 words: The End of the Block"
+}
+
+test "an answer that would jam you and put the next encounter out of reach says both" {
+  expect page_resumed(moth_jam.moves()[..14]).texts(css(".offer.jams :is(small, .strands)"))
+    == ["Membrane −2. This would jam you", "This would put the next encounter out of reach"]
+}
+
+// The owner's words for it, as a slow model.
+fn is_out_of_reach(tale: Tale) -> Bool {
+  meeting = tale.next_encounter() else return false
+  F64(12 * (meeting.after - tale.gifts.size) - 3).sqrt().ceil() > F64(tale.membrane)
+}
+
+test "a card is marked as putting an encounter out of reach exactly when the omen then says so" {
+  set_time_limit(120s)
+  moves = each(
+    [scraper, light_traveler, martyr, flood_jam, moth_jam].map(it => it.moves())
+      + [moves_to(:regulars), moves_to(:sea)]
+      + List.filled_by(6, seed => random_game(seed))
+  )
+  for count in 1..=moves.size {
+    now = played(Tale(), moves[..count])
+    meeting = now.encounter() else continue
+    tab = page_resumed(moves[..count])
+    var stranding = List<Text>()
+    for choice in meeting.choices().filter(it => now.allows(:choose(it))) {
+      label = scenes.answer(choice).title
+      tab.press_in(card(label), "enter")
+      if now.would_burst(:choose(choice)) { tab.click("Burst anyway") }
+      says_so = tab.texts(css(".omen h3")).any(line => line.starts_with("Out of reach:"))
+      expect says_so == is_out_of_reach(played(now, [:choose(choice)]))
+      if says_so {
+        expect tab.count(css(".omen :is(.belief, .friends)")) == 0
+        stranding.push(label)
+      }
+
+      tab.click("Undo")
+    }
+
+    expect stranding_answers(tab) == stranding
+    tab.close()
+  }
 }
 
 test "a creature's second scene opens by recalling its own earlier answer" {

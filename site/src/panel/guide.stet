@@ -21,7 +21,8 @@ pub view Guide() {
       <b>"Hold together. "</b>
       "A tight coil takes less membrane than a straggling one. "
       "You'll be warned before anything that would burst you. "
-      "A move that jams you leaves no safe move to follow it."
+      "A move that jams you leaves no safe move to follow it. "
+      "An answer says if it would leave too little membrane for any fold to reach the next encounter."
     </li>
     <li>
       <b>"Think again. "</b>

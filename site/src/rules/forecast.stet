@@ -1,6 +1,7 @@
 // What a move would do, worked out so that it can be shown before it's made.
 import ./belief { Belief }
 import ./cell
+import ./encounter { Choice }
 import ./ledger
 import ./tale { Move, Tale }
 
@@ -52,6 +53,18 @@ pub proof fn an_unmarked_move_leaves_a_way_on(tale: Tale, move: Move) {
 }
 
 pub fn Forecast.bursts(self) -> Bool { @next.ending == :burst }
+
+// Whether the tale would go on, with its next encounter out of reach.
+pub fn Forecast.strands(self) -> Bool { @next.unmet_need() is not none }
+
+pub proof fn an_answer_strands_when_its_omen_would_say_so(tale: Tale, choice: Choice) {
+  claim if of(tale, :choose(choice)) is some(foreseen) {
+    foreseen.strands()
+      == (tale.after(:choose(choice)) is some(next)
+        and next.omen() is not none
+        and next.unmet_need() is not none)
+  }
+}
 
 pub fn Forecast.summary(self) -> Text {
   var text = "Stretch {@next.coil.stretch()} of {@next.membrane}."
