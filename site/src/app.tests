@@ -164,6 +164,12 @@ test "many beliefs don't push the story off a small phone" {
   expect tab.count(css(".beliefs li")) == 13 and tab.bounding_box(css("#story")).y < 468.0
 }
 
+// At the flood, a foe closes one answer, and two would put the next encounter out of reach.
+const threadbare = Walkthrough {
+  folds: "←↙↙↘↗↗→↙↙→↗↗↖↖←←↙↙↖↗↗→→→↘↘",
+  answers: [:toast_them, :eat_her, :console_them, :tiptoe],
+}
+
 test "on a phone, one tap shows every answer, with the coil still showing" {
   set_time_limit(120s)
   moves = each(
@@ -176,6 +182,7 @@ test "on a phone, one tap shows every answer, with the coil still showing" {
     zealot.moves(),
     moth_jam.moves()[..14].list(),
     scraper.moves(),
+    threadbare.moves(),
   )
   tab = page_resumed(moves)
   tab.resize(390, 800)

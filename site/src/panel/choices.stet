@@ -99,7 +99,7 @@ pub view Offer(move: Move, label: Str, needs: Belief?, effect: Str) {
         if @jams { ". This would jam you" }
       </small>
       if @foreseen?.strands() == true {
-        <span class="strands">" This would put the next encounter out of reach"</span>
+        <span class="strands">" Next encounter out of reach"</span>
       }
       if has_price(move) and @foreseen is some(foreseen) and not foreseen.lost.is_empty() {
         <span class="price">" Lose {forecast.phrases(foreseen.lost)}"</span>

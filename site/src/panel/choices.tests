@@ -100,7 +100,7 @@ test "words that were given away don't put an encounter out of reach" {
 
 test "an answer that would jam you and put the next encounter out of reach says both" {
   expect page_resumed(moth_jam.moves()[..14]).texts(css(".offer.jams :is(small, .strands)"))
-    == ["Membrane −2. This would jam you", "This would put the next encounter out of reach"]
+    == ["Membrane −2. This would jam you", "Next encounter out of reach"]
 }
 
 // The owner's words for it, as a slow model.
