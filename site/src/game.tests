@@ -393,6 +393,16 @@ test "Redo warns before it puts back a burst, and a no leaves that waiting" {
   expect shown_membrane(tab) == "Stretched 15 of 14: burst" and tab.is_disabled("Redo")
 }
 
+test "Redo puts back a jam unasked" {
+  moves = early_jam.moves()
+  tab = page_resumed(moves[..moves.size - 1])
+  make_move(tab, moves[moves.size - 1], 11)
+  tab.click("Undo")
+  expect not tab.has_text(css(".prompt"), "You're jammed")
+  tab.click("Redo")
+  expect tab.has_text(css(".prompt"), "You're jammed") and tab.count(css("dialog")) == 0
+}
+
 test "a yes to Redo's warning doesn't burst a tale that another tab has since changed" {
   tab = page_with_a_burst_undone()
   other = open_tab("/")
@@ -667,6 +677,16 @@ test "an ending that was saved three times counts once" {
   tab.click("Endings")
   expect tab.texts(css("dialog h2")) == ["2 of 10 endings found"]
   expect tab.texts(css(".found dt")) == ["The Ring", "The Sea"]
+}
+
+test "an unreadable list of endings counts as none found, with no notice" {
+  tab = page_resumed([:swallow(:right)])
+  shown = tab.screen()
+  tab.store(:local, "endings", `["sea","moon","ri`)
+  tab.reload()
+  expect tab.screen() == shown
+  tab.click("Endings")
+  expect tab.texts(css("dialog h2")) == ["0 of 10 endings found"]
 }
 
 test "an ending that this version doesn't know doesn't cost the others" {
