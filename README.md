@@ -47,7 +47,7 @@ It's written in Stet, whose pages are experimental. It has only been tried in Ch
 
 - **Swallow** each word by choosing a place for it beside the last one. Words lie like bricks, so each can touch six others. A place's number is how much it would stretch the membrane. A gold place makes a belief, and a red one would burst you. One that says JAMS leaves no safe move to follow it.
 - **Refold** by dragging a word, or by pressing it and then a place. The sentence trails after it like a rope. Tab and Enter work too.
-- **Answer** those you meet. Most answers need a belief, and you can refold while they wait. Hint leads you there a tug at a time, if it can find a way. Show answers brings them into view.
+- **Answer** those you meet. Most answers need a belief, and you can refold while they wait. Hint leads you there a tug at a time, if it can find a way. Show answers brings them into view. A card says if it would put the next encounter out of reach.
 - **Be remembered.** The strip under the picture shows how you stand with the rotifers and the moth. Friends open answers at the flood and after it, and foes refuse you.
 - **Go back** with Undo, or Ctrl+Z. Redo, or Ctrl+Shift+Z, puts back what Undo took. On a Mac, use Cmd.
 - **End** by finishing the sentence, letting go, dividing or bursting, or in what you make of the flood.
@@ -91,6 +91,10 @@ Working out a move, its forecast or the ledger of where the words are is proved 
 - Proved: a move's forecast says that it jams exactly when the tale would go on, and every swallow, tug and answer that's then allowed would burst the amoeba. After any other move that doesn't end the tale, there's one more to make besides bursting, dividing and letting go.
 - Only tested: that the places, the answers and the prompt show it, and that a jammed amoeba is told its ways out, whatever is in hand. It isn't offered the hint on making room. Redo has no such mark, and puts back a jam unasked.
 
+**An answer is marked as putting the next encounter out of reach exactly when the omen would then say so.**
+- Proved: the next encounter counts as out of reach exactly when the owner's formula, for the words that would then be inside, gives more than the membrane, and that figure is what it needs. An answer's forecast says so exactly when the tale would go on, with an omen of such an encounter. No swallow or tug that the amoeba survives changes what's in reach.
+- Only tested: that the card and the omen show it. So is the formula itself: for every length up to thirty, a spiral has just that stretch, and no smaller one has room for the words.
+
 **Every ending can be reached.**
 - Proved: the build plays a walkthrough to each ending through the real rules.
 - Only tested: that the same walkthroughs work through the page's controls, and that with one more game they give every answer.
@@ -102,7 +106,7 @@ Working out a move, its forecast or the ledger of where the words are is proved 
 
 **Redo puts back exactly what Undo took back, and never a step from a tale that's been left, or an answer that's closed.**
 - Proved: Redo brings back the tale that Undo last left, with the same folds, answers, gifts and membrane, and then the later ones in order. Each can be undone again, and no older step is lost. With nothing waiting, Redo changes nothing.
-- Proved: Redo gives an answer only if it's open. Undoing one that's closed forgets it and all that followed. That's the one exception to the line above, and no move made by today's rules meets it.
+- Proved: Redo gives an answer only if it's open. Undoing one that's closed forgets it and all that followed. That's the one exception to the line above, and it never applies to a move made by today's rules.
 - Proved: a move or Start over in this tab forgets all that's waiting, and a tale that has just been loaded has nothing waiting.
 - Only tested: that a reload, Back or another tab's change forgets what's waiting, even in a tab that was frozen, and that a word in hand, a Hint or a dialog doesn't. So are putting down the word, that a drag comes back whole, that what's put back is saved, and that the buttons fit on a phone.
 
@@ -114,7 +118,7 @@ Working out a move, its forecast or the ledger of where the words are is proved 
 - Only tested: that saves from before there was regard still open. `stet check` couldn't prove it, so saved/ vouches for it, and a test reads every run of answers that such a tale could go on from.
 - Not checked: that no foe would have refused a saved answer, since older saves may hold one. And a save has no list of moves, so it can't show that its folds were reached safely, or that an earlier answer's words were touching at the time. The list of endings found is taken on trust.
 
-All that's drawn is only tested, as are dragging, keys, hints, saving, two open tabs, and keeping the coil, its beliefs, its membrane and the standings on a phone's screen, with the answers a tap away.
+All that's drawn is only tested, as are dragging, keys, hints, saving, two open tabs, where a dialog opens, and keeping the coil, its beliefs, its membrane and the standings on a phone's screen, with the answers a tap away.
 
 ## The code
 

@@ -153,6 +153,7 @@ pub fn Tale.omen(self) -> Encounter? {
 
 // The membrane that the next encounter needs, if that's out of reach however the words are folded.
 pub fn Tale.unmet_need(self) -> Int? {
+  claim never panics
   claim if @next_encounter() is some(meeting) {
     square = 12 * (meeting.after - @gifts.size) - 3
     match result {
