@@ -6,7 +6,7 @@ An epic on a wet shopfront, in HTML and SVG. An amoeba swallows a neon sentence 
     stet test
     stet prove
 
-It's written in Stet, whose pages are experimental. It has only been tried in Chromium.
+It's written in Stet, whose pages are experimental. It has only been tried in Chromium. It has one known limit: if the mouse's release never reaches the page, a drag goes on.
 
 ## What the owner has decided
 
