@@ -1,5 +1,7 @@
 import test_tabs { css, open_blank_tab, open_tab }
-import ./helpers { card, control_for, controls_of, page_fed, page_resumed }
+import ./helpers {
+  card, control_for, controls_of, page_fed, page_resumed, shown_prompt, shown_word_count,
+}
 import ./rules/helpers as tales {
   allowed_moves, is_dead_end, moth_jam, played, scraper, speaker_eater, taut_games,
 }
@@ -19,7 +21,7 @@ test "a place that would burst you says so, and asks before it does" {
   tab.click("Swallow TO right")
   expect tab.is_visible("That would stretch the membrane to 15, when it could bear only 14.")
   tab.click("Hold together")
-  expect tab.count(css(".word")) == 6
+  expect shown_word_count(tab) == 6
 
   tab.click("Swallow TO right")
   tab.click("Burst anyway")
@@ -42,7 +44,7 @@ test "a move is marked and forecast as jamming exactly when it would leave the a
     jams = is_dead_end(played(now, [move]))
     expect tab.texts(control)[0].lower_ascii().contains("jam") == jams
     tab.focus(control)
-    expect tab.has_text(css(".prompt"), "This would jam you.") == jams
+    expect shown_prompt(tab).contains("This would jam you.") == jams
     tab.press("escape")
   }
 }
@@ -121,7 +123,7 @@ test "the coil, the beliefs and the membrane stay on a phone's screen as the sto
   tab = page_resumed(moves_to(:ring)[..35])
   tab.resize(375, 667)
   tab.scroll_by(css("#story"), 0.0, 2000.0)
-  expect tab.count(css(".word")) == 30 and not tab.overflows_horizontally(css("html"))
+  expect shown_word_count(tab) == 30 and not tab.overflows_horizontally(css("html"))
 
   story_top = tab.bounding_box(css("#story")).y
   for part in tab.bounding_boxes(css(".word, .membrane, .gauge p, .standings li, .beliefs li")) {

@@ -2,8 +2,9 @@ import json
 import random
 import test_tabs { BrowserTab, css, open_tab, wait }
 import ./helpers {
-  card, controls_of, make_move, offer, page_after, page_at_the_toll, page_fed, page_resumed,
-  shown_beliefs, shown_membrane, shown_standings,
+  card, controls_of, make_move, move_to_chromium, offer, page_after, page_at_the_toll, page_fed,
+  page_resumed, shown_beliefs, shown_membrane, shown_prompt, shown_recital, shown_standings,
+  shown_stretch, shown_word_count,
 }
 import ./rules/helpers as tales {
   allowed_moves, early_jam, fed, first_meeting, moth_biter, played, speaker_eater,
@@ -28,7 +29,7 @@ test "a reload keeps the folds, the answers and an Undo" {
 test "Undo goes back a move at a time, all the way to the start" {
   tab = page_fed([:right, :right])
   for recital in ["YOU ARE THE", "YOU ARE", "YOU"] {
-    expect tab.texts(css(".recital")) == ["{recital}"]
+    expect shown_recital(tab) == recital
     tab.click("Undo")
   }
 
@@ -39,9 +40,9 @@ test "Undo leads out of a jam and back to the start, with reloads on the way" {
   set_time_limit(120s)
   tab = page_after(early_jam.moves())
   tab.reload()
-  expect tab.count(css(".word")) == 12 and shown_membrane(tab) == "Stretched 15 of 15: a rumor"
+  expect shown_word_count(tab) == 12 and shown_membrane(tab) == "Stretched 15 of 15: a rumor"
   tab.click("Undo")
-  expect tab.count(css(".word")) == 11 and shown_membrane(tab) == "Stretched 14 of 15: a soap film"
+  expect shown_word_count(tab) == 11 and shown_membrane(tab) == "Stretched 14 of 15: a soap film"
 
   tab.reload()
   for _ in 0..12 { tab.click("Undo") }
@@ -60,7 +61,7 @@ test "an old save opens with no steps, and an ending that's undone after a reloa
   tab = open_tab("/")
   tab.store(:local, "tale", old_save)
   tab.reload()
-  expect tab.count(css(".word")) == 12 and tab.is_disabled("Undo")
+  expect shown_word_count(tab) == 12 and tab.is_disabled("Undo")
 
   jammed = tab.screen()
   tab.click(offer("Let go, with dignity"))
@@ -76,9 +77,9 @@ test "two tabs share Undo's steps, until Start over clears them" {
   first = page_fed([:right, :right])
   second = open_tab("/")
   second.click("Undo")
-  for either in [first, second] { expect either.texts(css(".recital")) == ["YOU ARE"] }
+  for either in [first, second] { expect shown_recital(either) == "YOU ARE" }
   first.click("Undo")
-  for either in [first, second] { expect either.texts(css(".recital")) == ["YOU"] }
+  for either in [first, second] { expect shown_recital(either) == "YOU" }
 
   first.click("Start over")
   first.click("Forget it")
@@ -117,11 +118,11 @@ test "Redo puts back the steps in order, and then has nothing to do" {
   tab = page_fed([:right, :up_left])
   expect tab.is_disabled("Redo")
   for _ in 0..3 { tab.click("Undo") }
-  expect shown_membrane(tab).starts_with("Stretched 0 of 14:") and tab.count(css(".word")) == 0
+  expect shown_stretch(tab) == "0 of 14" and shown_word_count(tab) == 0
 
   for stretch in [3, 5, 6] {
     tab.click("Redo")
-    expect shown_membrane(tab).starts_with("Stretched {stretch} of 14:")
+    expect shown_stretch(tab) == "{stretch} of 14"
   }
 
   expect tab.stored(:local, "tale") == json.encode(fed([:right, :up_left]))
@@ -140,17 +141,17 @@ fn page_with_a_toast_undone() -> BrowserTab {
 test "an answer that's put back by the keys is saved, and can be undone after a reload" {
   tab = page_with_a_toast_undone()
   expect shown_standings(tab) == ["Rotifers: strangers at 0"] and tab.is_visible("Show answers")
-  expect shown_membrane(tab).starts_with("Stretched 10 of 14:")
+  expect shown_stretch(tab) == "10 of 14"
 
   tab.press(each("ctrl+shift+z", "meta+shift+z"))
   for _ in 0..2 {
     expect shown_standings(tab) == ["Rotifers: friends at 2"] and not tab.is_visible("Show answers")
-    expect shown_membrane(tab).starts_with("Stretched 10 of 17:")
+    expect shown_stretch(tab) == "10 of 17"
     tab.reload()
   }
 
   tab.click("Undo")
-  expect shown_membrane(tab).starts_with("Stretched 10 of 14:") and tab.is_visible("Show answers")
+  expect shown_stretch(tab) == "10 of 14" and tab.is_visible("Show answers")
 }
 
 test "Redo outlasts a word in hand, a hint and any dialog, but not a new move" {
@@ -164,7 +165,7 @@ test "Redo outlasts a word in hand, a hint and any dialog, but not a new move" {
 
   expect tab.is_enabled("Redo")
   tab.click(offer("Tell them that they win"))
-  expect shown_membrane(tab).starts_with("Stretched 10 of 18:") and tab.is_disabled("Redo")
+  expect shown_stretch(tab) == "10 of 18" and tab.is_disabled("Redo")
   expect shown_standings(tab) == ["Rotifers: strangers at 1"]
 }
 
@@ -177,14 +178,14 @@ test "Redo gives a gift again, and tells of the beliefs that it cost" {
   tab = page_after(giver.moves())
   lapsed = tab.texts(css(".news"))
   tab.click("Undo")
-  expect shown_membrane(tab).starts_with("Stretched 16 of 19:")
+  expect shown_stretch(tab) == "16 of 19"
   expect tab.texts(css(".ledger dt"))[0] == "Inside the amoeba: 17"
 
   tab.click("Redo")
   expect tab.texts(css(".ledger dd"))[0] == "YOU ARE THE ONE"
   expect tab.texts(css(".ledger dt"))[0] == "Given to the rotifers: 4"
   expect shown_standings(tab)[0] == "Rotifers: friends at 3"
-  expect shown_membrane(tab).starts_with("Stretched 16 of 22:")
+  expect shown_stretch(tab) == "16 of 22"
   expect shown_beliefs(tab) == ["FREE EVERYTHING"]
   expect tab.texts(css(".news")) == lapsed and lapsed[0].starts_with("Lapsed:")
 }
@@ -203,19 +204,19 @@ test "what waits for Redo isn't saved or shared, and goes when another tab chang
   first = page_fed([:right, :right])
   first.click("Undo")
   first.reload()
-  expect first.count(css(".word")) == 2 and first.is_disabled("Redo")
+  expect shown_word_count(first) == 2 and first.is_disabled("Redo")
 
   first.click("Undo")
   second = open_tab("/")
   expect first.is_enabled("Redo") and second.is_disabled("Redo")
   second.click("Swallow ARE left")
-  expect first.texts(css(".recital")) == ["YOU ARE"] and first.is_disabled("Redo")
+  expect shown_recital(first) == "YOU ARE" and first.is_disabled("Redo")
   expect first.stored(:local, "tale") == json.encode(fed([:left]))
 }
 
-// Measuring moves the test to Chromium, whose Back brings a page back without reloading it.
+// Chromium's Back brings a page back without reloading it.
 fn go_elsewhere(tab: BrowserTab) {
-  _ = tab.bounding_box("Undo")
+  move_to_chromium(tab)
   tab.visit("/elsewhere")
 }
 
@@ -230,7 +231,7 @@ test "after Back, Redo doesn't bring in a tale that another tab has started over
   first.back()
   expect first.is_disabled("Redo")
   first.press("ctrl+shift+z")
-  for either in [first, second] { expect either.count(css(".word")) == 0 }
+  for either in [first, second] { expect shown_word_count(either) == 0 }
 }
 
 test "after Back, Redo is left to the tab that has since made a move and undone it" {
@@ -242,7 +243,7 @@ test "after Back, Redo is left to the tab that has since made a move and undone 
   for control in ["Swallow THE right", "Undo"] { second.click(control) }
 
   first.back()
-  expect shown_membrane(first).starts_with("Stretched 5 of 14:") and first.is_disabled("Redo")
+  expect shown_stretch(first) == "5 of 14" and first.is_disabled("Redo")
   second.click("Redo")
   expect second.stored(:local, "tale") == json.encode(fed([:right, :right]))
 }
@@ -316,10 +317,10 @@ test "Back forgets what's waiting even if nobody has played, but no move, saved 
 
   go_elsewhere(tab)
   tab.back()
-  expect tab.texts(css(".recital")) == ["YOU ARE THE"] and tab.is_disabled("Redo")
+  expect shown_recital(tab) == "YOU ARE THE" and tab.is_disabled("Redo")
   tab.click("Undo")
   tab.click("Redo")
-  expect tab.texts(css(".recital")) == ["YOU ARE THE"]
+  expect shown_recital(tab) == "YOU ARE THE"
 }
 
 test "Redo goes on when nothing can be saved" {
@@ -329,7 +330,7 @@ test "Redo goes on when nothing can be saved" {
     tab.click(control)
   }
 
-  expect tab.texts(css(".recital")) == ["YOU ARE THE ONE"] and tab.is_disabled("Redo")
+  expect shown_recital(tab) == "YOU ARE THE ONE" and tab.is_disabled("Redo")
 }
 
 test "Redo agrees with a plain list for each tab, whichever plays and whenever it's reloaded" {
@@ -398,9 +399,9 @@ test "Redo puts back a jam unasked" {
   tab = page_resumed(moves[..moves.size - 1])
   make_move(tab, moves[moves.size - 1], 11)
   tab.click("Undo")
-  expect not tab.has_text(css(".prompt"), "You're jammed")
+  expect not shown_prompt(tab).contains("You're jammed")
   tab.click("Redo")
-  expect tab.has_text(css(".prompt"), "You're jammed") and tab.count(css("dialog")) == 0
+  expect shown_prompt(tab).contains("You're jammed") and tab.count(css("dialog")) == 0
 }
 
 test "a yes to Redo's warning doesn't burst a tale that another tab has since changed" {
@@ -459,12 +460,12 @@ test "damaged steps are lost, and the tale and the endings aren't" {
   tab.click("Undo")
   tab.store(:local, "steps", steps)
   tab.reload()
-  expect tab.texts(css(".recital")) == ["YOU ARE"] and tab.is_enabled("Undo") == (steps == honest)
+  expect shown_recital(tab) == "YOU ARE" and tab.is_enabled("Undo") == (steps == honest)
 
   tab.click("Swallow THE right")
   tab.reload()
   tab.click("Undo")
-  expect tab.texts(css(".recital")) == ["YOU ARE"]
+  expect shown_recital(tab) == "YOU ARE"
   expect tab.stored_keys(:local) == ["endings", "steps", "tale"]
   tab.click("Endings")
   expect tab.texts(css(".found dt")) == ["The Setting Down"]
@@ -475,11 +476,11 @@ test "steps that there was no room to save last until a reload, and leave no sta
   tab.set_storage_full(true)
   tab.click("Swallow THE right")
   for _ in 0..2 { tab.click("Undo") }
-  expect tab.texts(css(".recital")) == ["YOU"]
+  expect shown_recital(tab) == "YOU"
   expect tab.is_visible("Your changes couldn't be saved on this device.")
 
   tab.reload()
-  expect tab.texts(css(".recital")) == ["YOU ARE"] and tab.is_disabled("Undo")
+  expect shown_recital(tab) == "YOU ARE" and tab.is_disabled("Undo")
 }
 
 test "in a browser that's nearly full, the steps make way for the tale and its ending" {
@@ -487,8 +488,8 @@ test "in a browser that's nearly full, the steps make way for the tale and its e
   moves = moves_to(:divided)
   tab = page_after(moves[..8])
 
-  // This moves the test to Chromium, whose storage holds 5 MiB.
-  _ = tab.bounding_box("Undo")
+  // Chromium's storage holds 5 MiB.
+  move_to_chromium(tab)
   used = tab.stored_keys(:local).sum(key => key.size + (tab.stored(:local, key)?.size else 0))
   tab.store(:local, "junk", "x".repeat(5 * 1024 * 1024 - used - 150))
   for i in 8..moves.size {
@@ -555,14 +556,14 @@ fn page_with_old_save(saved: Str, moves: [Move]) -> BrowserTab {
 test "an old save that linked arms with foes opens with its steps, and can't do it again" {
   set_time_limit(120s)
   tab = page_with_old_save(old_linked_save, speaker_eater.moves())
-  expect tab.count(css(".word")) == 27 and shown_membrane(tab).starts_with("Stretched 19 of 21:")
+  expect shown_word_count(tab) == 27 and shown_stretch(tab) == "19 of 21"
   expect shown_standings(tab)[0] == "Rotifers: foes at −2" and not tab.is_visible(apology)
 
   tab.click("Swallow PLEASE left")
   tab.reload()
-  expect tab.count(css(".word")) == 28
+  expect shown_word_count(tab) == 28
   for _ in 0..2 { tab.click("Undo") }
-  expect shown_membrane(tab).starts_with("Stretched 19 of 22:")
+  expect shown_stretch(tab) == "19 of 22"
   expect tab.is_disabled(card("Link arms with the gutter"))
 }
 
@@ -575,15 +576,15 @@ test "Redo stops short of linking arms with foes, and forgets what followed it" 
   }
 
   tab.click("Undo")
-  expect shown_membrane(tab).starts_with("Stretched 19 of 22:") and tab.is_disabled("Redo")
+  expect shown_stretch(tab) == "19 of 22" and tab.is_disabled("Redo")
   waiting = tab.screen()
   tab.press("ctrl+shift+z")
   expect tab.screen() == waiting
 
   for _ in 0..19 { tab.click("Undo") }
-  expect tab.count(css(".word")) == 11 and shown_membrane(tab).starts_with("Stretched 15 of 18:")
+  expect shown_word_count(tab) == 11 and shown_stretch(tab) == "15 of 18"
   for _ in 0..19 { tab.click("Redo") }
-  expect shown_membrane(tab).starts_with("Stretched 19 of 22:") and tab.is_disabled("Redo")
+  expect shown_stretch(tab) == "19 of 22" and tab.is_disabled("Redo")
   expect tab.texts(css(".scene h3")) == ["The Flood"] and tab.is_visible("Show answers")
 }
 
@@ -729,7 +730,7 @@ test "a yes to starting over doesn't erase what another tab has since played" {
   tab.click("Start over")
   other.click("Swallow ARE right")
   tab.click("Forget it")
-  for either in [tab, other] { expect either.texts(css(".recital")) == ["YOU ARE"] }
+  for either in [tab, other] { expect shown_recital(either) == "YOU ARE" }
 }
 
 test "a yes about an ended tale doesn't erase the ending that another tab has since tried" {
@@ -743,7 +744,7 @@ test "a yes about an ended tale doesn't erase the ending that another tab has si
 
   tab.click("Forget it")
   for either in [tab, other] {
-    expect either.count(css(".finale")) == 1 and either.count(css(".word")) == 2
+    expect either.count(css(".finale")) == 1 and shown_word_count(either) == 2
   }
 }
 
@@ -780,5 +781,5 @@ test "the tale goes on when nothing can be saved" {
   tab.set_storage_full(true)
   tab.click("Swallow ARE right")
   tab.click("Swallow THE right")
-  expect tab.texts(css(".recital")) == ["YOU ARE THE"]
+  expect shown_recital(tab) == "YOU ARE THE"
 }

@@ -1,14 +1,13 @@
 import json
 import test_tabs { BrowserTab, css, open_tab, wait }
 import ./helpers {
-  drawn_at, page_at_the_toll, page_fed, page_resumed, shown_beliefs, shown_membrane,
+  drawn_at, move_to_chromium, page_at_the_toll, page_fed, page_resumed, shown_beliefs,
+  shown_membrane, shown_prompt, shown_recital, shown_word_count,
 }
 import ./rules/helpers as tales { fed }
 import ./rules/walkthroughs { moves_to }
 
 with test_tabs
-
-fn prompt(tab: BrowserTab) -> Text { tab.texts(css(".prompt")).join("") }
 
 // Presses on a word, and moves the pointer this many cells without letting go.
 fn start_dragging(tab: BrowserTab, spelling: Str, across: F64, down: F64) {
@@ -26,7 +25,7 @@ test "a tug does what its forecast said, and Undo takes it back" {
   tab = page_at_the_toll()
   tab.click("Pick up WIN")
   tab.hover("Tug WIN down and right")
-  expect prompt(tab) == "Stretch 12 of 14. Lose YOU WIN."
+  expect shown_prompt(tab) == "Stretch 12 of 14. Lose YOU WIN."
 
   tab.click("Tug WIN down and right")
   expect shown_beliefs(tab) == ["THE CUSTOMER", "TO YOU"]
@@ -66,14 +65,14 @@ test "holding Enter on a word only picks it up" {
   tab.focus("Pick up YOU")
   tab.key_down("enter")
   for _ in 0..3 { tab.key_repeat("enter") }
-  expect tab.texts(css(".recital")) == ["YOU ARE THE"] and tab.is_focused("Tug YOU down and right")
+  expect shown_recital(tab) == "YOU ARE THE" and tab.is_focused("Tug YOU down and right")
 }
 
 test "a word that's walled in says that it's pinned" {
   tab = page_fed([:right, :down_right, :down_left, :left, :up_left, :right])
-  expect prompt(tab).starts_with("There's no safe room")
+  expect shown_prompt(tab).starts_with("There's no safe room")
   tab.click("Pick up TO")
-  expect prompt(tab).starts_with("TO is pinned.") and tab.count(css(".spot")) == 0
+  expect shown_prompt(tab).starts_with("TO is pinned.") and tab.count(css(".spot")) == 0
 }
 
 test "a drag of several cells refolds the coil, and is taken back as one move" {
@@ -100,7 +99,7 @@ test "a drag is still one step after a reload" {
   tab.click("Undo")
   expect shown_beliefs(tab) == ["THE CUSTOMER", "TO YOU", "YOU WIN"]
   tab.click("Undo")
-  expect tab.count(css(".word")) == 7
+  expect shown_word_count(tab) == 7
 }
 
 test "Redo puts back a whole drag as one step" {
@@ -143,11 +142,11 @@ test "Redo puts down a word in hand, but only if there's a step to put back" {
   tab.click("Undo")
   tab.click("Pick up YOU")
   tab.press("ctrl+shift+z")
-  expect prompt(tab).starts_with("Choose a place for ONE.")
+  expect shown_prompt(tab).starts_with("Choose a place for ONE.")
 
   tab.click("Pick up YOU")
   tab.press("ctrl+shift+z")
-  expect prompt(tab) == "Choose where to tug YOU, or press it again to put it down."
+  expect shown_prompt(tab) == "Choose where to tug YOU, or press it again to put it down."
 }
 
 test "another tab hears of an Undo that changes nothing, after a drag there and back" {
@@ -189,37 +188,37 @@ test "the keys still work once the button that was pressed is disabled" {
   set_time_limit(120s)
   tab = page_fed([])
 
-  // This moves the test to Chromium, which decides where the focus goes.
-  _ = tab.bounding_box("Redo")
+  // Only a real browser decides where the focus goes.
+  move_to_chromium(tab)
   tab.click("Undo")
   tab.press("ctrl+shift+z")
-  expect tab.count(css(".word")) == 1
+  expect shown_word_count(tab) == 1
 
   tab.click("Undo")
   tab.click("Redo")
   tab.press("ctrl+z")
-  expect tab.count(css(".word")) == 0
+  expect shown_word_count(tab) == 0
 }
 
 test "a drag stops short of bursting, and says why" {
   set_time_limit(120s)
   tab = page_fed([:right, :right, :right, :right, :right, :down_left])
   start_dragging(tab, "TO", 1.5, 3.0)
-  expect prompt(tab) == "Stretch 15 of 14. This would burst you."
+  expect shown_prompt(tab) == "Stretch 15 of 14. This would burst you."
   tab.pointer_up()
   expect shown_membrane(tab) == "Stretched 14 of 14: a rumor"
 
   // A drag that moved nothing counts as a press, so the word's places are left on show.
-  expect prompt(tab) == "Choose where to tug TO, or press it again to put it down."
+  expect shown_prompt(tab) == "Choose where to tug TO, or press it again to put it down."
 }
 
 test "a drag that pulls the coil taut leaves no warning behind" {
   set_time_limit(120s)
   tab = page_fed([:right, :right, :right, :right, :down_left, :left])
   start_dragging(tab, "TO", 2.5, 5.0)
-  expect prompt(tab) == "Stretch 15 of 14. This would burst you."
+  expect shown_prompt(tab) == "Stretch 15 of 14. This would burst you."
   tab.pointer_up()
-  expect not prompt(tab).contains("burst")
+  expect not shown_prompt(tab).contains("burst")
 }
 
 test "an Undo in the middle of a drag ends it" {
@@ -262,7 +261,7 @@ test "a shaky press on a word that's still coming down from the sign only picks 
   tab.pointer_down()
   tab.point_at(css("#coil"), word.x + 2.0, word.y)
   tab.pointer_up()
-  expect prompt(tab) == "Choose where to tug ARE, or press it again to put it down."
+  expect shown_prompt(tab) == "Choose where to tug ARE, or press it again to put it down."
 }
 
 test "a press that barely moves never refolds the coil, whenever it comes" {

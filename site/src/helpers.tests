@@ -23,9 +23,27 @@ pub fn page_at_the_toll() -> BrowserTab {
   page_fed([:right, :right, :right, :down_left, :left, :left, :left])
 }
 
+// The text of a part that the page has just one of.
+fn text_of(tab: BrowserTab, selector: Literal) -> Text {
+  [text] = tab.texts(css(selector)) else panic("there isn't just one {selector}")
+  text
+}
+
+pub fn shown_prompt(tab: BrowserTab) -> Text { text_of(tab, ".prompt") }
+
+pub fn shown_recital(tab: BrowserTab) -> Text { text_of(tab, ".recital") }
+
+pub fn shown_word_count(tab: BrowserTab) -> Int { tab.count(css(".word")) }
+
 pub fn shown_beliefs(tab: BrowserTab) -> List<Text> { tab.texts(css(".beliefs li")) }
 
-pub fn shown_membrane(tab: BrowserTab) -> Text { tab.texts(css(".gauge p")).join("") }
+pub fn shown_membrane(tab: BrowserTab) -> Text { text_of(tab, ".gauge p") }
+
+// Just the gauge's figures, such as "13 of 14".
+pub fn shown_stretch(tab: BrowserTab) -> Text {
+  (figures, _) = shown_membrane(tab).cut(':')
+  figures.strip_prefix("Stretched ") else panic("the gauge has no figures")
+}
 
 pub fn shown_standings(tab: BrowserTab) -> List<Text> { tab.texts(css(".standings li")) }
 
@@ -40,6 +58,9 @@ pub fn pose_of(tab: BrowserTab, target: Str) -> Pose {
   size = transform.replace(")", "").cut_text("scale(").1?.to_float() else panic("no size")
   Pose { x: x.to_float() else panic("no x"), y: y?.to_float() else panic("no y"), size }
 }
+
+// The simulated browser has no layout, so a test that measures anything is run in Chromium instead.
+pub fn move_to_chromium(tab: BrowserTab) { _ = tab.bounding_box("Undo") }
 
 pub fn offer(label: Str) -> Text { css(".offer strong", text: label) }
 

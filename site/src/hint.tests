@@ -1,5 +1,7 @@
 import test_tabs { BrowserTab, css }
-import ./helpers { offer, open_answers, page_at_the_toll, page_fed, page_resumed, shown_beliefs }
+import ./helpers {
+  offer, open_answers, page_at_the_toll, page_fed, page_resumed, shown_beliefs, shown_prompt,
+}
 import ./rules/walkthroughs { Walkthrough, moves_to }
 
 with test_tabs
@@ -13,7 +15,7 @@ test "a hint opens its answer in just as many tugs as it says" {
   tab.click("Hint for YOU WIN")
   expect tab.count(css(".sought")) == 2 and tab.count(css(".sought[data-word=WIN]")) == 1
 
-  promised = tab.texts(css(".prompt"))[0].split(' ').list().filter_map(part => part.to_int())[0]
+  promised = shown_prompt(tab).split(' ').list().filter_map(part => part.to_int())[0]
   expect promised > 1
   for _ in 0..promised {
     expect not shown_beliefs(tab).has("YOU WIN") and tab.is_focused(css(".beckons"))
@@ -46,7 +48,7 @@ test "a hint frees an amoeba that has walled itself in" {
   tab.click("Hint: how to make room")
   while tab.count(css(".beckons")) == 1 { tab.click(css(".beckons")) }
 
-  expect tab.has_text(css(".prompt"), "Choose a place for WIN")
+  expect shown_prompt(tab).contains("Choose a place for WIN")
 }
 
 test "instinct says so when it finds no way to a buried word" {
@@ -65,8 +67,7 @@ test "a belief whose words were given away is struck out, and has no hint" {
 
 test "an amoeba that any swallow or tug would burst is told that it's jammed, and not to refold" {
   tab = page_resumed(Walkthrough { folds: "→↖→↖→↘↗↘↙→↙", answers: [:shove_through] }.moves())
-  expect tab.texts(css(".prompt"))
-    == ["You're jammed: going on would burst you. You can still let go."]
+  expect shown_prompt(tab) == "You're jammed: going on would burst you. You can still let go."
   expect not tab.is_visible("Hint: how to make room")
 }
 

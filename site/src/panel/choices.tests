@@ -2,7 +2,7 @@ import random
 import test_tabs { BrowserTab, css }
 import ../helpers {
   card, make_move, offer, open_answers, page_at_the_toll, page_fed, page_resumed, shown_beliefs,
-  shown_membrane,
+  shown_membrane, shown_prompt, shown_stretch,
 }
 import ../rules/helpers as tales {
   allowed_moves, denier, flood_jam, light_traveler, moth_biter, moth_jam, played, random_game,
@@ -48,12 +48,12 @@ fn stranding_answers(tab: BrowserTab) -> List<Text> {
 
 test "an omen that's out of reach gives the membrane that it needs, until that's undone" {
   tab = page_resumed(denier.moves())
-  expect shown_membrane(tab).starts_with("Stretched 13 of 16:")
+  expect shown_stretch(tab) == "13 of 16"
   expect open_answers(tab)
     == ["Show her the void within", "Claim her as part of the prize", "Nod, as well as you can"]
   expect stranding_answers(tab) == ["Claim her as part of the prize"]
   tab.click(offer("Claim her as part of the prize"))
-  expect shown_membrane(tab).starts_with("Stretched 13 of 14:")
+  expect shown_stretch(tab) == "13 of 14"
   omen: List<Text> = [
     "Out of reach: The Parliament of the Gutter",
     "It needs a membrane of 15, however tightly you fold, and yours is 14.",
@@ -73,16 +73,16 @@ test "an omen that's out of reach gives the membrane that it needs, until that's
 
 test "an encounter is in reach with just enough membrane, and out of it with one less" {
   earlier = page_resumed(scraper.moves()[..14], browser: "earlier")
-  expect shown_membrane(earlier).starts_with("Stretched 13 of 17:")
+  expect shown_stretch(earlier) == "13 of 17"
   expect stranding_answers(earlier).is_empty()
   earlier.click(offer("Claim her as part of the prize"))
   expect shown_omen(earlier)[0] == "In 4 words: The Parliament of the Gutter"
 
   tab = page_resumed(scraper.moves())
-  expect shown_membrane(tab).starts_with("Stretched 15 of 15:")
+  expect shown_stretch(tab) == "15 of 15"
   expect stranding_answers(tab).has("Abstain")
   tab.click(offer("Abstain"))
-  expect shown_membrane(tab).starts_with("Stretched 15 of 16:")
+  expect shown_stretch(tab) == "15 of 16"
   expect shown_omen(tab) == [
     "Out of reach: The Moth Despairs",
     "It needs a membrane of 17, however tightly you fold, and yours is 16.",
@@ -91,10 +91,10 @@ test "an encounter is in reach with just enough membrane, and out of it with one
 
 test "words that were given away don't put an encounter out of reach" {
   tab = page_resumed(light_traveler.moves())
-  expect shown_membrane(tab).starts_with("Stretched 18 of 22:")
+  expect shown_stretch(tab) == "18 of 22"
   expect stranding_answers(tab).is_empty()
   tab.click(offer("Hold on, believing nothing"))
-  expect shown_membrane(tab).starts_with("Stretched 18 of 18:")
+  expect shown_stretch(tab) == "18 of 18"
   expect shown_omen(tab)[0] == "In 3 words: The End of the Block"
 }
 
@@ -218,7 +218,7 @@ test "an answer that would jam you says so, and doesn't ask" {
   tab = page_resumed(moth_jam.moves()[..14])
   expect tab.texts(css(".offer.jams small")) == ["Membrane −2. This would jam you"]
   tab.hover(offer("Claim her as part of the prize"))
-  expect tab.texts(css(".prompt")) == ["Stretch 13 of 13. This would jam you."]
+  expect shown_prompt(tab) == "Stretch 13 of 13. This would jam you."
   tab.click(offer("Claim her as part of the prize"))
   expect shown_membrane(tab) == "Stretched 13 of 13: a rumor"
 }
@@ -226,17 +226,17 @@ test "an answer that would jam you says so, and doesn't ask" {
 test "a gift costs the words that it says, and earns the membrane that it says" {
   tab = page_resumed(moves_to(:telling)[..19])
   expect tab.texts(css(".answers small"))[0] == "Give 4 words, membrane +3"
-  expect shown_membrane(tab).contains(" of 21:")
+  expect shown_stretch(tab).ends_with(" of 21")
 
   tab.click(offer("Set your first words free"))
-  expect shown_membrane(tab).contains(" of 24:")
+  expect shown_stretch(tab).ends_with(" of 24")
   expect tab.texts(css(".recital .given")) == ["YOU", "ARE", "THE", "ONE"]
 }
 
 test "the keyboard can see which beliefs a gift would cost" {
   tab = page_resumed(moves_to(:telling)[..19])
   tab.focus(css(".offer .plain", showing: "Set your first words free"))
-  expect tab.texts(css(".prompt")) == ["Stretch 15 of 24. Lose TO YOU, YOU WIN, WE ARE."]
+  expect shown_prompt(tab) == "Stretch 15 of 24. Lose TO YOU, YOU WIN, WE ARE."
 }
 
 const almsgiver = Walkthrough { folds: "→↖→↘↗↖→↘↙↙←←↘↘→↖", answers: [:shove_through, :greet_her] }

@@ -1,7 +1,7 @@
 import test_tabs { BrowserTab, css, wait }
 import ../helpers {
-  drawn_at, offer, page_after, page_fed, page_resumed, shown_beliefs, shown_membrane,
-  shown_standings,
+  drawn_at, offer, page_after, page_fed, page_resumed, shown_beliefs, shown_prompt, shown_standings,
+  shown_stretch, shown_word_count,
 }
 import ../rules/helpers as tales { first_meeting, flood_jam }
 import ../rules/walkthroughs { moves_to }
@@ -41,7 +41,7 @@ test "dividing names its belief, says that it's an ending, and can be put off" {
   tab.click("Swallow PRICE up and left")
   expect tab.texts(css(".exits .held")) == ["HALF EVERYTHING"]
   tab.hover(offer("Divide in two"))
-  expect tab.texts(css(".prompt")) == ["This would end the tale."]
+  expect shown_prompt(tab) == "This would end the tale."
 
   tab.click(offer("Divide in two"))
   expect tab.texts(css(".ledger dt"))[..2] == ["In the elder half: 10", "In the younger half: 10"]
@@ -94,11 +94,11 @@ test "starting over in the middle asks first" {
   tab = page_fed([:right])
   tab.click("Start over")
   tab.click("Keep going")
-  expect tab.count(css(".word")) == 2
+  expect shown_word_count(tab) == 2
 
   tab.click("Start over")
   tab.click("Forget it")
-  expect tab.count(css(".word")) == 0
+  expect shown_word_count(tab) == 0
 }
 
 test "a tale that has ended is forgotten only on a yes, and a no keeps its steps" {
@@ -106,7 +106,7 @@ test "a tale that has ended is forgotten only on a yes, and a no keeps its steps
   for control in [offer("Let go, with dignity"), "Start over", "Keep going"] { tab.click(control) }
   expect tab.texts(css(".finale .book")) == ["An ending · The Setting Down"]
   tab.click("Undo")
-  expect tab.count(css(".word")) == 2 and shown_membrane(tab).starts_with("Stretched 5 of 14:")
+  expect shown_word_count(tab) == 2 and shown_stretch(tab) == "5 of 14"
 
   tab.click("Redo")
   (shown, steps) = (tab.screen(), tab.stored(:local, "steps"))
@@ -114,7 +114,7 @@ test "a tale that has ended is forgotten only on a yes, and a no keeps its steps
   expect tab.screen() == shown and tab.stored(:local, "steps") == steps
 
   for control in ["Be another amoeba", "Forget it"] { tab.click(control) }
-  expect tab.count(css(".word")) == 0 and tab.is_disabled("Undo") and tab.is_disabled("Redo")
+  expect shown_word_count(tab) == 0 and tab.is_disabled("Undo") and tab.is_disabled("Redo")
   tab.click("Endings")
   expect tab.texts(css("dialog h2")) == ["1 of 10 endings found"]
 }

@@ -1,6 +1,6 @@
 import random
 import test_tabs { BrowserTab, css }
-import ../helpers { controls_of, make_move, page_after, page_resumed }
+import ../helpers { controls_of, make_move, page_after, page_resumed, shown_prompt }
 import ../rules/encounter { Choice }
 import ../rules/helpers as tales { early_jam, flood_jam, is_dead_end, played, taut_games }
 import ../rules/instinct
@@ -17,10 +17,10 @@ table Key | keys: Str {
 }
 
 // What the prompt says when the pointer has only just come to this control.
-fn prompt_on_entering(tab: BrowserTab, control: Str) -> List<Text> {
+fn prompt_on_entering(tab: BrowserTab, control: Str) -> Text {
   tab.hover(css("h1"))
   tab.hover(control)
-  tab.texts(css(".prompt"))
+  shown_prompt(tab)
 }
 
 test "every control gives the keyboard the forecast that it gives the pointer" {
@@ -29,7 +29,7 @@ test "every control gives the keyboard the forecast that it gives the pointer" {
   for control in controls_of(page_resumed(moves)).filter(it => not it.starts_with("Pick up")) {
     tab = page_resumed(moves, browser: "other")
     tab.focus(control)
-    expect tab.texts(css(".prompt")) == prompt_on_entering(tab, control)
+    expect shown_prompt(tab) == prompt_on_entering(tab, control)
     tab.close()
   }
 }
@@ -44,11 +44,11 @@ fn expect_fresh_forecast(presses: [(u8, Key)]) {
     if tab.is_visible("Hold together") { tab.press("escape") }
   }
 
-  shown = tab.texts(css(".prompt"))
+  shown = shown_prompt(tab)
   if controls_of(tab).first_where(control => tab.is_focused(control)) is some(focused) {
     expect shown == prompt_on_entering(tab, focused)
   } else {
-    expect not shown[0].starts_with("Stretch") and not shown[0].starts_with("This would")
+    expect not shown.starts_with("Stretch") and not shown.starts_with("This would")
   }
 }
 
@@ -67,21 +67,21 @@ test "a place that keeps the focus from a tug to a swallow forecasts the swallow
 test "a place that's still under the pointer forecasts its next move" {
   tab = page_resumed(moves_to(:burst)[..5])
   tab.click("Swallow CUSTOMER right")
-  expect tab.texts(css(".prompt")) == ["Stretch 15 of 14. This would burst you."]
+  expect shown_prompt(tab) == "Stretch 15 of 14. This would burst you."
 }
 
 test "a tap leaves no forecast behind" {
   set_time_limit(120s)
   tab = page_resumed(moves_to(:burst)[..5])
   tab.tap("Swallow CUSTOMER right")
-  expect tab.has_text(css(".prompt"), "Choose a place for TO.")
+  expect shown_prompt(tab).contains("Choose a place for TO.")
 }
 
 test "an Undo back to the start leaves no forecast of a place that has gone" {
   tab = page_resumed([])
   tab.press_in("Swallow YOU", "enter")
   tab.press_in("Swallow ARE left", "ctrl+z")
-  expect tab.texts(css(".prompt")) == ["There is a word up there. Press Swallow."]
+  expect shown_prompt(tab) == "There is a word up there. Press Swallow."
 }
 
 test "the prompt says to drag only if some word can be, and always if that's the only way on" {
@@ -117,11 +117,11 @@ test "a jammed amoeba is told so, with just the ways out that it has" {
   )
   tab = if has_steps { page_after(jam.moves()) } else { page_resumed(jam.moves()) }
   tab.reload()
-  expect tab.texts(css(".prompt")) == ["You're jammed: going on would burst you. {ways}"]
+  expect shown_prompt(tab) == "You're jammed: going on would burst you. {ways}"
 }
 
 fn expect_true_of_jams(tab: BrowserTab, told: Tale) {
-  said = tab.texts(css(".prompt"))[0].lower_ascii()
+  said = shown_prompt(tab).lower_ascii()
   expect said.contains("you're jammed") == is_dead_end(told)
   if not is_dead_end(told) { return }
   expect said.contains("undo") == tab.is_enabled("Undo")

@@ -1,5 +1,5 @@
 import test_tabs { css, open_tab }
-import ../helpers { page_fed, page_resumed }
+import ../helpers { page_fed, page_resumed, shown_recital }
 import ../rules/ending { Ending }
 import ../rules/walkthroughs { moves_to }
 
@@ -7,11 +7,11 @@ with test_tabs
 
 test "each word overturns the faith before it" {
   tab = page_fed([:right, :right, :right])
-  expect tab.texts(css(".recital")) == ["YOU ARE THE ONE"]
+  expect shown_recital(tab) == "YOU ARE THE ONE"
   expect tab.texts(css(".verse h2")) == ["“I am the Chosen.”"]
 
   tab.click("Swallow MILLIONTH down and left")
-  expect tab.texts(css(".recital")) == ["YOU ARE THE ONE MILLIONTH"]
+  expect shown_recital(tab) == "YOU ARE THE ONE MILLIONTH"
   expect tab.texts(css(".verse del")) == ["I am the Chosen."]
   expect tab.texts(css(".verse h2")) == ["“I am a very small fraction.”"]
 }

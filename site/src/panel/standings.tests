@@ -1,6 +1,6 @@
 import test_tabs { BrowserTab, css, open_tab }
 import ../helpers {
-  card, make_move, offer, page_resumed, shown_beliefs, shown_membrane, shown_standings,
+  card, make_move, offer, page_resumed, shown_beliefs, shown_prompt, shown_standings, shown_stretch,
 }
 import ../rules/helpers as tales { complainer, first_meeting, moth_biter, speaker_eater, toaster }
 import ../rules/walkthroughs { Walkthrough, moves_to }
@@ -14,7 +14,7 @@ test "a toast makes friends, in every tab and after a reload, until it's undone"
   tab.click(offer("Propose their health"))
   tab.reload()
   for either in [tab, other] { expect shown_standings(either) == ["Rotifers: friends at 2"] }
-  expect shown_membrane(tab).contains(" of 17:")
+  expect shown_stretch(tab).ends_with(" of 17")
 
   tab.click("Undo")
   for either in [tab, other] {
@@ -94,22 +94,20 @@ test "at the flood, friends will moor you, and a stranger won't shelter you" {
   tab = page_resumed(toaster.moves())
   expect shown_standings(tab) == ["Rotifers: friends at 2", "Moth: a stranger at 1"]
   expect closed_card(tab, "Shelter under her wings").contains("The moth isn't a friend.")
-  expect tab.count(css(".objection")) == 1
-    and shown_membrane(tab).starts_with("Stretched 21 of 23:")
+  expect tab.count(css(".objection")) == 1 and shown_stretch(tab) == "21 of 23"
 
   tab.click(offer("Let the rotifers moor you"))
-  expect shown_membrane(tab).starts_with("Stretched 21 of 22:")
+  expect shown_stretch(tab) == "21 of 22"
   expect tab.has_text(css(".scene"), "it rides at anchor")
 }
 
 test "a friendly moth will shelter you, and strangers won't moor you" {
   tab = page_resumed(complainer()[..31])
   expect closed_card(tab, "Let the rotifers moor you").contains("The rotifers aren't friends.")
-  expect shown_membrane(tab).contains(" of 24:")
+  expect shown_stretch(tab).ends_with(" of 24")
 
   tab.click(offer("Shelter under her wings"))
-  expect shown_membrane(tab).contains(" of 23:")
-    and tab.has_text(css(".scene"), "two wings of dust")
+  expect shown_stretch(tab).ends_with(" of 23") and tab.has_text(css(".scene"), "two wings of dust")
 }
 
 test "foes won't link arms, whatever you believe, though strangers will" {
@@ -137,8 +135,8 @@ test "a refused answer is no way out of a jam, and a friend's help is warned of 
   expect tab.count(css(".spot.gains.jams[aria-label='Swallow FOREVER down and right']")) == 1
 
   tab.click("Swallow FOREVER down and right")
-  expect shown_membrane(tab).starts_with("Stretched 20 of 20:")
-  expect tab.has_text(css(".prompt"), "You're jammed") and shown_beliefs(tab).has("LOVED FOREVER")
+  expect shown_stretch(tab) == "20 of 20"
+  expect shown_prompt(tab).contains("You're jammed") and shown_beliefs(tab).has("LOVED FOREVER")
   expect closed_card(tab, "Wait to be rescued").contains("The moth is a foe, and refuses you.")
   expect tab.has_text(card("Let the rotifers moor you"), "This would burst you")
   tab.click(offer("Let the rotifers moor you"))
@@ -152,8 +150,7 @@ test "with both friends and LOVED AGAIN, you can stay, and find The Regulars" {
   expect before.texts(css(".omen .friends")) == ["Friends who'd help: the rotifers and the moth."]
 
   tab = page_resumed(moves[..35])
-  expect shown_membrane(tab).starts_with("Stretched 22 of 23:")
-    and shown_beliefs(tab).has("LOVED AGAIN")
+  expect shown_stretch(tab) == "22 of 23" and shown_beliefs(tab).has("LOVED AGAIN")
   expect shown_standings(tab) == ["Rotifers: friends at 2", "Moth: a friend at 4"]
   tab.click(offer("Stay with your friends"))
   expect tab.texts(css(".finale .book")) == ["An ending · The Regulars"]

@@ -1,5 +1,8 @@
 import test_tabs { BrowserTab, css, wait }
-import ../helpers { drawn_at, page_fed, page_resumed, pose_of, shown_beliefs, shown_membrane }
+import ../helpers {
+  drawn_at, page_fed, page_resumed, pose_of, shown_beliefs, shown_membrane, shown_prompt,
+  shown_stretch, shown_word_count,
+}
 import ../rules/helpers as tales { early_jam, flood_jam, golden_jam, played }
 import ../rules/walkthroughs { moves_to }
 
@@ -9,7 +12,7 @@ test "a gold place names what it would make you believe, and does" {
   tab = page_fed([:right, :right, :right, :down_right])
   expect tab.texts(css(".spot.gains")) == ["ONE CUSTOMER ✦✦ +0", "ONE CUSTOMER ✦ +1"]
   tab.hover("Swallow CUSTOMER left")
-  expect tab.texts(css(".prompt")) == ["Stretch 11 of 14. Gain ONE CUSTOMER, THE CUSTOMER."]
+  expect shown_prompt(tab) == "Stretch 11 of 14. Gain ONE CUSTOMER, THE CUSTOMER."
 
   tab.click("Swallow CUSTOMER left")
   expect shown_beliefs(tab) == ["ONE CUSTOMER", "THE CUSTOMER"]
@@ -62,7 +65,7 @@ test "a place that would jam you says so, unlike one that would burst you, and d
   tab.hover("Swallow EVERYTHING right")
   expect tab.texts(css(".prompt:not(.alarm)")) == ["{promise}"]
   tab.click("Swallow EVERYTHING right")
-  expect tab.count(css(".word")) == 12 and not tab.is_visible(css("dialog"))
+  expect shown_word_count(tab) == 12 and not tab.is_visible(css("dialog"))
 }
 
 test "a place jams you if every answer to the encounter that it brings would burst you" {
@@ -119,7 +122,7 @@ fn expect_promise_kept(tab: BrowserTab, place: Str) {
     difference("Gain", after, before) + difference("Lose", before, after)
   }
 
-  expect promise == "{shown_membrane(tab).replace("Stretched", "Stretch").cut(':').0}.{effect}"
+  expect promise == "Stretch {shown_stretch(tab)}.{effect}"
   tab.click("Undo")
   wait(3s)
 }
