@@ -3,10 +3,11 @@ import ./helpers {
   card, control_for, controls_of, page_fed, page_resumed, shown_prompt, shown_word_count,
 }
 import ./rules/helpers as tales {
-  allowed_moves, is_dead_end, moth_jam, played, scraper, speaker_eater, taut_games,
+  all_but_last, allowed_moves, is_dead_end, moth_jam, played, scraper, speaker_eater, taut_games,
+  until, until_word,
 }
 import ./rules/sentence
-import ./rules/tale { Tale }
+import ./rules/tale { Move, Tale }
 import ./rules/walkthroughs { Walkthrough, moves_to }
 import ./story/scenes
 
@@ -30,8 +31,7 @@ test "a place that would burst you says so, and asks before it does" {
 
 test "a move is marked and forecast as jamming exactly when it would leave the amoeba jammed" {
   set_time_limit(120s)
-  whole = each(taut_games())
-  moves = whole[..whole.size - 1]
+  moves = all_but_last(each(taut_games()))
   (now, tab) = (played(Tale(), moves), page_resumed(moves))
   for move in allowed_moves(now).filter(it => it is not :let_go | :divide) {
     if move is :tug(word, _) { tab.click("Pick up {sentence.spell(word)}") }
@@ -67,7 +67,7 @@ test "holding a key on any control does just what pressing it once does" {
   set_time_limit(120s)
 
   // These have a place that would burst you, and an encounter's answers.
-  moves = each(moves_to(:burst)[..6].list(), moves_to(:ring)[..8].list())
+  moves = each(until_word(moves_to(:burst), "CUSTOMER"), until(moves_to(:ring), :toll))
   key = each("enter", "space")
   for control in controls_of(page_resumed(moves)) {
     (pressed, held) = (page_resumed(moves, browser: "once"), page_resumed(moves, browser: "held"))
@@ -102,7 +102,7 @@ test "on any screen, every dialog opens at its heading, and closes by its button
     ("Start over", "Keep going", `[]`),
     ("Swallow TO right", "Hold together", `[]`),
   )
-  tab = page_resumed(moves_to(:burst)[..6])
+  tab = page_resumed(until_word(moves_to(:burst), "CUSTOMER"))
   tab.store(:local, "endings", endings)
   for (width, height) in [(390, 700), (844, 390), (375, 553), (320, 568), (320, 240), (1400, 800)] {
     tab.resize(width, height)
@@ -120,7 +120,7 @@ test "on any screen, every dialog opens at its heading, and closes by its button
 
 test "the coil, the beliefs and the membrane stay on a phone's screen as the story scrolls" {
   set_time_limit(120s)
-  tab = page_resumed(moves_to(:ring)[..35])
+  tab = page_resumed(until(moves_to(:ring), :corner))
   tab.resize(375, 667)
   tab.scroll_by(css("#story"), 0.0, 2000.0)
   expect shown_word_count(tab) == 30 and not tab.overflows_horizontally(css("html"))
@@ -175,14 +175,14 @@ const threadbare = Walkthrough {
 test "on a phone, one tap shows every answer, with the coil still showing" {
   set_time_limit(120s)
   moves = each(
-    moves_to(:telling)[..8].list(),
-    moves_to(:telling)[..14].list(),
-    moves_to(:telling)[..19].list(),
-    moves_to(:telling)[..26].list(),
-    moves_to(:regulars)[..35].list(),
+    until(moves_to(:telling), :toll),
+    until(moves_to(:telling), :prophecy),
+    until(moves_to(:telling), :parliament),
+    until(moves_to(:telling), :despair),
+    until(moves_to(:regulars), :corner),
     speaker_eater.moves(),
     zealot.moves(),
-    moth_jam.moves()[..14].list(),
+    until(moth_jam.moves(), :prophecy),
     scraper.moves(),
     threadbare.moves(),
   )
@@ -208,7 +208,7 @@ test "on a phone, one tap shows every answer, with the coil still showing" {
 }
 
 test "Show answers is there only while some are waiting, and takes the keyboard to them" {
-  tab = page_resumed(moves_to(:let_go)[..8])
+  tab = page_resumed(until(moves_to(:let_go), :toll))
   tab.press_in("Show answers", "enter")
   expect tab.is_focused(css(".answers"))
   tab.click(card("Shove through the wheels"))
@@ -219,9 +219,9 @@ test "in any window, the picture and the story have room, and no forecast moves 
   set_time_limit(120s)
   (moves, last_place) = each(
     (zealot.moves(), "Swallow FOREVER left"),
-    (moves_to(:telling)[..19].list(), "Swallow FREE up and left"),
+    (until(moves_to(:telling), :parliament), "Swallow FREE up and left"),
   )
-  tab = page_resumed(moves[..moves.size - 1])
+  tab = page_resumed(all_but_last(moves))
 
   // This brings news of a belief, which takes room too.
   tab.press_in(last_place, "enter")
@@ -250,5 +250,7 @@ test "in any window, the picture and the story have room, and no forecast moves 
 
 test "pressing things at random never breaks the page" {
   set_time_limit(120s)
-  page_resumed(moves_to(:telling)[..each(0, 8, 19, 31)]).run_random_steps(60)
+  life = moves_to(:telling)
+  opening = each(List<Move>(), until(life, :toll), until(life, :parliament), until(life, :flood))
+  page_resumed(opening).run_random_steps(60)
 }

@@ -6,8 +6,10 @@ import ./helpers {
   page_resumed, shown_beliefs, shown_membrane, shown_prompt, shown_recital, shown_standings,
   shown_stretch, shown_word_count,
 }
+import ./rules/encounter { Encounter }
 import ./rules/helpers as tales {
-  allowed_moves, early_jam, fed, first_meeting, moth_biter, played, speaker_eater,
+  allowed_moves, early_jam, fed, first_meeting, moth_biter, played, speaker_eater, until,
+  until_word,
 }
 import ./rules/walkthroughs { Walkthrough, moves_to }
 
@@ -87,9 +89,14 @@ test "two tabs share Undo's steps, until Start over clears them" {
   for either in [first, second] { expect either.is_disabled("Undo") }
 }
 
+// An empty amoeba, and one that's waiting at the first, a middle and the last encounter.
+fn openings() -> List<List<Move>> {
+  [List<Move>()] + [Encounter.toll, :parliament, :corner].map(it => until(moves_to(:telling), it))
+}
+
 test "Undo agrees with a plain list of tales, whichever tab plays and whenever it's reloaded" {
   set_time_limit(120s)
-  opening = moves_to(:telling)[..each(0, 8, 19, 35)]
+  opening = each(openings())
   var dice = random.new(opening.size), told: List<Tale> = [played(Tale(), opening)]
   tabs = [page_resumed(opening), open_tab("/")]
   for tab in tabs { tab.set_frame_rate(1) }
@@ -335,7 +342,7 @@ test "Redo goes on when nothing can be saved" {
 
 test "Redo agrees with a plain list for each tab, whichever plays and whenever it's reloaded" {
   set_time_limit(120s)
-  opening = moves_to(:telling)[..each(0, 8, 19, 35)]
+  opening = each(openings())
   var dice = random.new(opening.size), told: List<Tale> = [played(Tale(), opening)]
   var waiting: List<List<Tale>> = [[], []], active = 0, redone = 0
   tabs = [page_resumed(opening), open_tab("/")]
@@ -395,9 +402,8 @@ test "Redo warns before it puts back a burst, and a no leaves that waiting" {
 }
 
 test "Redo puts back a jam unasked" {
-  moves = early_jam.moves()
-  tab = page_resumed(moves[..moves.size - 1])
-  make_move(tab, moves[moves.size - 1], 11)
+  tab = page_resumed(until_word(early_jam.moves(), "THAN"))
+  tab.click("Swallow EVERYTHING right")
   tab.click("Undo")
   expect not shown_prompt(tab).contains("You're jammed")
   tab.click("Redo")
@@ -418,13 +424,14 @@ test "a yes to Redo's warning doesn't burst a tale that another tab has since ch
 // Saved steps, with none of their rules, so that a test can tamper with them.
 fn trail(tale: Tale, steps: List<Tale>) -> Text { json.fill(`{"tale":?,"steps":?}`, tale, steps) }
 
+fn tale_at(spelling: Str) -> Tale { played(Tale(), until_word(moves_to(:ring), spelling)) }
+
 test "the newest thousand steps survive a reload" {
   set_time_limit(120s)
-  moves = moves_to(:ring)
-  (oldest, earlier, latest) = (Tale(), played(Tale(), moves[..33]), played(Tale(), moves[..34]))
-  tab = page_resumed(moves[..34])
+  (oldest, earlier, latest) = (Tale(), tale_at("PLEASE"), tale_at("COME"))
+  tab = page_resumed(until_word(moves_to(:ring), "COME"))
   tab.store(:local, "steps", trail(latest, [oldest] + List.filled(999, earlier)))
-  make_move(tab, moves[34], 29)
+  tab.click("Swallow AGAIN down and left")
   tab.reload()
   tab.click("Undo")
   expect tab.stored(:local, "steps") == trail(latest, List.filled(999, earlier))
@@ -432,9 +439,8 @@ test "the newest thousand steps survive a reload" {
 
 test "Undo and Redo cost none of a thousand steps" {
   set_time_limit(120s)
-  moves = moves_to(:ring)
-  (oldest, earlier, latest) = (Tale(), played(Tale(), moves[..33]), played(Tale(), moves[..34]))
-  tab = page_resumed(moves[..34])
+  (oldest, earlier, latest) = (Tale(), tale_at("PLEASE"), tale_at("COME"))
+  tab = page_resumed(until_word(moves_to(:ring), "COME"))
   full = trail(latest, [oldest] + List.filled(999, earlier))
   tab.store(:local, "steps", full)
   for control in ["Undo", "Undo", "Redo", "Redo"] { tab.click(control) }
@@ -486,13 +492,14 @@ test "steps that there was no room to save last until a reload, and leave no sta
 test "in a browser that's nearly full, the steps make way for the tale and its ending" {
   set_time_limit(120s)
   moves = moves_to(:divided)
-  tab = page_after(moves[..8])
+  opening = until(moves, :toll)
+  tab = page_after(opening)
 
   // Chromium's storage holds 5 MiB.
   move_to_chromium(tab)
   used = tab.stored_keys(:local).sum(key => key.size + (tab.stored(:local, key)?.size else 0))
   tab.store(:local, "junk", "x".repeat(5 * 1024 * 1024 - used - 150))
-  for i in 8..moves.size {
+  for i in opening.size..moves.size {
     make_move(tab, moves[i], played(Tale(), moves[..i]).coil.end())
   }
 
@@ -612,7 +619,8 @@ test "Redo doesn't put back a rescue by a foe" {
 test "each tab that opens a cut-off save says so, until a swallow, even an unsaved one" {
   saved = json.encode(each(Tale(), fed([:right])))
   kept = saved[..saved.size * each(0..=3) / 3]
-  (first, is_full) = (page_resumed(moves_to(:ring)[..each(0, 3)]), each(false, true))
+  first = page_resumed(each(List<Move>(), until_word(moves_to(:ring), "THE")))
+  is_full = each(false, true)
   first.store(:local, "tale", kept)
 
   // A tab that's already open still has its tale, and so has nothing to own up to.

@@ -4,7 +4,7 @@ import ./helpers {
   drawn_at, move_to_chromium, page_at_the_toll, page_fed, page_resumed, shown_beliefs,
   shown_membrane, shown_prompt, shown_recital, shown_word_count,
 }
-import ./rules/helpers as tales { fed }
+import ./rules/helpers as tales { fed, until_word }
 import ./rules/walkthroughs { moves_to }
 
 with test_tabs
@@ -151,7 +151,7 @@ test "Redo puts down a word in hand, but only if there's a step to put back" {
 
 test "another tab hears of an Undo that changes nothing, after a drag there and back" {
   set_time_limit(120s)
-  tab = page_resumed(moves_to(:burst)[..2])
+  tab = page_resumed(until_word(moves_to(:burst), "ARE"))
   saved = tab.stored(:local, "tale")
   start = drawn_at(tab, "ARE")
   start_dragging(tab, "ARE", -0.5, 1.0)
@@ -165,7 +165,7 @@ test "another tab hears of an Undo that changes nothing, after a drag there and 
 
 test "a drag there and back can be put back, unless another tab has undone a step since" {
   set_time_limit(120s)
-  tab = page_resumed(moves_to(:burst)[..2])
+  tab = page_resumed(until_word(moves_to(:burst), "ARE"))
   start = drawn_at(tab, "ARE")
   for _ in 0..2 {
     start_dragging(tab, "ARE", -0.5, 1.0)
@@ -266,7 +266,7 @@ test "a shaky press on a word that's still coming down from the sign only picks 
 
 test "a press that barely moves never refolds the coil, whenever it comes" {
   set_time_limit(120s)
-  tab = page_resumed(moves_to(:burst)[..each(1, 4)])
+  tab = page_resumed(until_word(moves_to(:burst), each("YOU", "ONE")))
   tab.set_frame_rate(10)
   for (delay, x, y) in [(100ms, 4.0, 0.0), (200ms, 0.0, -4.0), (300ms, -3.0, 3.0), (1s, 3.0, 3.0)] {
     tab.press_in(css(".spot[aria-label$='down and right']"), "enter")
@@ -285,7 +285,7 @@ test "a press that barely moves never refolds the coil, whenever it comes" {
 
 test "dragging a word over the story doesn't take the amoeba out of the picture" {
   set_time_limit(120s)
-  tab = page_resumed(moves_to(:burst)[..2])
+  tab = page_resumed(until_word(moves_to(:burst), "ARE"))
   start_dragging(tab, "ARE", 4.0, 0.0)
   wait(2s)
   expect drawn_at(tab, "YOU").x < camera.width
@@ -293,8 +293,9 @@ test "dragging a word over the story doesn't take the amoeba out of the picture"
 
 test "a drag follows the pointer toward every edge and corner, and every word stays in sight" {
   set_time_limit(120s)
-  (count, spelling) = each((1, "YOU"), (3, "YOU"), (6, "CUSTOMER"))
-  tab = page_resumed(moves_to(:burst)[..count])
+  (newest, spelling) = each(("YOU", "YOU"), ("THE", "YOU"), ("CUSTOMER", "CUSTOMER"))
+  swallows = until_word(moves_to(:burst), newest)
+  tab = page_resumed(swallows)
   tab.set_frame_rate(1)
   start = drawn_at(tab, spelling)
   tab.point_at(css("#coil"), start.x, start.y)
@@ -310,8 +311,8 @@ test "a drag follows the pointer toward every edge and corner, and every word st
     wait(2s)
 
     // A longer coil may lie in its own way.
-    if count == 1 { expect drawn_at(tab, spelling).distance(pointer) < gap }
-    for word in sentence.span(0, count) {
+    if newest == "YOU" { expect drawn_at(tab, spelling).distance(pointer) < gap }
+    for word in sentence.span(0, swallows.size) {
       pose = drawn_at(tab, sentence.spell(word))
       expect 57.0 * pose.size < pose.x < camera.width - 57.0 * pose.size
       expect 22.0 * pose.size < pose.y < camera.height - 22.0 * pose.size

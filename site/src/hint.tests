@@ -2,6 +2,7 @@ import test_tabs { BrowserTab, css }
 import ./helpers {
   offer, open_answers, page_at_the_toll, page_fed, page_resumed, shown_beliefs, shown_prompt,
 }
+import ./rules/helpers as tales { until }
 import ./rules/walkthroughs { Walkthrough, moves_to }
 
 with test_tabs
@@ -53,13 +54,13 @@ test "a hint frees an amoeba that has walled itself in" {
 
 test "instinct says so when it finds no way to a buried word" {
   set_time_limit(120s)
-  tab = page_resumed(moves_to(:moon)[..31])
+  tab = page_resumed(until(moves_to(:moon), :flood))
   tab.click("Hint for YOU ARE LIGHT")
   expect tab.has_text(css(".toast"), "Instinct finds no way") and tab.count(css(".spot")) == 0
 }
 
 test "a belief whose words were given away is struck out, and has no hint" {
-  tab = page_resumed(moves_to(:telling)[..31])
+  tab = page_resumed(until(moves_to(:telling), :flood))
   expect tab.texts(css(".ledger dd"))[..2] == ["YOU ARE THE ONE", "MILLIONTH"]
   expect tab.texts(css(".forfeit")) == ["YOU ARE LIGHT"]
   expect tab.is_visible("Hint for NEVER CLOSE") and not tab.is_visible("Hint for YOU ARE LIGHT")

@@ -6,7 +6,7 @@ import ../helpers {
 }
 import ../rules/helpers as tales {
   allowed_moves, denier, flood_jam, light_traveler, moth_biter, moth_jam, played, random_game,
-  scraper, speaker_eater, toaster,
+  scraper, speaker_eater, toaster, until, until_word,
 }
 import ../rules/tale { Tale }
 import ../rules/walkthroughs { Walkthrough, moves_to }
@@ -25,17 +25,17 @@ test "the omen names the friends who'd help, and no belief whose answer a foe ha
   expect tab.texts(css(".omen .belief")) == ["NEVER CLOSE", "YOU ARE LIGHT", "WE WIN", "FREE ···"]
   expect tab.texts(css(".omen .friends")) == ["Friends who'd help: the rotifers."]
 
-  friendless = page_resumed(speaker_eater.moves()[..30])
+  friendless = page_resumed(until_word(speaker_eater.moves(), "CLOSE"))
   expect friendless.texts(css(".omen .belief"))
     == ["NEVER CLOSE", "YOU ARE LIGHT", "LOVED ···", "FREE ···"]
   expect friendless.count(css(".omen .friends")) == 0
 
-  expect page_resumed(moves_to(:regulars)[..30]).texts(css(".omen .friends"))
+  expect page_resumed(until_word(moves_to(:regulars), "CLOSE")).texts(css(".omen .friends"))
     == ["Friends who'd help: the rotifers and the moth."]
 }
 
 test "the omen doesn't urge a belief whose words were given away, or name a friend too soon" {
-  tab = page_resumed(moves_to(:telling)[..25])
+  tab = page_resumed(until_word(moves_to(:telling), "LIGHT"))
   expect tab.texts(css(".omen .belief")) == ["LIGHT NEVER ···", "EVERYTHING ···", "FREE LIGHT"]
   expect tab.count(css(".omen .friends")) == 0
 }
@@ -72,7 +72,7 @@ test "an omen that's out of reach gives the membrane that it needs, until that's
 }
 
 test "an encounter is in reach with just enough membrane, and out of it with one less" {
-  earlier = page_resumed(scraper.moves()[..14], browser: "earlier")
+  earlier = page_resumed(until(scraper.moves(), :prophecy), browser: "earlier")
   expect shown_stretch(earlier) == "13 of 17"
   expect stranding_answers(earlier).is_empty()
   earlier.click(offer("Claim her as part of the prize"))
@@ -99,7 +99,8 @@ test "words that were given away don't put an encounter out of reach" {
 }
 
 test "an answer that would jam you and put the next encounter out of reach says both" {
-  expect page_resumed(moth_jam.moves()[..14]).texts(css(".offer.jams :is(small, .strands)"))
+  tab = page_resumed(until(moth_jam.moves(), :prophecy))
+  expect tab.texts(css(".offer.jams :is(small, .strands)"))
     == ["Membrane −2. This would jam you", "Next encounter out of reach"]
 }
 
@@ -142,16 +143,17 @@ test "a card is marked as putting an encounter out of reach exactly when the ome
 
 test "a creature's second scene opens by recalling its own earlier answer" {
   (moves, memory) = each(
-    (toaster.moves()[..19].list(), "the toast"),
-    (toaster.moves()[..26].list(), "they both exist"),
-    (moth_biter.moves()[..19].list(), "told them that they win"),
-    (moth_biter.moves()[..26].list(), "part of the prize"),
+    (until(toaster.moves(), :parliament), "the toast"),
+    (until(toaster.moves(), :despair), "they both exist"),
+    (until(moth_biter.moves(), :parliament), "told them that they win"),
+    (until(moth_biter.moves(), :despair), "part of the prize"),
   )
   expect page_resumed(moves).texts(css(".scene p"))[0].contains(memory)
 }
 
 test "no other scene recalls anything" {
-  tab = page_resumed(moves_to(:regulars)[..each(8, 14, 31, 35)])
+  meeting = each(Encounter.toll, Encounter.prophecy, Encounter.flood, Encounter.corner)
+  tab = page_resumed(until(moves_to(:regulars), meeting))
   expect tab.count(css(".answers")) == 1 and tab.count(css(".scene p")) == 1
 }
 
@@ -204,7 +206,7 @@ test "an answer that would burst you says so, and asks first" {
 }
 
 test "bracing against the flood is marked, and asks first, if it would burst you" {
-  tab = page_resumed(moves_to(:lamp)[..31])
+  tab = page_resumed(until(moves_to(:lamp), :flood))
   expect tab.texts(css(".offer.bursts small")) == ["Membrane −4. This would burst you"]
   tab.click(offer("Hold on, believing nothing"))
   expect tab.is_visible("That would stretch the membrane to 20, when it could bear only 18.")
@@ -215,7 +217,7 @@ test "bracing against the flood is marked, and asks first, if it would burst you
 }
 
 test "an answer that would jam you says so, and doesn't ask" {
-  tab = page_resumed(moth_jam.moves()[..14])
+  tab = page_resumed(until(moth_jam.moves(), :prophecy))
   expect tab.texts(css(".offer.jams small")) == ["Membrane −2. This would jam you"]
   tab.hover(offer("Claim her as part of the prize"))
   expect shown_prompt(tab) == "Stretch 13 of 13. This would jam you."
@@ -224,7 +226,7 @@ test "an answer that would jam you says so, and doesn't ask" {
 }
 
 test "a gift costs the words that it says, and earns the membrane that it says" {
-  tab = page_resumed(moves_to(:telling)[..19])
+  tab = page_resumed(until(moves_to(:telling), :parliament))
   expect tab.texts(css(".answers small"))[0] == "Give 4 words, membrane +3"
   expect shown_stretch(tab).ends_with(" of 21")
 
@@ -234,7 +236,7 @@ test "a gift costs the words that it says, and earns the membrane that it says" 
 }
 
 test "the keyboard can see which beliefs a gift would cost" {
-  tab = page_resumed(moves_to(:telling)[..19])
+  tab = page_resumed(until(moves_to(:telling), :parliament))
   tab.focus(css(".offer .plain", showing: "Set your first words free"))
   expect shown_prompt(tab) == "Stretch 15 of 24. Lose TO YOU, YOU WIN, WE ARE."
 }
@@ -260,7 +262,7 @@ test "as the coil is refolded, an open card names just the beliefs that pressing
   (moves, label) = each(
     (almsgiver.moves(), "Set your first words free"),
     (martyr.moves(), "Set your first words free"),
-    (moves_to(:telling)[..26].list(), scenes.answer(:give_her_a_lamp).title),
+    (until(moves_to(:telling), :despair), scenes.answer(:give_her_a_lamp).title),
     (divider.moves(), "Divide in two"),
   )
   tab = page_resumed(moves)

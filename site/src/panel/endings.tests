@@ -3,7 +3,7 @@ import ../helpers {
   drawn_at, offer, page_after, page_fed, page_resumed, shown_beliefs, shown_prompt, shown_standings,
   shown_stretch, shown_word_count,
 }
-import ../rules/helpers as tales { first_meeting, flood_jam }
+import ../rules/helpers as tales { first_meeting, flood_jam, until }
 import ../rules/walkthroughs { moves_to }
 
 with test_tabs
@@ -151,7 +151,7 @@ test "an ending has a passage on each creature that was answered, by its standin
 }
 
 test "The Full Stop doesn't speak of thirty words when five were given away" {
-  tab = page_resumed(moves_to(:telling)[..35])
+  tab = page_resumed(until(moves_to(:telling), :corner))
   tab.click(offer("Come to a full stop"))
   expect shown_standings(tab) == ["Rotifers: friends at 5", "Moth: a friend at 4"]
   expect tab.count(css(".farewell[data-standing=friend]")) == 2

@@ -1,8 +1,10 @@
 import random
 import test_tabs { BrowserTab, css }
 import ../helpers { controls_of, make_move, page_after, page_resumed, shown_prompt }
-import ../rules/encounter { Choice }
-import ../rules/helpers as tales { early_jam, flood_jam, is_dead_end, played, taut_games }
+import ../rules/encounter { Choice, Encounter }
+import ../rules/helpers as tales {
+  all_but_last, early_jam, flood_jam, is_dead_end, played, taut_games, until, until_word,
+}
 import ../rules/instinct
 import ../rules/tale { Move }
 import ../rules/walkthroughs { moves_to }
@@ -25,7 +27,11 @@ fn prompt_on_entering(tab: BrowserTab, control: Str) -> Text {
 
 test "every control gives the keyboard the forecast that it gives the pointer" {
   set_time_limit(120s)
-  moves = moves_to(:telling)[..each(6, 8, 19, 26, 31)]
+  life = moves_to(:telling)
+  moves = each(
+    [until_word(life, "CUSTOMER")]
+      + [Encounter.toll, :parliament, :despair, :flood].map(meeting => until(life, meeting))
+  )
   for control in controls_of(page_resumed(moves)).filter(it => not it.starts_with("Pick up")) {
     tab = page_resumed(moves, browser: "other")
     tab.focus(control)
@@ -36,7 +42,7 @@ test "every control gives the keyboard the forecast that it gives the pointer" {
 
 // Each press chooses a control by its number, and a key to press in it.
 fn expect_fresh_forecast(presses: [(u8, Key)]) {
-  tab = page_resumed(moves_to(:telling)[..6])
+  tab = page_resumed(until_word(moves_to(:telling), "CUSTOMER"))
   for (choice, pressed) in presses {
     controls = controls_of(tab)
     if controls.is_empty() { break }
@@ -65,14 +71,14 @@ test "a place that keeps the focus from a tug to a swallow forecasts the swallow
 }
 
 test "a place that's still under the pointer forecasts its next move" {
-  tab = page_resumed(moves_to(:burst)[..5])
+  tab = page_resumed(until_word(moves_to(:burst), "MILLIONTH"))
   tab.click("Swallow CUSTOMER right")
   expect shown_prompt(tab) == "Stretch 15 of 14. This would burst you."
 }
 
 test "a tap leaves no forecast behind" {
   set_time_limit(120s)
-  tab = page_resumed(moves_to(:burst)[..5])
+  tab = page_resumed(until_word(moves_to(:burst), "MILLIONTH"))
   tab.tap("Swallow CUSTOMER right")
   expect shown_prompt(tab).contains("Choose a place for TO.")
 }
@@ -133,7 +139,7 @@ fn expect_true_of_jams(tab: BrowserTab, told: Tale) {
 test "the page says that you're jammed exactly when you are, whatever is in hand" {
   set_time_limit(120s)
   whole = each(taut_games())
-  (moves, last) = (whole[..whole.size - 1], whole[whole.size - 1])
+  (moves, last) = (all_but_last(whole), whole[whole.size - 1])
   (before, told, tab) = (played(Tale(), moves), played(Tale(), whole), page_resumed(moves))
   expect_true_of_jams(tab, before)
   make_move(tab, last, before.coil.end())

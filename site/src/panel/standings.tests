@@ -2,7 +2,9 @@ import test_tabs { BrowserTab, css, open_tab }
 import ../helpers {
   card, make_move, offer, page_resumed, shown_beliefs, shown_prompt, shown_standings, shown_stretch,
 }
-import ../rules/helpers as tales { complainer, first_meeting, moth_biter, speaker_eater, toaster }
+import ../rules/helpers as tales {
+  complainer, first_meeting, moth_biter, speaker_eater, toaster, until, until_word,
+}
 import ../rules/walkthroughs { Walkthrough, moves_to }
 
 with test_tabs
@@ -24,9 +26,10 @@ test "a toast makes friends, in every tab and after a reload, until it's undone"
 
 test "a standing is shown from the first word of its creature's first encounter" {
   moves = moves_to(:divided)
-  expect shown_standings(page_resumed(moves[..7])).is_empty()
-  expect shown_standings(page_resumed(moves[..13])) == ["Rotifers: strangers at 1"]
-  expect shown_standings(page_resumed(moves[..14]))
+  expect shown_standings(page_resumed(until_word(moves, "TO"))).is_empty()
+  expect shown_standings(page_resumed(until_word(moves, "EVERYTHING")))
+    == ["Rotifers: strangers at 1"]
+  expect shown_standings(page_resumed(until(moves, :prophecy)))
     == ["Rotifers: strangers at 1", "Moth: a stranger at 0"]
   expect shown_standings(page_resumed(moves)) == ["Rotifers: foes at −2", "Moth: a foe at −3"]
 }
@@ -62,7 +65,7 @@ fn impressions(tab: BrowserTab) -> List<Text> {
 test "each card, open or closed, shows its change to a stranger's regard and any new standing" {
   expect impressions(page_resumed(first_meeting.moves()))
     == ["Rotifers +1", "Rotifers +2, makes them friends", "", "Rotifers −1", ""]
-  expect impressions(page_resumed(moves_to(:divided)[..14])) == [
+  expect impressions(page_resumed(until(moves_to(:divided), :prophecy))) == [
     "Moth +1",
     "Moth +2, makes her a friend",
     "Moth +2, makes her a friend",
@@ -73,15 +76,15 @@ test "each card, open or closed, shows its change to a stranger's regard and any
 
 test "a card's new standing counts the earlier answer, and is left out if it's the same" {
   // The rotifers are at 1 and then at 2, and the moth is at 2.
-  expect impressions(page_resumed(moves_to(:divided)[..19])) == [
+  expect impressions(page_resumed(until(moves_to(:divided), :parliament))) == [
     "Rotifers +3, makes them friends",
     "Rotifers +2, makes them friends",
     "Rotifers −3, makes them foes",
     "",
   ]
-  expect impressions(page_resumed(moves_to(:telling)[..19]))
+  expect impressions(page_resumed(until(moves_to(:telling), :parliament)))
     == ["Rotifers +3", "Rotifers +2", "Rotifers −3, makes them strangers", ""]
-  expect impressions(page_resumed(moves_to(:lamp)[..26]))
+  expect impressions(page_resumed(until(moves_to(:lamp), :despair)))
     == ["Moth +1", "Moth +2", "Moth +2", "Moth +3", ""]
 }
 
@@ -102,7 +105,7 @@ test "at the flood, friends will moor you, and a stranger won't shelter you" {
 }
 
 test "a friendly moth will shelter you, and strangers won't moor you" {
-  tab = page_resumed(complainer()[..31])
+  tab = page_resumed(until(complainer(), :flood))
   expect closed_card(tab, "Let the rotifers moor you").contains("The rotifers aren't friends.")
   expect shown_stretch(tab).ends_with(" of 24")
 
@@ -123,7 +126,7 @@ test "foes won't link arms, whatever you believe, though strangers will" {
 }
 
 test "a card that a foe has closed has no hint, though its belief isn't held" {
-  tab = page_resumed(moves_to(:lamp)[..31])
+  tab = page_resumed(until(moves_to(:lamp), :flood))
   expect shown_standings(tab)[0] == "Rotifers: foes at −4" and not shown_beliefs(tab).has("WE WIN")
   expect not tab.is_visible("Hint for WE WIN") and tab.is_visible("Hint for LOVED FOREVER")
   expect page_resumed(toaster.moves()).is_visible("Hint for WE WIN")
@@ -145,11 +148,11 @@ test "a refused answer is no way out of a jam, and a friend's help is warned of 
 
 test "with both friends and LOVED AGAIN, you can stay, and find The Regulars" {
   moves = moves_to(:regulars)
-  before = page_resumed(moves[..34], browser: "before")
+  before = page_resumed(until_word(moves, "COME"), browser: "before")
   expect before.texts(css(".omen .belief")).has("LOVED ···")
   expect before.texts(css(".omen .friends")) == ["Friends who'd help: the rotifers and the moth."]
 
-  tab = page_resumed(moves[..35])
+  tab = page_resumed(until(moves, :corner))
   expect shown_stretch(tab) == "22 of 23" and shown_beliefs(tab).has("LOVED AGAIN")
   expect shown_standings(tab) == ["Rotifers: friends at 2", "Moth: a friend at 4"]
   tab.click(offer("Stay with your friends"))
@@ -158,11 +161,11 @@ test "with both friends and LOVED AGAIN, you can stay, and find The Regulars" {
 }
 
 test "with one friend you can't stay, and the omen doesn't urge it" {
-  before = page_resumed(complainer()[..34], browser: "before")
+  before = page_resumed(until_word(complainer(), "COME"), browser: "before")
   expect before.texts(css(".omen .belief")) == ["YOU ···", "LIGHT ···", "COME CLOSE"]
   expect before.count(css(".omen .friends")) == 0
 
-  tab = page_resumed(complainer()[..35])
+  tab = page_resumed(until(complainer(), :corner))
   expect shown_standings(tab)[0] == "Rotifers: strangers at 0"
     and shown_beliefs(tab).has("LOVED AGAIN")
   expect closed_card(tab, "Stay with your friends").contains("The rotifers aren't friends.")

@@ -1,7 +1,7 @@
 import random
 import ./cell { Direction }
 import ./coil { Coil }
-import ./encounter { Choice }
+import ./encounter { Choice, Encounter }
 import ./sentence
 import ./tale { Move, Tale }
 import ./walkthroughs { Walkthrough, moves_to }
@@ -59,6 +59,31 @@ pub fn complainer() -> List<Move> {
   moves_to(:regulars)
     .map(move => if move == :choose(:toast_them) { Move.choose(:see_the_manager) } else { move })
 }
+
+// A life's moves up to and including the one that swallows this word.
+pub fn until_word(life: [Move], spelling: Str) -> List<Move> {
+  word = sentence.words_of(spelling)[0]
+  var moves = List<Move>()
+  for move in life {
+    moves.push(move)
+    if moves.count(it => it is :swallow(_)) > word { return moves }
+  }
+
+  panic("this life never swallows {spelling}")
+}
+
+// A life's moves until this encounter is waiting for its answer.
+pub fn until(life: [Move], meeting: Encounter) -> List<Move> {
+  until_word(life, sentence.spell(meeting.after - 1))
+}
+
+pub fn until_answered(life: [Move], meeting: Encounter) -> List<Move> {
+  at = life.find_where(move => move is :choose(choice) and choice.encounter == meeting)
+    else panic("this life never answers at the {meeting.name}")
+  life[..at + 1].list()
+}
+
+pub fn all_but_last(life: [Move]) -> List<Move> { life[..life.size - 1].list() }
 
 // YOU, and then a word in each of these directions that has room for one.
 pub fn coiled(directions: [Direction]) -> Coil {

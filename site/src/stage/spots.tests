@@ -3,7 +3,9 @@ import ../helpers {
   drawn_at, page_fed, page_resumed, pose_of, shown_beliefs, shown_membrane, shown_prompt,
   shown_stretch, shown_word_count,
 }
-import ../rules/helpers as tales { early_jam, flood_jam, golden_jam, played }
+import ../rules/helpers as tales {
+  all_but_last, early_jam, flood_jam, golden_jam, played, until_answered, until_word,
+}
 import ../rules/walkthroughs { moves_to }
 
 with test_tabs
@@ -50,7 +52,7 @@ test "a place that keeps the focus after a move forecasts the next one" {
   expect tab.texts(css(".prompt.alarm")) == ["Stretch 15 of 14. This would burst you."]
 }
 
-fn page_before_last(moves: [Move]) -> BrowserTab { page_resumed(moves[..moves.size - 1]) }
+fn page_before_last(moves: [Move]) -> BrowserTab { page_resumed(all_but_last(moves)) }
 
 test "a place that would jam you says so, unlike one that would burst you, and doesn't ask" {
   tab = page_before_last(early_jam.moves())
@@ -132,9 +134,9 @@ test "every swallow and tug has a place, which is where it says and does what it
 
   // These are a taut coil, one that has given away four words, and one that has given away five.
   moves = each(
-    moves_to(:burst)[..6].list(),
-    moves_to(:telling)[..20].list(),
-    moves_to(:telling)[..33].list(),
+    until_word(moves_to(:burst), "CUSTOMER"),
+    until_answered(moves_to(:telling), :parliament),
+    until_word(moves_to(:telling), "PLEASE"),
   )
   tale = played(Tale(), moves)
   tab = page_resumed(moves)

@@ -1,7 +1,7 @@
 import test_tabs { BrowserTab, css }
 import ../helpers { offer, page_at_the_toll, page_resumed }
 import ../rules/ending { Ending }
-import ../rules/helpers as tales { moth_biter }
+import ../rules/helpers as tales { moth_biter, until }
 import ../rules/walkthroughs { moves_to }
 import ./neon
 
@@ -25,7 +25,7 @@ test "friends and foes look it, and strangers look as they did" {
   (moves, expected) = each(
     (moves_to(:let_go), [0, 0, 0, 0]),
     (moth_biter.moves(), [1, 0, 0, 1]),
-    (moves_to(:lamp)[..31].list(), [0, 1, 1, 0]),
+    (until(moves_to(:lamp), :flood), [0, 1, 1, 0]),
   )
   tab = page_resumed(moves)
   expect looks.map(look => tab.count(css(look))) == expected
@@ -33,9 +33,9 @@ test "friends and foes look it, and strangers look as they did" {
 
 test "the water creeps up, floods the window, and drains" {
   set_time_limit(120s)
-  expect shown_water(page_resumed(moves_to(:sea)[..8])).contains("(753px)")
+  expect shown_water(page_resumed(until(moves_to(:sea), :toll))).contains("(753px)")
 
-  tab = page_resumed(moves_to(:sea)[..31])
+  tab = page_resumed(until(moves_to(:sea), :flood))
   expect shown_water(tab).contains("(365px)")
   tab.click(offer("Hold on, believing nothing"))
   expect shown_water(tab).contains("(785px)")
@@ -43,7 +43,7 @@ test "the water creeps up, floods the window, and drains" {
 
 test "the flood is a wave with the cup at its head, clear of the coil, until it's answered" {
   set_time_limit(120s)
-  tab = page_resumed(moves_to(each(Ending.sea, Ending.lamp, Ending.regulars))[..31])
+  tab = page_resumed(until(moves_to(each(Ending.sea, Ending.lamp, Ending.regulars)), :flood))
   (width, height) = each((1400, 850), (390, 800))
   tab.resize(width, height)
 

@@ -1,4 +1,4 @@
-import ../rules/helpers { fed, moth_biter, played, speaker_eater }
+import ../rules/helpers { fed, moth_biter, played, speaker_eater, until }
 import ../rules/tale { Move }
 import ../rules/walkthroughs { moves_to }
 
@@ -28,6 +28,6 @@ test "letting go tells of the sign, the membrane and the words as they were" {
   newborn = of(:let_go, fed([])).event
   expect ["long blaze", "could hold more", "its one word"].all(it => newborn.contains(it))
 
-  veteran = told(:let_go, moves_to(:regulars)[..35])
+  veteran = told(:let_go, until(moves_to(:regulars), :corner))
   expect ["the dark that it has made", "thin side", "One by one"].all(it => veteran.contains(it))
 }
