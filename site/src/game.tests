@@ -2,21 +2,21 @@ import json
 import random
 import test_tabs { BrowserTab, css, open_tab, wait }
 import ./helpers {
-  card, controls_of, make_move, move_to_chromium, offer, page_after, page_at_the_toll, page_fed,
-  page_resumed, shown_beliefs, shown_membrane, shown_prompt, shown_recital, shown_standings,
-  shown_stretch, shown_word_count,
+  card, controls_of, make_move, move_to_chromium, offer, page_after, page_fed, page_resumed,
+  shown_beliefs, shown_membrane, shown_prompt, shown_recital, shown_standings, shown_stretch,
+  shown_word_count,
 }
 import ./rules/encounter { Encounter }
 import ./rules/helpers as tales {
-  allowed_moves, early_jam, fed, first_meeting, moth_biter, played, speaker_eater, until,
-  until_word,
+  allowed_moves, almsgiver, early_jam, fed, first_meeting, moth_biter, played, speaker_eater,
+  taut_line, to_the_toll, until, until_word,
 }
-import ./rules/walkthroughs { Walkthrough, moves_to }
+import ./rules/walkthroughs { moves_to }
 
 with test_tabs
 
 test "a reload keeps the folds, the answers and an Undo" {
-  tab = page_at_the_toll()
+  tab = page_fed(to_the_toll)
   tab.click(offer("Tell them that they win"))
   tab.click(offer("Let go, with dignity"))
   tab.click("Undo")
@@ -177,12 +177,7 @@ test "Redo outlasts a word in hand, a hint and any dialog, but not a new move" {
 }
 
 test "Redo gives a gift again, and tells of the beliefs that it cost" {
-  giver = Walkthrough {
-    folds: "→↖→↘↗↖→↘↙↙←←↘↘→↖",
-    answers: [:shove_through, :greet_her, :give_alms],
-  }
-
-  tab = page_after(giver.moves())
+  tab = page_after(almsgiver.moves() + [:choose(:give_alms)])
   lapsed = tab.texts(css(".news"))
   tab.click("Undo")
   expect shown_stretch(tab) == "16 of 19"
@@ -384,7 +379,7 @@ test "Redo agrees with a plain list for each tab, whichever plays and whenever i
 }
 
 fn page_with_a_burst_undone() -> BrowserTab {
-  tab = page_fed([:right, :right, :right, :right, :right])
+  tab = page_fed(taut_line)
   for control in ["Swallow TO right", "Burst anyway", "Undo"] { tab.click(control) }
   tab
 }
@@ -719,7 +714,7 @@ test "the endings found are just the saved ones and the new one, whatever else i
 }
 
 test "a warning doesn't burst a tale that another tab has since changed" {
-  tab = page_fed([:right, :right, :right, :right, :right])
+  tab = page_fed(taut_line)
   other = open_tab("/")
   tab.click("Swallow TO right")
   other.click("Swallow TO down and left")
@@ -757,7 +752,7 @@ test "a yes about an ended tale doesn't erase the ending that another tab has si
 }
 
 test "one yes is good for one burst" {
-  tab = page_fed([:right, :right, :right, :right, :right])
+  tab = page_fed(taut_line)
   tab.click("Swallow TO right")
   tab.click("Burst anyway")
   expect shown_membrane(tab) == "Stretched 15 of 14: burst"
@@ -770,7 +765,7 @@ test "one yes is good for one burst" {
 }
 
 test "starting over is saved, and clears the news in every tab" {
-  tab = page_at_the_toll()
+  tab = page_fed(to_the_toll)
   other = open_tab("/")
   other.click("Pick up WIN")
   other.click("Tug WIN down and right")

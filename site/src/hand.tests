@@ -1,10 +1,10 @@
 import json
 import test_tabs { BrowserTab, css, open_tab, wait }
 import ./helpers {
-  drawn_at, move_to_chromium, page_at_the_toll, page_fed, page_resumed, shown_beliefs,
-  shown_membrane, shown_prompt, shown_recital, shown_word_count,
+  drawn_at, move_to_chromium, page_fed, page_resumed, shown_beliefs, shown_membrane, shown_prompt,
+  shown_recital, shown_word_count,
 }
-import ./rules/helpers as tales { fed, until_word }
+import ./rules/helpers as tales { fed, taut_line, to_the_toll, until_word, walled_in }
 import ./rules/walkthroughs { moves_to }
 
 with test_tabs
@@ -22,7 +22,7 @@ fn start_dragging(tab: BrowserTab, spelling: Str, across: F64, down: F64) {
 }
 
 test "a tug does what its forecast said, and Undo takes it back" {
-  tab = page_at_the_toll()
+  tab = page_fed(to_the_toll)
   tab.click("Pick up WIN")
   tab.hover("Tug WIN down and right")
   expect shown_prompt(tab) == "Stretch 12 of 14. Lose YOU WIN."
@@ -69,7 +69,7 @@ test "holding Enter on a word only picks it up" {
 }
 
 test "a word that's walled in says that it's pinned" {
-  tab = page_fed([:right, :down_right, :down_left, :left, :up_left, :right])
+  tab = page_fed(walled_in)
   expect shown_prompt(tab).starts_with("There's no safe room")
   tab.click("Pick up TO")
   expect shown_prompt(tab).starts_with("TO is pinned.") and tab.count(css(".spot")) == 0
@@ -77,7 +77,7 @@ test "a word that's walled in says that it's pinned" {
 
 test "a drag of several cells refolds the coil, and is taken back as one move" {
   set_time_limit(120s)
-  tab = page_at_the_toll()
+  tab = page_fed(to_the_toll)
   start_dragging(tab, "WIN", 1.0, 2.0)
   tab.pointer_up()
 
@@ -91,7 +91,7 @@ test "a drag of several cells refolds the coil, and is taken back as one move" {
 
 test "a drag is still one step after a reload" {
   set_time_limit(120s)
-  tab = page_at_the_toll()
+  tab = page_fed(to_the_toll)
   start_dragging(tab, "WIN", 1.0, 2.0)
   tab.pointer_up()
   tab.reload()
@@ -202,7 +202,7 @@ test "the keys still work once the button that was pressed is disabled" {
 
 test "a drag stops short of bursting, and says why" {
   set_time_limit(120s)
-  tab = page_fed([:right, :right, :right, :right, :right, :down_left])
+  tab = page_fed(taut_line + [:down_left])
   start_dragging(tab, "TO", 1.5, 3.0)
   expect shown_prompt(tab) == "Stretch 15 of 14. This would burst you."
   tab.pointer_up()
@@ -223,7 +223,7 @@ test "a drag that pulls the coil taut leaves no warning behind" {
 
 test "an Undo in the middle of a drag ends it" {
   set_time_limit(120s)
-  tab = page_at_the_toll()
+  tab = page_fed(to_the_toll)
   start_dragging(tab, "WIN", 0.5, 1.0)
   expect shown_beliefs(tab).size == 2
   tab.press("ctrl+z")
@@ -234,7 +234,7 @@ test "an Undo in the middle of a drag ends it" {
 
 test "a finger's drag that the browser cancels keeps its tugs, and lets go of the word" {
   set_time_limit(120s)
-  tab = page_at_the_toll()
+  tab = page_fed(to_the_toll)
   tab.set_frame_rate(2)
   wait(2s)
   word = drawn_at(tab, "WIN")

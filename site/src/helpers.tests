@@ -18,11 +18,6 @@ pub fn page_fed(directions: [Direction], browser: Str = "tab") -> BrowserTab {
   tab
 }
 
-// YOU ARE THE ONE lies over WIN TO CUSTOMER MILLIONTH, and the rotifers are waiting.
-pub fn page_at_the_toll() -> BrowserTab {
-  page_fed([:right, :right, :right, :down_left, :left, :left, :left])
-}
-
 // The text of a part that the page has just one of.
 fn text_of(tab: BrowserTab, selector: Literal) -> Text {
   [text] = tab.texts(css(selector)) else panic("there isn't just one {selector}")

@@ -1,18 +1,12 @@
-import test_tabs { BrowserTab, css }
-import ./helpers {
-  offer, open_answers, page_at_the_toll, page_fed, page_resumed, shown_beliefs, shown_prompt,
-}
-import ./rules/helpers as tales { until }
+import test_tabs { css }
+import ./helpers { offer, open_answers, page_fed, page_resumed, shown_beliefs, shown_prompt }
+import ./rules/helpers as tales { to_the_toll, until, walled_in, zigzag }
 import ./rules/walkthroughs { Walkthrough, moves_to }
 
 with test_tabs
 
-fn zigzag() -> BrowserTab {
-  page_fed([:down_right, :up_right, :down_right, :right, :up_right, :down_right, :up_right])
-}
-
 test "a hint opens its answer in just as many tugs as it says" {
-  tab = zigzag()
+  tab = page_fed(zigzag)
   tab.click("Hint for YOU WIN")
   expect tab.count(css(".sought")) == 2 and tab.count(css(".sought[data-word=WIN]")) == 1
 
@@ -27,7 +21,7 @@ test "a hint opens its answer in just as many tugs as it says" {
 }
 
 test "a hint is dropped on Escape, or when another word is picked up" {
-  tab = zigzag()
+  tab = page_fed(zigzag)
   tab.click("Hint for YOU WIN")
   tab.press("escape")
   expect tab.count(css(".spot")) == 0
@@ -38,14 +32,14 @@ test "a hint is dropped on Escape, or when another word is picked up" {
 }
 
 test "a hint doesn't outlast the encounter" {
-  tab = page_at_the_toll()
+  tab = page_fed(to_the_toll)
   tab.click("Hint for ONE CUSTOMER")
   tab.click(offer("Shove through the wheels"))
   expect tab.count(css(".beckons, .sought")) == 0 and tab.is_visible("Swallow NOTHING left")
 }
 
 test "a hint frees an amoeba that has walled itself in" {
-  tab = page_fed([:right, :down_right, :down_left, :left, :up_left, :right])
+  tab = page_fed(walled_in)
   tab.click("Hint: how to make room")
   while tab.count(css(".beckons")) == 1 { tab.click(css(".beckons")) }
 

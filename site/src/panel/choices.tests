@@ -1,12 +1,12 @@
 import random
 import test_tabs { BrowserTab, css }
 import ../helpers {
-  card, make_move, offer, open_answers, page_at_the_toll, page_fed, page_resumed, shown_beliefs,
+  card, make_move, offer, open_answers, page_after, page_fed, page_resumed, shown_beliefs,
   shown_membrane, shown_prompt, shown_stretch,
 }
 import ../rules/helpers as tales {
-  allowed_moves, denier, flood_jam, light_traveler, moth_biter, moth_jam, played, random_game,
-  scraper, speaker_eater, toaster, until, until_word,
+  allowed_moves, almsgiver, denier, flood_jam, light_traveler, moth_biter, moth_jam, played,
+  random_game, scraper, speaker_eater, straggler, to_the_toll, toaster, until, until_word,
 }
 import ../rules/tale { Tale }
 import ../rules/walkthroughs { Walkthrough, moves_to }
@@ -158,7 +158,7 @@ test "no other scene recalls anything" {
 }
 
 test "answers open and close as the coil is refolded" {
-  tab = page_at_the_toll()
+  tab = page_fed(to_the_toll)
   others: List<Text> = [
     "Propose their health",
     "Ask to see the manager",
@@ -178,7 +178,7 @@ test "answers open and close as the coil is refolded" {
 
 test "an answer gives the membrane that it promised, once, even if it's clicked twice" {
   set_time_limit(120s)
-  tab = page_at_the_toll()
+  tab = page_fed(to_the_toll)
   expect tab.texts(css(".answers small")) == [4, 3, 3, 2, 1].map(amount => "Membrane +{amount}")
   tab.double_click(offer("Tell them that they win"))
   expect shown_membrane(tab) == "Stretched 11 of 18: supple"
@@ -186,18 +186,7 @@ test "an answer gives the membrane that it promised, once, even if it's clicked 
 }
 
 test "an answer that would burst you says so, and asks first" {
-  tab = page_at_the_toll()
-  tab.click(offer("Shove through the wheels"))
-  for place in [
-    "NOTHING down and right",
-    "LESS down and left",
-    "THAN up and left",
-    "EVERYTHING up and left",
-    "WE up and right",
-  ] {
-    tab.click("Swallow {place}")
-  }
-
+  tab = page_after(straggler.moves())
   expect tab.texts(css(".offer.bursts small")) == ["Membrane −2. This would burst you"]
   tab.click(offer("Claim her as part of the prize"))
   expect tab.is_visible("That would stretch the membrane to 15, when it could bear only 13.")
@@ -241,17 +230,15 @@ test "the keyboard can see which beliefs a gift would cost" {
   expect shown_prompt(tab) == "Stretch 15 of 24. Lose TO YOU, YOU WIN, WE ARE."
 }
 
-const almsgiver = Walkthrough { folds: "→↖→↘↗↖→↘↙↙←←↘↘→↖", answers: [:shove_through, :greet_her] }
-
-const divider = Walkthrough {
-  folds: "→↙→→↖↖←←↗↗↘→↘↘↗↖↖←",
-  answers: [:crown_them, :eat_her, :eat_the_speaker],
-}
+// The way to The Schism, with only the dividing left to do.
+fn about_to_divide() -> List<Move> { until_word(moves_to(:divided), "HALF") }
 
 test "a card names the beliefs that it would lose, with no pointer or focus on it" {
-  (opening, price) =
-    each((almsgiver, "Lose ONE CUSTOMER, WE ARE"), (divider, "Lose WIN EVERYTHING"))
-  expect page_resumed(opening.moves()).texts(css(".offer .price")) == ["{price}"]
+  (opening, price) = each(
+    (almsgiver.moves(), "Lose ONE CUSTOMER, WE ARE"),
+    (about_to_divide(), "Lose WIN EVERYTHING"),
+  )
+  expect page_resumed(opening).texts(css(".offer .price")) == ["{price}"]
 }
 
 // This gift would burst the giver, who then believes nothing.
@@ -263,7 +250,7 @@ test "as the coil is refolded, an open card names just the beliefs that pressing
     (almsgiver.moves(), "Set your first words free"),
     (martyr.moves(), "Set your first words free"),
     (until(moves_to(:telling), :despair), scenes.answer(:give_her_a_lamp).title),
-    (divider.moves(), "Divide in two"),
+    (about_to_divide(), "Divide in two"),
   )
   tab = page_resumed(moves)
   var told = played(Tale(), moves), dice = random.new(1)

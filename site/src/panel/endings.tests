@@ -3,7 +3,7 @@ import ../helpers {
   drawn_at, offer, page_after, page_fed, page_resumed, shown_beliefs, shown_prompt, shown_standings,
   shown_stretch, shown_word_count,
 }
-import ../rules/helpers as tales { first_meeting, flood_jam, until }
+import ../rules/helpers as tales { first_meeting, flood_jam, until, until_word }
 import ../rules/walkthroughs { moves_to }
 
 with test_tabs
@@ -37,7 +37,7 @@ test "letting go is open at every step, and dividing whenever HALF EVERYTHING is
 }
 
 test "dividing names its belief, says that it's an ending, and can be put off" {
-  tab = page_resumed(moves_to(:divided).filter(move => move != :divide))
+  tab = page_resumed(until_word(moves_to(:divided), "HALF"))
   tab.click("Swallow PRICE up and left")
   expect tab.texts(css(".exits .held")) == ["HALF EVERYTHING"]
   tab.hover(offer("Divide in two"))

@@ -6,6 +6,20 @@ import ./sentence
 import ./tale { Move, Tale }
 import ./walkthroughs { Walkthrough, moves_to }
 
+// Six words lie straight, at 13 of 14. TO bursts the amoeba unless it's folded back.
+pub const taut_line: List<Direction> = [:right, :right, :right, :right, :right]
+
+// TO lies in the middle of the six words before it, so WIN has no place.
+pub const walled_in: List<Direction> = [:right, :down_right, :down_left, :left, :up_left, :right]
+
+// The rotifers wait, and YOU ARE THE ONE lies over WIN TO CUSTOMER MILLIONTH.
+pub const to_the_toll: List<Direction> = [:right, :right, :right, :down_left, :left, :left, :left]
+
+// The rotifers wait, and the amoeba holds none of the beliefs that they'd like.
+pub const zigzag: List<Direction> = [
+  :down_right, :up_right, :down_right, :right, :up_right, :down_right, :up_right,
+]
+
 // The twelfth word leaves no swallow or tug that wouldn't burst the amoeba.
 pub const early_jam = Walkthrough { folds: "→↙→↙→↙→↙→↙→", answers: [:shove_through] }
 
@@ -44,6 +58,15 @@ pub const moth_biter = Walkthrough {
 
 // The moth waits at 13 of 16. Claiming her leaves too little membrane for the Parliament.
 pub const denier = Walkthrough { folds: "→→→↘←↘←↖←↘↘→", answers: [:deny_them] }
+
+// The moth waits at 15 of 15, so claiming her would burst the amoeba.
+pub const straggler = Walkthrough { folds: "→→→↙←←←↘↙↖↖↗", answers: [:shove_through] }
+
+// The Parliament waits, and the amoeba holds FREE EVERYTHING, which opens the gift.
+pub const almsgiver = Walkthrough {
+  folds: "→↖→↘↗↖→↘↙↙←←↘↘→↖",
+  answers: [:shove_through, :greet_her],
+}
 
 // The Parliament waits at 15 of 15, which was just enough to reach it.
 pub const scraper = Walkthrough { folds: "→→→↘←↘←↖←↘↘→→↗↗↖", answers: [:see_the_manager, :eat_her] }
@@ -104,11 +127,6 @@ pub fn played(take tale: Tale, moves: [Move]) -> Tale {
 // A tale that has swallowed YOU, and then a word in each of these directions.
 pub fn fed(directions: [Direction]) -> Tale {
   played(Tale(), [Move.swallow(:right)] + directions.map(direction => Move.swallow(direction)))
-}
-
-// YOU ARE THE ONE lies over WIN TO CUSTOMER MILLIONTH, and the rotifers are waiting.
-pub fn at_the_toll() -> Tale {
-  fed([:right, :right, :right, :down_left, :left, :left, :left])
 }
 
 pub fn allowed_moves(tale: Tale) -> List<Move> {

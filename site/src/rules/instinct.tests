@@ -1,8 +1,8 @@
-import ./helpers { at_the_toll, fed, played }
+import ./helpers { fed, played, to_the_toll, walled_in, zigzag }
 
 test "the tugs that it finds bring the belief about" {
   wanted = each(Belief.you_win, Belief.to_you, Belief.the_customer, Belief.one_customer)
-  tale = fed([:down_right, :up_right, :down_right, :right, :up_right, :down_right, :up_right])
+  tale = fed(zigzag)
   expect not wanted.is_held_by(tale.coil)
 
   refolded = played(tale, find_tugs(tale, :believe(wanted)) else panic("there is a way"))
@@ -10,7 +10,7 @@ test "the tugs that it finds bring the belief about" {
 }
 
 test "it makes room when the newest word is walled in" {
-  tale = fed([:right, :down_right, :down_left, :left, :up_left, :right])
+  tale = fed(walled_in)
   expect Direction.all.all(direction => not tale.allows(:swallow(direction)))
 
   refolded = played(tale, find_tugs(tale, :make_room) else panic("there is a way"))
@@ -18,6 +18,6 @@ test "it makes room when the newest word is walled in" {
 }
 
 test "it has nothing to do for a belief that's held, and no way to one that isn't swallowed" {
-  expect find_tugs(at_the_toll(), :believe(:you_win))?.size == 0
-  expect find_tugs(at_the_toll(), :believe(:never_close)) is none
+  expect find_tugs(fed(to_the_toll), :believe(:you_win))?.size == 0
+  expect find_tugs(fed(to_the_toll), :believe(:never_close)) is none
 }

@@ -1,8 +1,8 @@
-import ./helpers { at_the_toll, coiled, fed, played, toaster }
+import ./helpers { coiled, fed, played, straggler, taut_line, to_the_toll, toaster }
 import ./walkthroughs { moves_to }
 
 test "a newborn holds six words straight, and has to fold for the seventh" {
-  tale = fed(List.filled(5, Direction.right))
+  tale = fed(taut_line)
   expect tale.slack() == 1
   expect tale.would_burst(:swallow(:right)) and tale.safely_after(:swallow(:right)) is none
   expect played(tale, [:swallow(:right)]).ending == :burst
@@ -12,7 +12,7 @@ test "a newborn holds six words straight, and has to fold for the seventh" {
 }
 
 test "an encounter stops the swallowing, but not the folding, until it's answered" {
-  tale = at_the_toll()
+  tale = fed(to_the_toll)
   expect tale.encounter() == :toll
   expect not tale.allows(:swallow(:left)) and tale.allows(:tug(7, :down_right))
 
@@ -22,22 +22,19 @@ test "an encounter stops the swallowing, but not the folding, until it's answere
 }
 
 test "an answer closes when its belief comes apart" {
-  tale = played(at_the_toll(), [:tug(7, :down_right)])
+  tale = played(fed(to_the_toll), [:tug(7, :down_right)])
   expect not tale.allows(:choose(:crown_them)) and tale.allows(:choose(:shove_through))
 }
 
 test "a wound can burst an amoeba that was safe" {
-  tale = played(at_the_toll(), [
-    :choose(:shove_through), :swallow(:down_right), :swallow(:down_left), :swallow(:up_left),
-    :swallow(:up_left), :swallow(:up_right),
-  ])
+  tale = played(Tale(), straggler.moves())
   expect tale.membrane == 15 and tale.coil.stretch() == 15
   expect tale.would_burst(:choose(:eat_her)) and not tale.would_burst(:choose(:nod))
 }
 
 test "there's nothing to let go of at first, and nothing to do after an ending" (move: Move) {
   expect not Tale().allows(:let_go)
-  expect not played(at_the_toll(), [:let_go]).allows(move)
+  expect not played(fed(to_the_toll), [:let_go]).allows(move)
 }
 
 test "every belief opens something" {
@@ -90,7 +87,7 @@ test "a save can't go on from a last answer, or lack the belief that it took" {
 }
 
 test "a save can't answer an encounter early, twice, out of turn or not at all" {
-  at_toll = save_of(at_the_toll())
+  at_toll = save_of(fed(to_the_toll))
   expect is_believed(Save { ..at_toll, membrane: 15, choices: [:shove_through] })
   expect not is_believed(Save { ..save_of(fed([:right])), membrane: 15, choices: [:shove_through] })
   expect not is_believed(Save {
@@ -101,7 +98,7 @@ test "a save can't answer an encounter early, twice, out of turn or not at all" 
 
   expect not is_believed(Save { ..at_toll, membrane: 15, choices: [:nod] })
 
-  past_toll = coiled([:right, :right, :right, :down_left, :left, :left, :left, :left])
+  past_toll = coiled(to_the_toll + [:left])
   expect past_toll.stretch() <= 14 and not is_believed(Save { ..at_toll, coil: past_toll })
 }
 

@@ -1,8 +1,7 @@
 import test_tabs { BrowserTab, css, wait }
-import ../helpers {
-  drawn_at, page_at_the_toll, page_fed, page_resumed, shown_beliefs, shown_membrane,
-}
+import ../helpers { drawn_at, page_fed, page_resumed, shown_beliefs, shown_membrane }
 import ../rules/ending { Ending }
+import ../rules/helpers as tales { to_the_toll }
 import ../rules/walkthroughs { moves_to }
 
 with test_tabs
@@ -21,7 +20,7 @@ test "the membrane is drawn thinner as it stretches" {
 }
 
 test "the thread joins the words in order, and each belief is drawn between its own words" {
-  tab = page_at_the_toll()
+  tab = page_fed(to_the_toll)
   wait(2s)
   in_order = "YOU ARE THE ONE MILLIONTH CUSTOMER TO WIN".split(' ')
     .list()

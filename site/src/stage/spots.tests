@@ -4,7 +4,7 @@ import ../helpers {
   shown_stretch, shown_word_count,
 }
 import ../rules/helpers as tales {
-  all_but_last, early_jam, flood_jam, golden_jam, played, until_answered, until_word,
+  all_but_last, early_jam, flood_jam, golden_jam, played, taut_line, until_answered, until_word,
 }
 import ../rules/walkthroughs { moves_to }
 
@@ -22,7 +22,7 @@ test "a gold place names what it would make you believe, and does" {
 }
 
 test "just the tugs that would burst you are red, and they ask first" {
-  tab = page_fed([:right, :right, :right, :right, :right, :down_left])
+  tab = page_fed(taut_line + [:down_left])
   tab.click("Pick up TO")
   expect tab.texts(css(".spot.bursts")) == ["BURSTS", "BURSTS", "BURSTS"]
   expect tab.texts(css(".spot:not(.bursts)")) == ["−1"]
@@ -38,7 +38,7 @@ test "a place names the belief that it would break" {
 }
 
 test "the prompt turns red over just the places that would burst you" {
-  tab = page_fed([:right, :right, :right, :right, :right])
+  tab = page_fed(taut_line)
   tab.hover("Swallow TO down and left")
   expect tab.texts(css(".prompt:not(.alarm)")) == ["Stretch 14 of 14."]
   tab.hover("Swallow TO right")

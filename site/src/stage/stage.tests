@@ -1,7 +1,7 @@
 import test_tabs { BrowserTab, css }
-import ../helpers { offer, page_at_the_toll, page_resumed }
+import ../helpers { offer, page_fed, page_resumed }
 import ../rules/ending { Ending }
-import ../rules/helpers as tales { moth_biter, until }
+import ../rules/helpers as tales { moth_biter, to_the_toll, until }
 import ../rules/walkthroughs { moves_to }
 import ./neon
 
@@ -12,7 +12,7 @@ const lit_tube = ".sign > g:not(.eaten, .distant) .core"
 fn shown_water(tab: BrowserTab) -> Text { tab.attribute(css(".flood"), "style") else "" }
 
 test "the next word lights up only once the rotifers have been answered" {
-  tab = page_at_the_toll()
+  tab = page_fed(to_the_toll)
   expect tab.count(css(lit_tube)) == 0 and tab.count(css(".rotifers.speaking")) == 1
 
   tab.click(offer("Shove through the wheels"))
