@@ -1,32 +1,19 @@
 import json
 import random
-import test_tabs { BrowserTab, css, open_tab, wait }
+import test_tabs { BrowserTab, css, open_tab }
 import ./helpers {
-  card, controls_of, make_move, move_to_chromium, offer, page_after, page_fed, page_resumed,
-  shown_beliefs, shown_membrane, shown_prompt, shown_recital, shown_standings, shown_stretch,
-  shown_word_count,
+  make_move, move_to_chromium, offer, page_after, page_fed, page_resumed, shown_beliefs,
+  shown_membrane, shown_prompt, shown_recital, shown_standings, shown_stretch, shown_word_count,
+  trail,
 }
 import ./rules/encounter { Encounter }
 import ./rules/helpers as tales {
-  allowed_moves, almsgiver, early_jam, fed, first_meeting, moth_biter, played, speaker_eater,
-  taut_line, to_the_toll, until, until_word,
+  allowed_moves, almsgiver, early_jam, fed, first_meeting, played, taut_line, to_the_toll, until,
+  until_word,
 }
 import ./rules/walkthroughs { moves_to }
 
 with test_tabs
-
-test "a reload keeps the folds, the answers and an Undo" {
-  tab = page_fed(to_the_toll)
-  tab.click(offer("Tell them that they win"))
-  tab.click(offer("Let go, with dignity"))
-  tab.click("Undo")
-  tab.reload()
-  expect shown_beliefs(tab) == ["THE CUSTOMER", "TO YOU", "YOU WIN"]
-  expect shown_membrane(tab) == "Stretched 11 of 18: supple"
-
-  tab.click("Endings")
-  expect tab.texts(css(".found dt")) == ["The Setting Down"]
-}
 
 test "Undo goes back a move at a time, all the way to the start" {
   tab = page_fed([:right, :right])
@@ -49,29 +36,6 @@ test "Undo leads out of a jam and back to the start, with reloads on the way" {
   tab.reload()
   for _ in 0..12 { tab.click("Undo") }
   expect tab.is_visible("Swallow YOU") and tab.is_disabled("Undo")
-}
-
-// This is how the page saved `early_jam` before it kept Undo's steps.
-const old_save = `{"coil":{"first":0,"cells":[`
-  + `{"column":0,"row":0},{"column":1,"row":0},{"column":0,"row":1},{"column":1,"row":1},`
-  + `{"column":0,"row":2},{"column":1,"row":2},{"column":0,"row":3},{"column":1,"row":3},`
-  + `{"column":0,"row":4},{"column":1,"row":4},{"column":0,"row":5},{"column":1,"row":5}`
-  + `]},"membrane":15,"gifts":[],"choices":["shove_through"]}`
-
-test "an old save opens with no steps, and an ending that's undone after a reload stays found" {
-  set_time_limit(120s)
-  tab = open_tab("/")
-  tab.store(:local, "tale", old_save)
-  tab.reload()
-  expect shown_word_count(tab) == 12 and tab.is_disabled("Undo")
-
-  jammed = tab.screen()
-  tab.click(offer("Let go, with dignity"))
-  tab.reload()
-  tab.click("Undo")
-  expect tab.screen() == jammed.replace("[Redo, disabled]", "[Redo]")
-  tab.click("Endings")
-  expect tab.texts(css(".found dt")) == ["The Setting Down"]
 }
 
 test "two tabs share Undo's steps, until Start over clears them" {
@@ -416,9 +380,6 @@ test "a yes to Redo's warning doesn't burst a tale that another tab has since ch
   }
 }
 
-// Saved steps, with none of their rules, so that a test can tamper with them.
-fn trail(tale: Tale, steps: List<Tale>) -> Text { json.fill(`{"tale":?,"steps":?}`, tale, steps) }
-
 fn tale_at(spelling: Str) -> Tale { played(Tale(), until_word(moves_to(:ring), spelling)) }
 
 test "the newest thousand steps survive a reload" {
@@ -440,277 +401,6 @@ test "Undo and Redo cost none of a thousand steps" {
   tab.store(:local, "steps", full)
   for control in ["Undo", "Undo", "Redo", "Redo"] { tab.click(control) }
   expect tab.stored(:local, "steps") == full and tab.is_disabled("Redo")
-}
-
-test "damaged steps are lost, and the tale and the endings aren't" {
-  (earlier, now) = (fed([]), fed([:right]))
-  honest = trail(now, [earlier])
-  steps = each(
-    honest,
-    "rain",
-    honest[..honest.size - 9],
-    trail(fed([:left]), [earlier]),
-    trail(now, [played(Tale(), moves_to(:burst))]),
-    trail(now, [played(earlier, [:let_go]), earlier]),
-    trail(now, List.filled(1001, earlier)),
-    honest.replace(json.encode(earlier), `{"membrane":5000}`),
-    honest.replace(json.encode(earlier), `{"coil":{"cells":[{"column":2147483647}]}}`),
-  )
-  tab = page_fed([:right])
-  tab.click(offer("Let go, with dignity"))
-  tab.click("Undo")
-  tab.store(:local, "steps", steps)
-  tab.reload()
-  expect shown_recital(tab) == "YOU ARE" and tab.is_enabled("Undo") == (steps == honest)
-
-  tab.click("Swallow THE right")
-  tab.reload()
-  tab.click("Undo")
-  expect shown_recital(tab) == "YOU ARE"
-  expect tab.stored_keys(:local) == ["endings", "steps", "tale"]
-  tab.click("Endings")
-  expect tab.texts(css(".found dt")) == ["The Setting Down"]
-}
-
-test "steps that there was no room to save last until a reload, and leave no stale ones" {
-  tab = page_fed([:right])
-  tab.set_storage_full(true)
-  tab.click("Swallow THE right")
-  for _ in 0..2 { tab.click("Undo") }
-  expect shown_recital(tab) == "YOU"
-  expect tab.is_visible("Your changes couldn't be saved on this device.")
-
-  tab.reload()
-  expect shown_recital(tab) == "YOU ARE" and tab.is_disabled("Undo")
-}
-
-test "in a browser that's nearly full, the steps make way for the tale and its ending" {
-  set_time_limit(120s)
-  moves = moves_to(:divided)
-  opening = until(moves, :toll)
-  tab = page_after(opening)
-
-  // Chromium's storage holds 5 MiB.
-  move_to_chromium(tab)
-  used = tab.stored_keys(:local).sum(key => key.size + (tab.stored(:local, key)?.size else 0))
-  tab.store(:local, "junk", "x".repeat(5 * 1024 * 1024 - used - 150))
-  for i in opening.size..moves.size {
-    make_move(tab, moves[i], played(Tale(), moves[..i]).coil.end())
-  }
-
-  expect not tab.is_visible("Your changes couldn't be saved on this device.")
-
-  tab.reload()
-  expect tab.texts(css(".finale .book")) == ["An ending · The Schism"]
-  expect tab.is_visible("1 of 10 endings found") and tab.is_disabled("Undo")
-}
-
-const apology = "Your saved tale couldn't be read, so a new one has begun."
-
-test "an unreadable save is owned up to until the first swallow, and costs no ending" {
-  tab = open_tab("/")
-  expect not tab.is_visible(apology)
-  tab.click("Swallow YOU")
-  tab.click(offer("Let go, with dignity"))
-  tab.store(:local, "tale", "rain")
-  for _ in 0..2 {
-    tab.reload()
-    tab.set_frame_rate(1)
-    wait(1m)
-    expect tab.is_visible(apology) and tab.is_disabled("Undo")
-  }
-
-  tab.click("Swallow YOU")
-  expect not tab.is_visible(apology) and tab.stored(:local, "tale.unread") == "rain"
-  tab.reload()
-  tab.click("Undo")
-  expect not tab.is_visible(apology) and tab.is_disabled("Undo")
-  tab.click("Endings")
-  expect tab.texts(css(".found dt")) == ["The Setting Down"]
-}
-
-// This is how the page saved `speaker_eater` once it had linked arms, before foes could refuse.
-const old_linked_save = `{"coil":{"first":0,"cells":[`
-  + `{"column":0,"row":0},{"column":1,"row":0},{"column":2,"row":0},{"column":2,"row":1},`
-  + `{"column":1,"row":1},{"column":0,"row":2},{"column":0,"row":1},{"column":-1,"row":1},`
-  + `{"column":-1,"row":0},{"column":-2,"row":1},{"column":-3,"row":2},{"column":-3,"row":3},`
-  + `{"column":-2,"row":2},{"column":-2,"row":3},{"column":-1,"row":2},{"column":-1,"row":3},`
-  + `{"column":0,"row":3},{"column":1,"row":2},{"column":1,"row":3},{"column":2,"row":3},`
-  + `{"column":2,"row":2},{"column":3,"row":1},{"column":3,"row":0},{"column":3,"row":-1},`
-  + `{"column":2,"row":-1},{"column":1,"row":-1},{"column":0,"row":-1}`
-  + `]},"membrane":21,"gifts":[],`
-  + `"choices":["crown_them","nod","eat_the_speaker","tiptoe","link_up"]}`
-
-// Opens a save that was made by these moves and one more, with a step for each.
-fn page_with_old_save(saved: Str, moves: [Move]) -> BrowserTab {
-  steps = List.filled_by(moves.size + 1, count => played(Tale(), moves[..count]))
-  tab = page_resumed([])
-  tab.store(:local, "tale", saved)
-  tab.store(
-    :local,
-    "steps",
-    json.fill(`{"tale":0,"steps":?}`, steps).replace(`"tale":0`, `"tale":` + saved),
-  )
-  tab.reload()
-  tab
-}
-
-test "an old save that linked arms with foes opens with its steps, and can't do it again" {
-  set_time_limit(120s)
-  tab = page_with_old_save(old_linked_save, speaker_eater.moves())
-  expect shown_word_count(tab) == 27 and shown_stretch(tab) == "19 of 21"
-  expect shown_standings(tab)[0] == "Rotifers: foes at −2" and not tab.is_visible(apology)
-
-  tab.click("Swallow PLEASE left")
-  tab.reload()
-  expect shown_word_count(tab) == 28
-  for _ in 0..2 { tab.click("Undo") }
-  expect shown_stretch(tab) == "19 of 22"
-  expect tab.is_disabled(card("Link arms with the gutter"))
-}
-
-test "Redo stops short of linking arms with foes, and forgets what followed it" {
-  set_time_limit(120s)
-  tab = page_with_old_save(old_linked_save, speaker_eater.moves())
-  if each(false, true) {
-    for control in ["Swallow PLEASE left", "Undo"] { tab.click(control) }
-    expect tab.is_enabled("Redo")
-  }
-
-  tab.click("Undo")
-  expect shown_stretch(tab) == "19 of 22" and tab.is_disabled("Redo")
-  waiting = tab.screen()
-  tab.press("ctrl+shift+z")
-  expect tab.screen() == waiting
-
-  for _ in 0..19 { tab.click("Undo") }
-  expect shown_word_count(tab) == 11 and shown_stretch(tab) == "15 of 18"
-  for _ in 0..19 { tab.click("Redo") }
-  expect shown_stretch(tab) == "19 of 22" and tab.is_disabled("Redo")
-  expect tab.texts(css(".scene h3")) == ["The Flood"] and tab.is_visible("Show answers")
-}
-
-// `moth_biter` with FOREVER down and right, as it was saved once the moth had rescued it.
-fn old_rescued_save() -> Text {
-  json.encode(played(Tale(), moth_biter.moves() + [:swallow(:down_right)]))
-    .replace(`"tiptoe"]`, `"tiptoe","look_up"],"ending":"moon"`)
-}
-
-test "an old save that was rescued by a foe keeps its ending" {
-  tab = page_resumed([])
-  tab.store(:local, "tale", old_rescued_save())
-  tab.reload()
-  expect tab.texts(css(".finale .book")) == ["An ending · The Assumption"]
-  expect shown_standings(tab)[1] == "Moth: a foe at −3"
-  expect tab.has_text(css(".finale"), "she had foreseen herself saving a foe")
-}
-
-test "Redo doesn't put back a rescue by a foe" {
-  tab = page_with_old_save(old_rescued_save(), moth_biter.moves() + [:swallow(:down_right)])
-  tab.click("Undo")
-  expect tab.is_disabled(card("Wait to be rescued")) and tab.is_disabled("Redo")
-}
-
-test "each tab that opens a cut-off save says so, until a swallow, even an unsaved one" {
-  saved = json.encode(each(Tale(), fed([:right])))
-  kept = saved[..saved.size * each(0..=3) / 3]
-  first = page_resumed(each(List<Move>(), until_word(moves_to(:ring), "THE")))
-  is_full = each(false, true)
-  first.store(:local, "tale", kept)
-
-  // A tab that's already open still has its tale, and so has nothing to own up to.
-  expect not first.is_visible(apology)
-  first.reload()
-  second = open_tab("/")
-  for tab in [first, second] { expect tab.is_visible(apology) == (kept != saved) }
-
-  first.set_storage_full(is_full)
-  first.click(
-    controls_of(first).first_where(it => it.starts_with("Swallow")) else panic("no place")
-  )
-  first.click("Undo")
-  expect not first.is_visible(apology) and second.is_visible(apology) == (kept != saved and is_full)
-}
-
-test "a saved tale that breaks the rules isn't believed" {
-  (from, to) = each(
-    (`"column":2`, `"column":5`),
-    (`"membrane":14`, `"membrane":3`),
-    (`"first":0`, `"first":1`),
-  )
-  tab = page_fed([:right, :right])
-  saved = tab.stored(:local, "tale") else panic("nothing was saved")
-  expect saved.contains(from)
-
-  tab.store(:local, "tale", saved.replace(from, to))
-  tab.reload()
-  expect tab.is_visible("Swallow YOU") and tab.is_visible(apology)
-}
-
-test "a saved tale that no play could reach isn't believed" {
-  (from, to) = each(
-    (`"choices":[]`, `"choices":["stop","stop","stop","stop","stop","stop"]`),
-    (`"membrane":14`, `"membrane":5000`),
-    (`"let_go"`, `"full_stop"`),
-  )
-  tab = page_fed([:right])
-  tab.click(offer("Let go, with dignity"))
-  saved = tab.stored(:local, "tale") else panic("nothing was saved")
-  expect saved.contains(from)
-
-  tab.store(:local, "tale", saved.replace(from, to))
-  tab.reload()
-  expect tab.is_visible("Swallow YOU") and tab.is_visible(apology)
-}
-
-test "a saved coil may have wandered far, but not to where its next step would overflow" {
-  (cell, control) = each(
-    (`{"column":-5000,"row":5000}`, "Swallow ARE right"),
-    (`{"column":2147483647,"row":0}`, "Swallow YOU"),
-    (`{"column":0,"row":-2147483648}`, "Swallow YOU"),
-  )
-  tab = open_tab("/")
-  tab.store(:local, "tale", `{"coil":{"first":0,"cells":[CELL]}}`.replace("CELL", cell))
-  tab.reload()
-  expect tab.is_visible(control) and tab.is_visible(apology) == (control == "Swallow YOU")
-}
-
-test "an ending that was saved three times counts once" {
-  tab = open_tab("/")
-  tab.store(:local, "endings", `["sea","sea","ring","sea"]`)
-  tab.click("Endings")
-  expect tab.texts(css("dialog h2")) == ["2 of 10 endings found"]
-  expect tab.texts(css(".found dt")) == ["The Ring", "The Sea"]
-}
-
-test "an unreadable list of endings counts as none found, with no notice" {
-  tab = page_resumed([:swallow(:right)])
-  shown = tab.screen()
-  tab.store(:local, "endings", `["sea","moon","ri`)
-  tab.reload()
-  expect tab.screen() == shown
-  tab.click("Endings")
-  expect tab.texts(css("dialog h2")) == ["0 of 10 endings found"]
-}
-
-test "an ending that this version doesn't know doesn't cost the others" {
-  tab = page_fed([])
-  tab.store(:local, "endings", `["sea","sequel","ring"]`)
-  tab.click(offer("Let go, with dignity"))
-  expect tab.texts(css(".finale small")) == ["3 of 10 endings found"]
-}
-
-test "the endings found are just the saved ones and the new one, whatever else is in the list" (
-  entries: List<(Ending?, Text)>,
-) {
-  names = entries.map(((outcome, stranger)) => "{outcome?.name else stranger}")
-  tab = page_fed([])
-  tab.store(:local, "endings", json.encode(names))
-  tab.click(offer("Let go, with dignity"))
-  tab.reload()
-  tab.click("Endings")
-  expect tab.texts(css(".found dt"))
-    == Ending.all.filter(it => it == :let_go or names.has(it.name)).map(it => "{it.title}")
 }
 
 test "a warning doesn't burst a tale that another tab has since changed" {
@@ -777,12 +467,4 @@ test "starting over is saved, and clears the news in every tab" {
     expect either.is_visible("Swallow YOU") and either.is_disabled("Undo")
     expect not either.has_text(css(".vitals"), "YOU WIN")
   }
-}
-
-test "the tale goes on when nothing can be saved" {
-  tab = page_fed([])
-  tab.set_storage_full(true)
-  tab.click("Swallow ARE right")
-  tab.click("Swallow THE right")
-  expect shown_recital(tab) == "YOU ARE THE"
 }

@@ -108,3 +108,10 @@ pub fn control_for(move: Move, swallowed: Int) -> Text {
     :divide => offer("Divide in two")
   }
 }
+
+// Saved steps, with none of their rules, so that a test can tamper with them.
+pub fn trail(tale: Tale, steps: List<Tale>) -> Text {
+  json.fill(`{"tale":?,"steps":?}`, tale, steps)
+}
+
+pub const apology = "Your saved tale couldn't be read, so a new one has begun."
