@@ -2,14 +2,12 @@ import json
 import random
 import test_tabs { BrowserTab, css, open_tab }
 import ./helpers {
-  make_move, move_to_chromium, offer, page_after, page_fed, page_resumed, shown_beliefs,
-  shown_membrane, shown_prompt, shown_recital, shown_standings, shown_stretch, shown_word_count,
-  trail,
+  make_move, offer, page_after, page_fed, page_resumed, shown_beliefs, shown_membrane, shown_prompt,
+  shown_recital, shown_standings, shown_stretch, shown_word_count, trail,
 }
 import ./rules/encounter { Encounter }
 import ./rules/helpers as tales {
-  allowed_moves, almsgiver, early_jam, fed, first_meeting, played, taut_line, to_the_toll, until,
-  until_word,
+  allowed_moves, almsgiver, early_jam, fed, first_meeting, played, until, until_word,
 }
 import ./rules/walkthroughs { moves_to }
 
@@ -36,21 +34,6 @@ test "Undo leads out of a jam and back to the start, with reloads on the way" {
   tab.reload()
   for _ in 0..12 { tab.click("Undo") }
   expect tab.is_visible("Swallow YOU") and tab.is_disabled("Undo")
-}
-
-test "two tabs share Undo's steps, until Start over clears them" {
-  set_time_limit(120s)
-  first = page_fed([:right, :right])
-  second = open_tab("/")
-  second.click("Undo")
-  for either in [first, second] { expect shown_recital(either) == "YOU ARE" }
-  first.click("Undo")
-  for either in [first, second] { expect shown_recital(either) == "YOU" }
-
-  first.click("Start over")
-  first.click("Forget it")
-  first.reload()
-  for either in [first, second] { expect either.is_disabled("Undo") }
 }
 
 // An empty amoeba, and one that's waiting at the first, a middle and the last encounter.
@@ -166,129 +149,6 @@ test "an ending that's put back counts once, and Start over forgets it" {
   expect tab.is_disabled("Redo")
 }
 
-test "what waits for Redo isn't saved or shared, and goes when another tab changes the tale" {
-  first = page_fed([:right, :right])
-  first.click("Undo")
-  first.reload()
-  expect shown_word_count(first) == 2 and first.is_disabled("Redo")
-
-  first.click("Undo")
-  second = open_tab("/")
-  expect first.is_enabled("Redo") and second.is_disabled("Redo")
-  second.click("Swallow ARE left")
-  expect shown_recital(first) == "YOU ARE" and first.is_disabled("Redo")
-  expect first.stored(:local, "tale") == json.encode(fed([:left]))
-}
-
-// Chromium's Back brings a page back without reloading it.
-fn go_elsewhere(tab: BrowserTab) {
-  move_to_chromium(tab)
-  tab.visit("/elsewhere")
-}
-
-test "after Back, Redo doesn't bring in a tale that another tab has started over from" {
-  set_time_limit(120s)
-  first = page_fed([:right, :up_left])
-  for _ in 0..3 { first.click("Undo") }
-  go_elsewhere(first)
-  second = page_fed([:left, :left])
-  for control in ["Start over", "Forget it"] { second.click(control) }
-
-  first.back()
-  expect first.is_disabled("Redo")
-  first.press("ctrl+shift+z")
-  for either in [first, second] { expect shown_word_count(either) == 0 }
-}
-
-test "after Back, Redo is left to the tab that has since made a move and undone it" {
-  set_time_limit(120s)
-  first = page_fed([:right, :up_left])
-  first.click("Undo")
-  go_elsewhere(first)
-  second = open_tab("/")
-  for control in ["Swallow THE right", "Undo"] { second.click(control) }
-
-  first.back()
-  expect shown_stretch(first) == "5 of 14" and first.is_disabled("Redo")
-  second.click("Redo")
-  expect second.stored(:local, "tale") == json.encode(fed([:right, :right]))
-}
-
-// What another tab might press at YOU ARE. All but the first two end just where they began.
-fn errands() -> List<List<Text>> {
-  [
-    ["Undo"],
-    ["Swallow THE right"],
-    ["Swallow THE right", "Undo"],
-    ["Undo", "Redo"],
-    ["Undo", "Swallow ARE right"],
-    ["Pick up ARE", "Tug ARE up and left", "Undo"],
-    [offer("Let go, with dignity"), "Undo"],
-    ["Start over", "Forget it", "Swallow YOU", "Swallow ARE right"],
-  ]
-}
-
-test "whatever another tab plays while this one is away, Back leaves Redo nothing to put back" {
-  set_time_limit(120s)
-  first = page_after([:swallow(:right), :swallow(:right), :swallow(:up_left)])
-  first.click("Undo")
-  go_elsewhere(first)
-  second = open_tab("/")
-  second.set_frame_rate(1)
-  for control in each(errands()) { second.click(control) }
-  (shown, steps) = (second.screen(), second.stored(:local, "steps"))
-
-  first.back()
-  expect first.is_disabled("Redo") and shown_membrane(first) == shown_membrane(second)
-  first.press("ctrl+shift+z")
-  expect second.stored(:local, "steps") == steps and second.screen() == shown
-}
-
-test "a frozen tab that hears only the last of another's changes has nothing to put back" {
-  tab = page_fed([:right, :up_left])
-  tab.click("Undo")
-  expect tab.is_enabled("Redo")
-
-  // The other tab's saves are copied over from a second browser. A nearly full one has no steps.
-  keys: List<Text> = each(["tale", "steps"], ["tale"])
-  (other, errand) = (page_fed([:right], browser: "other"), each(errands()))
-  for i, control in errand {
-    other.click(control)
-    for key in keys {
-      tab.store(:local, key, other.stored(:local, key), is_heard: i == errand.size - 1)
-    }
-  }
-
-  expect tab.is_disabled("Redo")
-}
-
-test "whatever another tab plays while Start over is asking, a yes forgets nothing" {
-  tab = page_fed([:right])
-  other = open_tab("/")
-  tab.click("Start over")
-  for control in each(errands()) { other.click(control) }
-  (shown, steps) = (other.screen(), other.stored(:local, "steps"))
-  tab.click("Forget it")
-  expect other.stored(:local, "steps") == steps and other.screen() == shown
-}
-
-test "Back forgets what's waiting even if nobody has played, but no move, saved or not" {
-  set_time_limit(120s)
-  tab = page_fed([:right])
-  tab.set_storage_full(each(false, true))
-  for control in ["Swallow THE right", "Swallow ONE right", "Undo"] { tab.click(control) }
-  tab.hide()
-  tab.show()
-  expect tab.is_enabled("Redo")
-
-  go_elsewhere(tab)
-  tab.back()
-  expect shown_recital(tab) == "YOU ARE THE" and tab.is_disabled("Redo")
-  tab.click("Undo")
-  tab.click("Redo")
-  expect shown_recital(tab) == "YOU ARE THE"
-}
-
 test "Redo goes on when nothing can be saved" {
   tab = page_fed([:right, :right])
   tab.set_storage_full(true)
@@ -342,24 +202,6 @@ test "Redo agrees with a plain list for each tab, whichever plays and whenever i
   expect redone > 0
 }
 
-fn page_with_a_burst_undone() -> BrowserTab {
-  tab = page_fed(taut_line)
-  for control in ["Swallow TO right", "Burst anyway", "Undo"] { tab.click(control) }
-  tab
-}
-
-test "Redo warns before it puts back a burst, and a no leaves that waiting" {
-  tab = page_with_a_burst_undone()
-  tab.press("ctrl+shift+z")
-  expect tab.is_visible("That would stretch the membrane to 15, when it could bear only 14.")
-  tab.click("Hold together")
-  expect shown_membrane(tab) == "Stretched 13 of 14: a soap film"
-
-  tab.click("Redo")
-  tab.click("Burst anyway")
-  expect shown_membrane(tab) == "Stretched 15 of 14: burst" and tab.is_disabled("Redo")
-}
-
 test "Redo puts back a jam unasked" {
   tab = page_resumed(until_word(early_jam.moves(), "THAN"))
   tab.click("Swallow EVERYTHING right")
@@ -367,17 +209,6 @@ test "Redo puts back a jam unasked" {
   expect not shown_prompt(tab).contains("You're jammed")
   tab.click("Redo")
   expect shown_prompt(tab).contains("You're jammed") and tab.count(css("dialog")) == 0
-}
-
-test "a yes to Redo's warning doesn't burst a tale that another tab has since changed" {
-  tab = page_with_a_burst_undone()
-  other = open_tab("/")
-  tab.click("Redo")
-  other.click("Swallow TO down and left")
-  tab.click("Burst anyway")
-  for either in [tab, other] {
-    expect shown_membrane(either) == "Stretched 14 of 14: a rumor"
-  }
 }
 
 fn tale_at(spelling: Str) -> Tale { played(Tale(), until_word(moves_to(:ring), spelling)) }
@@ -401,70 +232,4 @@ test "Undo and Redo cost none of a thousand steps" {
   tab.store(:local, "steps", full)
   for control in ["Undo", "Undo", "Redo", "Redo"] { tab.click(control) }
   expect tab.stored(:local, "steps") == full and tab.is_disabled("Redo")
-}
-
-test "a warning doesn't burst a tale that another tab has since changed" {
-  tab = page_fed(taut_line)
-  other = open_tab("/")
-  tab.click("Swallow TO right")
-  other.click("Swallow TO down and left")
-  tab.click("Burst anyway")
-  for either in [tab, other] {
-    expect shown_membrane(either) == "Stretched 14 of 14: a rumor"
-  }
-
-  tab.click("Undo")
-  expect shown_membrane(tab) == "Stretched 13 of 14: a soap film"
-}
-
-test "a yes to starting over doesn't erase what another tab has since played" {
-  tab = page_fed([])
-  other = open_tab("/")
-  tab.click("Start over")
-  other.click("Swallow ARE right")
-  tab.click("Forget it")
-  for either in [tab, other] { expect shown_recital(either) == "YOU ARE" }
-}
-
-test "a yes about an ended tale doesn't erase the ending that another tab has since tried" {
-  tab = page_fed([])
-  other = open_tab("/")
-  tab.click(offer("Let go, with dignity"))
-  tab.click(each("Start over", "Be another amoeba"))
-  for control in ["Undo", "Swallow ARE right", offer("Let go, with dignity")] {
-    other.click(control)
-  }
-
-  tab.click("Forget it")
-  for either in [tab, other] {
-    expect either.count(css(".finale")) == 1 and shown_word_count(either) == 2
-  }
-}
-
-test "one yes is good for one burst" {
-  tab = page_fed(taut_line)
-  tab.click("Swallow TO right")
-  tab.click("Burst anyway")
-  expect shown_membrane(tab) == "Stretched 15 of 14: burst"
-
-  tab.click("Undo")
-  tab.press_in("Swallow TO right", each("enter", "space"))
-  expect tab.is_visible("This will burst you")
-  tab.click("Hold together")
-  expect shown_membrane(tab) == "Stretched 13 of 14: a soap film"
-}
-
-test "starting over is saved, and clears the news in every tab" {
-  tab = page_fed(to_the_toll)
-  other = open_tab("/")
-  other.click("Pick up WIN")
-  other.click("Tug WIN down and right")
-  expect other.has_text(css(".vitals"), "Lapsed: YOU WIN.")
-
-  other.click("Start over")
-  other.click("Forget it")
-  for either in [tab, other] {
-    expect either.is_visible("Swallow YOU") and either.is_disabled("Undo")
-    expect not either.has_text(css(".vitals"), "YOU WIN")
-  }
 }

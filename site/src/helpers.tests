@@ -115,3 +115,17 @@ pub fn trail(tale: Tale, steps: List<Tale>) -> Text {
 }
 
 pub const apology = "Your saved tale couldn't be read, so a new one has begun."
+
+// What another tab might press at YOU ARE. All but the first two end just where they began.
+pub fn errands() -> List<List<Text>> {
+  [
+    ["Undo"],
+    ["Swallow THE right"],
+    ["Swallow THE right", "Undo"],
+    ["Undo", "Redo"],
+    ["Undo", "Swallow ARE right"],
+    ["Pick up ARE", "Tug ARE up and left", "Undo"],
+    [offer("Let go, with dignity"), "Undo"],
+    ["Start over", "Forget it", "Swallow YOU", "Swallow ARE right"],
+  ]
+}

@@ -1,0 +1,96 @@
+// The warning before a burst, the question before starting over, and when a yes has lapsed.
+import test_tabs { BrowserTab, css, open_tab }
+import ../helpers { errands, offer, page_fed, shown_membrane, shown_recital, shown_word_count }
+import ../rules/helpers as tales { taut_line }
+
+with test_tabs
+
+fn page_with_a_burst_undone() -> BrowserTab {
+  tab = page_fed(taut_line)
+  for control in ["Swallow TO right", "Burst anyway", "Undo"] { tab.click(control) }
+  tab
+}
+
+test "one yes is good for one burst" {
+  tab = page_fed(taut_line)
+  tab.click("Swallow TO right")
+  tab.click("Burst anyway")
+  expect shown_membrane(tab) == "Stretched 15 of 14: burst"
+
+  tab.click("Undo")
+  tab.press_in("Swallow TO right", each("enter", "space"))
+  expect tab.is_visible("This will burst you")
+  tab.click("Hold together")
+  expect shown_membrane(tab) == "Stretched 13 of 14: a soap film"
+}
+
+test "Redo warns before it puts back a burst, and a no leaves that waiting" {
+  tab = page_with_a_burst_undone()
+  tab.press("ctrl+shift+z")
+  expect tab.is_visible("That would stretch the membrane to 15, when it could bear only 14.")
+  tab.click("Hold together")
+  expect shown_membrane(tab) == "Stretched 13 of 14: a soap film"
+
+  tab.click("Redo")
+  tab.click("Burst anyway")
+  expect shown_membrane(tab) == "Stretched 15 of 14: burst" and tab.is_disabled("Redo")
+}
+
+test "a warning doesn't burst a tale that another tab has since changed" {
+  tab = page_fed(taut_line)
+  other = open_tab("/")
+  tab.click("Swallow TO right")
+  other.click("Swallow TO down and left")
+  tab.click("Burst anyway")
+  for either in [tab, other] {
+    expect shown_membrane(either) == "Stretched 14 of 14: a rumor"
+  }
+
+  tab.click("Undo")
+  expect shown_membrane(tab) == "Stretched 13 of 14: a soap film"
+}
+
+test "a yes to Redo's warning doesn't burst a tale that another tab has since changed" {
+  tab = page_with_a_burst_undone()
+  other = open_tab("/")
+  tab.click("Redo")
+  other.click("Swallow TO down and left")
+  tab.click("Burst anyway")
+  for either in [tab, other] {
+    expect shown_membrane(either) == "Stretched 14 of 14: a rumor"
+  }
+}
+
+test "a yes to starting over doesn't erase what another tab has since played" {
+  tab = page_fed([])
+  other = open_tab("/")
+  tab.click("Start over")
+  other.click("Swallow ARE right")
+  tab.click("Forget it")
+  for either in [tab, other] { expect shown_recital(either) == "YOU ARE" }
+}
+
+test "a yes about an ended tale doesn't erase the ending that another tab has since tried" {
+  tab = page_fed([])
+  other = open_tab("/")
+  tab.click(offer("Let go, with dignity"))
+  tab.click(each("Start over", "Be another amoeba"))
+  for control in ["Undo", "Swallow ARE right", offer("Let go, with dignity")] {
+    other.click(control)
+  }
+
+  tab.click("Forget it")
+  for either in [tab, other] {
+    expect either.count(css(".finale")) == 1 and shown_word_count(either) == 2
+  }
+}
+
+test "whatever another tab plays while Start over is asking, a yes forgets nothing" {
+  tab = page_fed([:right])
+  other = open_tab("/")
+  tab.click("Start over")
+  for control in each(errands()) { other.click(control) }
+  (shown, steps) = (other.screen(), other.stored(:local, "steps"))
+  tab.click("Forget it")
+  expect other.stored(:local, "steps") == steps and other.screen() == shown
+}
