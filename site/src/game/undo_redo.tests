@@ -1,17 +1,32 @@
+// Undo and Redo.
 import json
 import random
 import test_tabs { BrowserTab, css, open_tab }
-import ./helpers {
+import ../helpers {
   make_move, offer, page_after, page_fed, page_resumed, shown_beliefs, shown_membrane, shown_prompt,
   shown_recital, shown_standings, shown_stretch, shown_word_count, trail,
 }
-import ./rules/encounter { Encounter }
-import ./rules/helpers as tales {
+import ../rules/encounter { Encounter }
+import ../rules/helpers as tales {
   allowed_moves, almsgiver, early_jam, fed, first_meeting, played, until, until_word,
 }
-import ./rules/walkthroughs { moves_to }
+import ../rules/tale { Move, Tale }
+import ../rules/walkthroughs { moves_to }
 
 with test_tabs
+
+fn page_with_a_toast_undone() -> BrowserTab {
+  tab = page_after(first_meeting.moves() + [:choose(:toast_them)])
+  tab.click("Undo")
+  tab
+}
+
+fn tale_at(spelling: Str) -> Tale { played(Tale(), until_word(moves_to(:ring), spelling)) }
+
+// An empty amoeba, and one that's waiting at the first, a middle and the last encounter.
+fn openings() -> List<List<Move>> {
+  [List<Move>()] + [Encounter.toll, :parliament, :corner].map(it => until(moves_to(:telling), it))
+}
 
 test "Undo goes back a move at a time, all the way to the start" {
   tab = page_fed([:right, :right])
@@ -36,37 +51,6 @@ test "Undo leads out of a jam and back to the start, with reloads on the way" {
   expect tab.is_visible("Swallow YOU") and tab.is_disabled("Undo")
 }
 
-// An empty amoeba, and one that's waiting at the first, a middle and the last encounter.
-fn openings() -> List<List<Move>> {
-  [List<Move>()] + [Encounter.toll, :parliament, :corner].map(it => until(moves_to(:telling), it))
-}
-
-test "Undo agrees with a plain list of tales, whichever tab plays and whenever it's reloaded" {
-  set_time_limit(120s)
-  opening = each(openings())
-  var dice = random.new(opening.size), told: List<Tale> = [played(Tale(), opening)]
-  tabs = [page_resumed(opening), open_tab("/")]
-  for tab in tabs { tab.set_frame_rate(1) }
-  for _ in 0..40 {
-    (tab, now) = (tabs[dice.below(2)], told[told.size - 1])
-    if dice.below(3) == 0 { tab.reload() }
-    moves = allowed_moves(now)
-    if moves.is_empty() or (told.size > 1 and dice.below(5) < 2) {
-      tab.click("Undo")
-      told.truncate(told.size - 1)
-    } else {
-      move = moves[dice.below(moves.size)]
-      make_move(tab, move, now.coil.end())
-      if now.would_burst(move) { tab.click("Burst anyway") }
-      told.push(played(now, [move]))
-    }
-
-    expect tab.stored(:local, "tale") == json.encode(told[told.size - 1])
-    expect shown_membrane(tabs[0]) == shown_membrane(tabs[1])
-    for either in tabs { expect either.is_disabled("Undo") == (told.size == 1) }
-  }
-}
-
 test "Redo puts back the steps in order, and then has nothing to do" {
   expect open_tab("/", browser: "new").is_disabled("Redo")
   tab = page_fed([:right, :up_left])
@@ -84,12 +68,6 @@ test "Redo puts back the steps in order, and then has nothing to do" {
   shown = tab.screen()
   tab.press("ctrl+shift+z")
   expect tab.screen() == shown
-}
-
-fn page_with_a_toast_undone() -> BrowserTab {
-  tab = page_after(first_meeting.moves() + [:choose(:toast_them)])
-  tab.click("Undo")
-  tab
 }
 
 test "an answer that's put back by the keys is saved, and can be undone after a reload" {
@@ -149,6 +127,15 @@ test "an ending that's put back counts once, and Start over forgets it" {
   expect tab.is_disabled("Redo")
 }
 
+test "Redo puts back a jam unasked" {
+  tab = page_resumed(until_word(early_jam.moves(), "THAN"))
+  tab.click("Swallow EVERYTHING right")
+  tab.click("Undo")
+  expect not shown_prompt(tab).contains("You're jammed")
+  tab.click("Redo")
+  expect shown_prompt(tab).contains("You're jammed") and tab.count(css("dialog")) == 0
+}
+
 test "Redo goes on when nothing can be saved" {
   tab = page_fed([:right, :right])
   tab.set_storage_full(true)
@@ -157,6 +144,53 @@ test "Redo goes on when nothing can be saved" {
   }
 
   expect shown_recital(tab) == "YOU ARE THE ONE" and tab.is_disabled("Redo")
+}
+
+test "the newest thousand steps survive a reload" {
+  set_time_limit(120s)
+  (oldest, earlier, latest) = (Tale(), tale_at("PLEASE"), tale_at("COME"))
+  tab = page_resumed(until_word(moves_to(:ring), "COME"))
+  tab.store(:local, "steps", trail(latest, [oldest] + List.filled(999, earlier)))
+  tab.click("Swallow AGAIN down and left")
+  tab.reload()
+  tab.click("Undo")
+  expect tab.stored(:local, "steps") == trail(latest, List.filled(999, earlier))
+}
+
+test "Undo and Redo cost none of a thousand steps" {
+  set_time_limit(120s)
+  (oldest, earlier, latest) = (Tale(), tale_at("PLEASE"), tale_at("COME"))
+  tab = page_resumed(until_word(moves_to(:ring), "COME"))
+  full = trail(latest, [oldest] + List.filled(999, earlier))
+  tab.store(:local, "steps", full)
+  for control in ["Undo", "Undo", "Redo", "Redo"] { tab.click(control) }
+  expect tab.stored(:local, "steps") == full and tab.is_disabled("Redo")
+}
+
+test "Undo agrees with a plain list of tales, whichever tab plays and whenever it's reloaded" {
+  set_time_limit(120s)
+  opening = each(openings())
+  var dice = random.new(opening.size), told: List<Tale> = [played(Tale(), opening)]
+  tabs = [page_resumed(opening), open_tab("/")]
+  for tab in tabs { tab.set_frame_rate(1) }
+  for _ in 0..40 {
+    (tab, now) = (tabs[dice.below(2)], told[told.size - 1])
+    if dice.below(3) == 0 { tab.reload() }
+    moves = allowed_moves(now)
+    if moves.is_empty() or (told.size > 1 and dice.below(5) < 2) {
+      tab.click("Undo")
+      told.truncate(told.size - 1)
+    } else {
+      move = moves[dice.below(moves.size)]
+      make_move(tab, move, now.coil.end())
+      if now.would_burst(move) { tab.click("Burst anyway") }
+      told.push(played(now, [move]))
+    }
+
+    expect tab.stored(:local, "tale") == json.encode(told[told.size - 1])
+    expect shown_membrane(tabs[0]) == shown_membrane(tabs[1])
+    for either in tabs { expect either.is_disabled("Undo") == (told.size == 1) }
+  }
 }
 
 test "Redo agrees with a plain list for each tab, whichever plays and whenever it's reloaded" {
@@ -200,36 +234,4 @@ test "Redo agrees with a plain list for each tab, whichever plays and whenever i
   }
 
   expect redone > 0
-}
-
-test "Redo puts back a jam unasked" {
-  tab = page_resumed(until_word(early_jam.moves(), "THAN"))
-  tab.click("Swallow EVERYTHING right")
-  tab.click("Undo")
-  expect not shown_prompt(tab).contains("You're jammed")
-  tab.click("Redo")
-  expect shown_prompt(tab).contains("You're jammed") and tab.count(css("dialog")) == 0
-}
-
-fn tale_at(spelling: Str) -> Tale { played(Tale(), until_word(moves_to(:ring), spelling)) }
-
-test "the newest thousand steps survive a reload" {
-  set_time_limit(120s)
-  (oldest, earlier, latest) = (Tale(), tale_at("PLEASE"), tale_at("COME"))
-  tab = page_resumed(until_word(moves_to(:ring), "COME"))
-  tab.store(:local, "steps", trail(latest, [oldest] + List.filled(999, earlier)))
-  tab.click("Swallow AGAIN down and left")
-  tab.reload()
-  tab.click("Undo")
-  expect tab.stored(:local, "steps") == trail(latest, List.filled(999, earlier))
-}
-
-test "Undo and Redo cost none of a thousand steps" {
-  set_time_limit(120s)
-  (oldest, earlier, latest) = (Tale(), tale_at("PLEASE"), tale_at("COME"))
-  tab = page_resumed(until_word(moves_to(:ring), "COME"))
-  full = trail(latest, [oldest] + List.filled(999, earlier))
-  tab.store(:local, "steps", full)
-  for control in ["Undo", "Undo", "Redo", "Redo"] { tab.click(control) }
-  expect tab.stored(:local, "steps") == full and tab.is_disabled("Redo")
 }
