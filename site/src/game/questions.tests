@@ -36,10 +36,11 @@ test "Redo warns before it puts back a burst, and a no leaves that waiting" {
   expect shown_membrane(tab) == "Stretched 15 of 14: burst" and tab.is_disabled("Redo")
 }
 
-test "a warning doesn't burst a tale that another tab has since changed" {
-  tab = page_fed(taut_line)
+test "a yes to a move's or Redo's warning doesn't burst a tale that another tab has changed" {
+  control = each("Swallow TO right", "Redo")
+  tab = if control == "Redo" { page_with_a_burst_undone() } else { page_fed(taut_line) }
   other = open_tab("/")
-  tab.click("Swallow TO right")
+  tab.click(control)
   other.click("Swallow TO down and left")
   tab.click("Burst anyway")
   for either in [tab, other] {
@@ -48,17 +49,6 @@ test "a warning doesn't burst a tale that another tab has since changed" {
 
   tab.click("Undo")
   expect shown_membrane(tab) == "Stretched 13 of 14: a soap film"
-}
-
-test "a yes to Redo's warning doesn't burst a tale that another tab has since changed" {
-  tab = page_with_a_burst_undone()
-  other = open_tab("/")
-  tab.click("Redo")
-  other.click("Swallow TO down and left")
-  tab.click("Burst anyway")
-  for either in [tab, other] {
-    expect shown_membrane(either) == "Stretched 14 of 14: a rumor"
-  }
 }
 
 test "a yes to starting over doesn't erase what another tab has since played" {

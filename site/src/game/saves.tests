@@ -67,29 +67,18 @@ test "each tab that opens a cut-off save says so, until a swallow, even an unsav
   expect not first.is_visible(apology) and second.is_visible(apology) == (kept != saved and is_full)
 }
 
-test "a saved tale that breaks the rules isn't believed" {
-  (from, to) = each(
-    (`"column":2`, `"column":5`),
-    (`"membrane":14`, `"membrane":3`),
-    (`"first":0`, `"first":1`),
+test "a saved tale that breaks the rules, or that no play could reach, isn't believed" {
+  going_on = until_word(moves_to(:burst), "THE")
+  ended = until_word(moves_to(:burst), "ARE") + [:let_go]
+  (moves, from, to) = each(
+    (going_on, `"column":2`, `"column":5`),
+    (going_on, `"membrane":14`, `"membrane":3`),
+    (going_on, `"first":0`, `"first":1`),
+    (ended, `"choices":[]`, `"choices":["stop","stop","stop","stop","stop","stop"]`),
+    (ended, `"membrane":14`, `"membrane":5000`),
+    (ended, `"let_go"`, `"full_stop"`),
   )
-  tab = page_fed([:right, :right])
-  saved = tab.stored(:local, "tale") else panic("nothing was saved")
-  expect saved.contains(from)
-
-  tab.store(:local, "tale", saved.replace(from, to))
-  tab.reload()
-  expect tab.is_visible("Swallow YOU") and tab.is_visible(apology)
-}
-
-test "a saved tale that no play could reach isn't believed" {
-  (from, to) = each(
-    (`"choices":[]`, `"choices":["stop","stop","stop","stop","stop","stop"]`),
-    (`"membrane":14`, `"membrane":5000`),
-    (`"let_go"`, `"full_stop"`),
-  )
-  tab = page_fed([:right])
-  tab.click(offer("Let go, with dignity"))
+  tab = page_after(moves)
   saved = tab.stored(:local, "tale") else panic("nothing was saved")
   expect saved.contains(from)
 

@@ -6,7 +6,6 @@ import ../helpers {
   make_move, offer, page_after, page_fed, page_resumed, shown_beliefs, shown_membrane, shown_prompt,
   shown_recital, shown_standings, shown_stretch, shown_word_count, trail,
 }
-import ../rules/encounter { Encounter }
 import ../rules/helpers as tales {
   allowed_moves, almsgiver, early_jam, fed, first_meeting, played, until, until_word,
 }
@@ -21,12 +20,8 @@ fn page_with_a_toast_undone() -> BrowserTab {
   tab
 }
 
+// A tale on the way to The Ring, which has just swallowed this word.
 fn tale_at(spelling: Str) -> Tale { played(Tale(), until_word(moves_to(:ring), spelling)) }
-
-// An empty amoeba, and one that's waiting at the first, a middle and the last encounter.
-fn openings() -> List<List<Move>> {
-  [List<Move>()] + [Encounter.toll, :parliament, :corner].map(it => until(moves_to(:telling), it))
-}
 
 test "Undo goes back a move at a time, all the way to the start" {
   tab = page_fed([:right, :right])
@@ -167,43 +162,21 @@ test "Undo and Redo cost none of a thousand steps" {
   expect tab.stored(:local, "steps") == full and tab.is_disabled("Redo")
 }
 
-test "Undo agrees with a plain list of tales, whichever tab plays and whenever it's reloaded" {
+test "Undo and Redo agree with plain lists, whichever tab plays and whenever it's reloaded" {
   set_time_limit(120s)
-  opening = each(openings())
-  var dice = random.new(opening.size), told: List<Tale> = [played(Tale(), opening)]
-  tabs = [page_resumed(opening), open_tab("/")]
-  for tab in tabs { tab.set_frame_rate(1) }
-  for _ in 0..40 {
-    (tab, now) = (tabs[dice.below(2)], told[told.size - 1])
-    if dice.below(3) == 0 { tab.reload() }
-    moves = allowed_moves(now)
-    if moves.is_empty() or (told.size > 1 and dice.below(5) < 2) {
-      tab.click("Undo")
-      told.truncate(told.size - 1)
-    } else {
-      move = moves[dice.below(moves.size)]
-      make_move(tab, move, now.coil.end())
-      if now.would_burst(move) { tab.click("Burst anyway") }
-      told.push(played(now, [move]))
-    }
+  life = moves_to(:telling)
+  opening = each(List<Move>(), until(life, :toll), until(life, :parliament), until(life, :corner))
 
-    expect tab.stored(:local, "tale") == json.encode(told[told.size - 1])
-    expect shown_membrane(tabs[0]) == shown_membrane(tabs[1])
-    for either in tabs { expect either.is_disabled("Undo") == (told.size == 1) }
-  }
-}
-
-test "Redo agrees with a plain list for each tab, whichever plays and whenever it's reloaded" {
-  set_time_limit(120s)
-  opening = each(openings())
+  // Frequent switches and reloads try the saved steps, and rare ones let steps pile up for Redo.
+  (switch_odds, reload_odds) = each((2, 3), (8, 10))
   var dice = random.new(opening.size), told: List<Tale> = [played(Tale(), opening)]
   var waiting: List<List<Tale>> = [[], []], active = 0, redone = 0
   tabs = [page_resumed(opening), open_tab("/")]
   for tab in tabs { tab.set_frame_rate(1) }
   for _ in 0..40 {
-    if dice.below(8) == 0 { active = 1 - active }
+    if dice.below(switch_odds) == 0 { active = 1 - active }
     (tab, now) = (tabs[active], told[told.size - 1])
-    if dice.below(10) == 0 {
+    if dice.below(reload_odds) == 0 {
       tab.reload()
       waiting[active] = []
     }
@@ -230,7 +203,10 @@ test "Redo agrees with a plain list for each tab, whichever plays and whenever i
     expect tab.stored(:local, "steps") == trail(told[told.size - 1], told[..told.size - 1])
     expect tab.stored(:local, "tale") == json.encode(told[told.size - 1])
     expect shown_membrane(tabs[0]) == shown_membrane(tabs[1])
-    for i, either in tabs { expect either.is_disabled("Redo") == waiting[i].is_empty() }
+    for i, either in tabs {
+      expect either.is_disabled("Undo") == (told.size == 1)
+      expect either.is_disabled("Redo") == waiting[i].is_empty()
+    }
   }
 
   expect redone > 0
