@@ -52,6 +52,16 @@ test "a word is put down by pressing it again, by Escape, or by an Undo that rem
   expect tab.is_visible("Swallow THE right")
 }
 
+test "a click on the empty glass puts a word down" {
+  tab = page_fed([:right, :right])
+  tab.click("Pick up THE")
+  expect shown_prompt(tab) == "Choose where to tug THE, or press it again to put it down."
+  tab.point_at(css("#coil"), 60.0, 300.0)
+  tab.pointer_down()
+  tab.pointer_up()
+  expect shown_prompt(tab) == "Choose a place for ONE. Its number is how much that stretches you."
+}
+
 test "the keyboard alone can tug a word" {
   tab = page_fed([:right, :right])
   tab.press_in("Pick up YOU", "enter")
@@ -73,6 +83,31 @@ test "a word that's walled in says that it's pinned" {
   expect shown_prompt(tab).starts_with("There's no safe room")
   tab.click("Pick up TO")
   expect shown_prompt(tab).starts_with("TO is pinned.") and tab.count(css(".spot")) == 0
+}
+
+test "until a drag is released, the prompt says that the sentence trails after its word" {
+  set_time_limit(120s)
+  tab = page_fed([:right, :right])
+  start_dragging(tab, "THE", -0.5, 1.0)
+  expect tab.stored(:local, "tale") == json.encode(fed([:right, :down_right]))
+  expect shown_prompt(tab) == "The sentence trails after THE."
+  tab.pointer_up()
+  expect shown_prompt(tab).starts_with("Choose a place for ONE.")
+}
+
+// A test can't hold the right button down. But if its press took hold of a word, that would end the
+// finger's drag.
+test "the right button takes hold of no word" {
+  set_time_limit(120s)
+  tab = page_fed([:right, :right])
+  tab.set_frame_rate(2)
+  wait(2s)
+  word = drawn_at(tab, "THE")
+  tab.finger_down(css("#coil"), word.x, word.y)
+  tab.finger_move(css("#coil"), word.x - 97.0, word.y + 119.0)
+  expect shown_prompt(tab) == "The sentence trails after THE."
+  tab.right_click("Pick up YOU")
+  expect shown_prompt(tab) == "The sentence trails after THE."
 }
 
 test "a drag of several cells refolds the coil, and is taken back as one move" {

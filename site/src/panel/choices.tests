@@ -157,6 +157,29 @@ test "no other scene recalls anything" {
   expect tab.count(css(".answers")) == 1 and tab.count(css(".scene p")) == 1
 }
 
+fn words_picked_out(tab: BrowserTab) -> List<Text> {
+  sentence.span(0, sentence.length)
+    .map(word => "{sentence.spell(word)}")
+    .filter(spelling => tab.count(css(".sought[data-word={spelling}]")) == 1)
+}
+
+test "pointing at a belief in the omen, or at a card, picks out just its words" {
+  tab = page_fed([:right, :right, :right, :down_left, :left])
+  tab.hover(css(".omen .belief", text: "ONE CUSTOMER"))
+  expect words_picked_out(tab) == ["ONE", "CUSTOMER"]
+  tab.hover(css("h1"))
+  expect words_picked_out(tab).is_empty()
+
+  for place in ["Swallow TO left", "Swallow WIN left"] { tab.click(place) }
+  tab.hover(offer("Tell them that they win"))
+  expect words_picked_out(tab) == ["YOU", "WIN"]
+  expect tab.is_disabled(card("Explain that they don’t exist"))
+  tab.hover(offer("Explain that they don’t exist"))
+  expect words_picked_out(tab) == ["ONE", "CUSTOMER"]
+  tab.hover(offer("Shove through the wheels"))
+  expect words_picked_out(tab).is_empty()
+}
+
 test "answers open and close as the coil is refolded" {
   tab = page_fed(to_the_toll)
   others: List<Text> = [

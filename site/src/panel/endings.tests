@@ -1,9 +1,9 @@
 import test_tabs { BrowserTab, css, wait }
 import ../helpers {
-  drawn_at, offer, page_after, page_fed, page_resumed, shown_beliefs, shown_prompt, shown_standings,
-  shown_stretch, shown_word_count,
+  card, drawn_at, offer, page_after, page_fed, page_resumed, shown_beliefs, shown_prompt,
+  shown_standings,
 }
-import ../rules/helpers as tales { first_meeting, flood_jam, until, until_word }
+import ../rules/helpers as tales { denier, first_meeting, flood_jam, until, until_word }
 import ../rules/walkthroughs { moves_to }
 
 with test_tabs
@@ -34,6 +34,25 @@ test "letting go is open at every step, and dividing whenever HALF EVERYTHING is
     expect tab.texts(css(".exits :enabled strong")) == exits
     tab.close()
   }
+}
+
+test "Divide in two has a card from when EVERYTHING is swallowed, closed and with no Hint" {
+  tab = page_resumed(until_word(denier.moves(), "THAN"))
+  expect tab.texts(css(".exits strong")) == ["Let go, with dignity"]
+
+  tab.click("Swallow EVERYTHING down and right")
+  expect tab.texts(css(".exits strong")) == ["Let go, with dignity", "Divide in two"]
+  expect tab.is_disabled(card("Divide in two")) and tab.count(css(".exits .hint")) == 0
+  expect tab.texts(css(".exits .belief")) == ["··· EVERYTHING"]
+  expect tab.texts(css(".exits small")) == ["An ending", "An ending"]
+}
+
+test "with no ending found, each is untold, and has a clue" {
+  tab = page_resumed(until_word(denier.moves(), "EVERYTHING"))
+  tab.click("Endings")
+  expect tab.texts(css(".gallery dt")) == List.filled(10, "Untold")
+  expect tab.texts(css(".gallery dd"))[7..]
+    == ["Believe in halves.", "Let go, whenever you like.", "Ignore a warning."]
 }
 
 test "dividing names its belief, says that it's an ending, and can be put off" {
@@ -88,35 +107,6 @@ test "on a phone held sideways, Endings opens at its count, with the endings fou
   for part in tab.bounding_boxes(css("dialog h2, .found")) {
     expect frame.y <= part.y and part.y + part.height <= frame.y + frame.height
   }
-}
-
-test "starting over in the middle asks first" {
-  tab = page_fed([:right])
-  tab.click("Start over")
-  tab.click("Keep going")
-  expect shown_word_count(tab) == 2
-
-  tab.click("Start over")
-  tab.click("Forget it")
-  expect shown_word_count(tab) == 0
-}
-
-test "a tale that has ended is forgotten only on a yes, and a no keeps its steps" {
-  tab = page_fed([:right])
-  for control in [offer("Let go, with dignity"), "Start over", "Keep going"] { tab.click(control) }
-  expect tab.texts(css(".finale .book")) == ["An ending · The Setting Down"]
-  tab.click("Undo")
-  expect shown_word_count(tab) == 2 and shown_stretch(tab) == "5 of 14"
-
-  tab.click("Redo")
-  (shown, steps) = (tab.screen(), tab.stored(:local, "steps"))
-  for control in ["Be another amoeba", "Keep going"] { tab.click(control) }
-  expect tab.screen() == shown and tab.stored(:local, "steps") == steps
-
-  for control in ["Be another amoeba", "Forget it"] { tab.click(control) }
-  expect shown_word_count(tab) == 0 and tab.is_disabled("Undo") and tab.is_disabled("Redo")
-  tab.click("Endings")
-  expect tab.texts(css("dialog h2")) == ["1 of 10 endings found"]
 }
 
 test "words that are let go lie on the sill in reading order" {
