@@ -114,10 +114,12 @@ pub fn click(word: Word) {
 }
 
 pub fn grab(word: Word, event: PointerEvent, lens: Camera) {
-  if event.button != 0 { return }
+  if not can_drag_with(event) { return }
   @drag = Drag { word, pointer: event.id, pressed_at: in_window(event), lens, tale: game.current }
   @has_dragged = false
 }
+
+fn can_drag_with(press: PointerEvent) -> Bool { press.button == 0 }
 
 fn in_window(event: PointerEvent) -> Pose { Pose { x: event.client_x, y: event.client_y } }
 

@@ -95,6 +95,10 @@ test "until a drag is released, the prompt says that the sentence trails after i
   expect shown_prompt(tab).starts_with("Choose a place for ONE.")
 }
 
+test "the left button can drag, and the middle and the right ones can't" {
+  expect [0, 1, 2].map(button => can_drag_with(PointerEvent { button })) == [true, false, false]
+}
+
 // A test can't hold the right button down. But if its press took hold of a word, that would end the
 // finger's drag.
 test "the right button takes hold of no word" {
