@@ -15,7 +15,7 @@
   --alive: #7cf5c4;
   --alarm: #ff7468;
   --jam: #7cc8ff;
-  --far: #d2a8ff;
+  --out-of-reach: #d2a8ff;
   --font-serif: "Iowan Old Style", "Palatino Linotype", Palatino, Georgia, "Liberation Serif", serif;
   --font-heading: var(--font-serif);
 
@@ -117,7 +117,7 @@ dialog h2 { font: 400 1.5rem/1.2 var(--font-serif) }
   .answers { gap: 0.25rem }
   .answers .offer > .plain { gap: 0.1rem; padding: 0.25rem 0.4rem }
   .answers strong { font-size: 0.88rem }
-  .answers .offer :is(small, .strands, .price, .impression, .objection) { font-size: 0.68rem }
+  .answers .offer :is(small, .out-of-reach, .price, .impression, .objection) { font-size: 0.68rem }
   .answers .belief { padding-inline: 0.3rem; font-size: 0.58rem; line-height: 1.4; letter-spacing: 0 }
   .answers .hint { padding: 0.5rem 0.4rem 0.25rem }
   .telling { gap: 0.5rem }

@@ -3,8 +3,8 @@ import ./helpers {
   card, control_for, controls_of, page_fed, page_resumed, shown_prompt, shown_word_count,
 }
 import ./rules/helpers as tales {
-  all_but_last, allowed_moves, is_dead_end, moth_jam, played, scraper, speaker_eater, taut_games,
-  until, until_word,
+  all_but_last, allowed_moves, is_jammed_by_model, moth_jam, played, scraper, speaker_eater,
+  taut_games, until, until_word,
 }
 import ./rules/sentence
 import ./rules/tale { Move, Tale }
@@ -41,7 +41,7 @@ test "a move is marked and forecast as jamming exactly when it would leave the a
       control_for(move, now.coil.end())
     }
 
-    jams = is_dead_end(played(now, [move]))
+    jams = is_jammed_by_model(played(now, [move]))
     expect tab.texts(control)[0].lower_ascii().contains("jam") == jams
     tab.focus(control)
     expect shown_prompt(tab).contains("This would jam you.") == jams

@@ -68,7 +68,7 @@
 .offer :is(.impression, .objection) { font: 0.75rem var(--font-sans) }
 .offer .impression b { color: var(--regard); font-weight: 600 }
 .offer > .plain:disabled .impression b { color: inherit }
-.offer .strands { color: var(--far); font: 0.75rem var(--font-sans) }
+.offer .out-of-reach { color: var(--out-of-reach); font: 0.75rem var(--font-sans) }
 .offer .price { color: #e6d3a3; font: 0.75rem var(--font-sans) }
 .offer .belief { padding-block: 0; font-size: 0.65rem }
 .offer .hint { position: absolute; right: 0; bottom: 0; padding: 0.4rem 0.6rem; font: 0.75rem var(--font-sans) }
@@ -90,7 +90,7 @@
 
 .omen p { display: flex; flex-wrap: wrap; align-items: center; gap: 0.35rem; color: var(--faint) }
 .omen .friends { color: var(--regard) }
-.omen.unreachable h3 { color: var(--far) }
+.omen.out-of-reach h3 { color: var(--out-of-reach) }
 
 .story :is(.omen, .ledger) { padding-top: 0.9rem; border-top: 1px solid var(--line); font-size: 0.85rem }
 .ledger dl { display: block }

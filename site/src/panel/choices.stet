@@ -66,7 +66,7 @@ fn objections_to(tale: Tale, move: Move) -> List<Text> {
 
 pub view Offer(move: Move, label: Str, needs: Belief?, effect: Str) {
   live foreseen = forecast.of(game.current, move)
-  live bursts = @foreseen?.bursts() == true
+  live bursts = @foreseen?.bursts == true
   live jams = @foreseen?.jams == true
   live objections = objections_to(game.current, move)
 
@@ -98,8 +98,8 @@ pub view Offer(move: Move, label: Str, needs: Belief?, effect: Str) {
         {effect} if @bursts { ". This would burst you" }
         if @jams { ". This would jam you" }
       </small>
-      if @foreseen?.strands() == true {
-        <span class="strands">" Next encounter out of reach"</span>
+      if @foreseen?.puts_out_of_reach == true {
+        <span class="out-of-reach">" Next encounter out of reach"</span>
       }
       if has_price(move) and @foreseen is some(foreseen) and not foreseen.lost.is_empty() {
         <span class="price">" Lose {forecast.phrases(foreseen.lost)}"</span>
@@ -144,8 +144,8 @@ pub view Aftermath(choice: Choice) {
 }
 
 pub view Omen(meeting: Encounter) {
-  if game.current.unmet_need() is some(need) {
-    <section class="omen unreachable">
+  if game.current.need_if_out_of_reach() is some(need) {
+    <section class="omen out-of-reach">
       <h3>"Out of reach: {scenes.opening(meeting).title}"</h3>
       <p>
         "It needs a membrane of {need}, however tightly you fold, "

@@ -42,8 +42,8 @@ test "the omen doesn't urge a belief whose words were given away, or name a frie
 
 fn shown_omen(tab: BrowserTab) -> List<Text> { tab.texts(css(".omen h3, .omen p")) }
 
-fn stranding_answers(tab: BrowserTab) -> List<Text> {
-  tab.texts(css(".offer:has(.strands) strong"))
+fn answers_marked_out_of_reach(tab: BrowserTab) -> List<Text> {
+  tab.texts(css(".offer:has(.out-of-reach) strong"))
 }
 
 test "an omen that's out of reach gives the membrane that it needs, until that's undone" {
@@ -51,7 +51,7 @@ test "an omen that's out of reach gives the membrane that it needs, until that's
   expect shown_stretch(tab) == "13 of 16"
   expect open_answers(tab)
     == ["Show her the void within", "Claim her as part of the prize", "Nod, as well as you can"]
-  expect stranding_answers(tab) == ["Claim her as part of the prize"]
+  expect answers_marked_out_of_reach(tab) == ["Claim her as part of the prize"]
   tab.click(offer("Claim her as part of the prize"))
   expect shown_stretch(tab) == "13 of 14"
   omen: List<Text> = [
@@ -74,13 +74,13 @@ test "an omen that's out of reach gives the membrane that it needs, until that's
 test "an encounter is in reach with just enough membrane, and out of it with one less" {
   earlier = page_resumed(until(scraper.moves(), :prophecy), browser: "earlier")
   expect shown_stretch(earlier) == "13 of 17"
-  expect stranding_answers(earlier).is_empty()
+  expect answers_marked_out_of_reach(earlier).is_empty()
   earlier.click(offer("Claim her as part of the prize"))
   expect shown_omen(earlier)[0] == "In 4 words: The Parliament of the Gutter"
 
   tab = page_resumed(scraper.moves())
   expect shown_stretch(tab) == "15 of 15"
-  expect stranding_answers(tab).has("Abstain")
+  expect answers_marked_out_of_reach(tab).has("Abstain")
   tab.click(offer("Abstain"))
   expect shown_stretch(tab) == "15 of 16"
   expect shown_omen(tab) == [
@@ -92,7 +92,7 @@ test "an encounter is in reach with just enough membrane, and out of it with one
 test "words that were given away don't put an encounter out of reach" {
   tab = page_resumed(light_traveler.moves())
   expect shown_stretch(tab) == "18 of 22"
-  expect stranding_answers(tab).is_empty()
+  expect answers_marked_out_of_reach(tab).is_empty()
   tab.click(offer("Hold on, believing nothing"))
   expect shown_stretch(tab) == "18 of 18"
   expect shown_omen(tab)[0] == "In 3 words: The End of the Block"
@@ -100,12 +100,12 @@ test "words that were given away don't put an encounter out of reach" {
 
 test "an answer that would jam you and put the next encounter out of reach says both" {
   tab = page_resumed(until(moth_jam.moves(), :prophecy))
-  expect tab.texts(css(".offer.jams :is(small, .strands)"))
+  expect tab.texts(css(".offer.jams :is(small, .out-of-reach)"))
     == ["Membrane −2. This would jam you", "Next encounter out of reach"]
 }
 
 // The owner's words for it, as a slow model.
-fn is_out_of_reach(tale: Tale) -> Bool {
+fn is_out_of_reach_by_model(tale: Tale) -> Bool {
   meeting = tale.next_encounter() else return false
   F64(12 * (meeting.after - tale.gifts.size) - 3).sqrt().ceil() > F64(tale.membrane)
 }
@@ -121,22 +121,22 @@ test "a card is marked as putting an encounter out of reach exactly when the ome
     now = played(Tale(), moves[..count])
     meeting = now.encounter() else continue
     tab = page_resumed(moves[..count])
-    var stranding = List<Text>()
+    var marked = List<Text>()
     for choice in meeting.choices().filter(it => now.allows(:choose(it))) {
       label = scenes.answer(choice).title
       tab.press_in(card(label), "enter")
       if now.would_burst(:choose(choice)) { tab.click("Burst anyway") }
       says_so = tab.texts(css(".omen h3")).any(line => line.starts_with("Out of reach:"))
-      expect says_so == is_out_of_reach(played(now, [:choose(choice)]))
+      expect says_so == is_out_of_reach_by_model(played(now, [:choose(choice)]))
       if says_so {
         expect tab.count(css(".omen :is(.belief, .friends)")) == 0
-        stranding.push(label)
+        marked.push(label)
       }
 
       tab.click("Undo")
     }
 
-    expect stranding_answers(tab) == stranding
+    expect answers_marked_out_of_reach(tab) == marked
     tab.close()
   }
 }

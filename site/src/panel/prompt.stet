@@ -10,7 +10,7 @@ import ../rules/tale { Tale }
 pub view Prompt() {
   live foreseen = if hand.considered is some(move) { forecast.of(game.current, move) } else { none }
 
-  <p class="prompt" class.alarm={@foreseen?.bursts() == true}>
+  <p class="prompt" class.alarm={@foreseen?.bursts == true}>
     if @foreseen is some(foreseen) and hand.considered != hint.advice?.move {
       {foreseen.summary()}
     } else if hint.advice is some(advice) {

@@ -3,7 +3,7 @@ import test_tabs { BrowserTab, css }
 import ../helpers { controls_of, make_move, page_after, page_resumed, shown_prompt }
 import ../rules/encounter { Choice, Encounter }
 import ../rules/helpers as tales {
-  all_but_last, early_jam, flood_jam, is_dead_end, played, taut_games, until, until_word,
+  all_but_last, early_jam, flood_jam, is_jammed_by_model, played, taut_games, until, until_word,
 }
 import ../rules/instinct
 import ../rules/tale { Move }
@@ -128,8 +128,8 @@ test "a jammed amoeba is told so, with just the ways out that it has" {
 
 fn expect_true_of_jams(tab: BrowserTab, told: Tale) {
   said = shown_prompt(tab).lower_ascii()
-  expect said.contains("you're jammed") == is_dead_end(told)
-  if not is_dead_end(told) { return }
+  expect said.contains("you're jammed") == is_jammed_by_model(told)
+  if not is_jammed_by_model(told) { return }
   expect said.contains("undo") == tab.is_enabled("Undo")
   expect said.contains("divide") == told.allows(:divide) and said.contains("let go")
   expect not ["answer", "choose", "drag", "try"].any(advice => said.contains(advice))

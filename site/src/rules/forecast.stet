@@ -5,7 +5,16 @@ import ./encounter { Choice }
 import ./ledger
 import ./tale { Move, Tale }
 
-pub data Forecast { next: Tale, gained: List<Belief>, lost: List<Belief>, jams: Bool }
+// It's all worked out once, since a view reads each part several times, and looking for a jam tries
+// every move. `puts_out_of_reach` is about the next encounter of a tale that would go on.
+pub data Forecast {
+  next: Tale,
+  gained: List<Belief>,
+  lost: List<Belief>,
+  bursts: Bool,
+  jams: Bool,
+  puts_out_of_reach: Bool,
+}
 
 pub fn of(tale: Tale, move: Move) -> Forecast? {
   claim never panics except [cell.Cell.step]
@@ -14,7 +23,7 @@ pub fn of(tale: Tale, move: Move) -> Forecast? {
     tale.after(move) == forecast.next and names_every_change(forecast, tale)
   }
 
-  claim (result is some(forecast) and forecast.bursts()) == tale.would_burst(move)
+  claim (result is some(forecast) and forecast.bursts) == tale.would_burst(move)
   claim (result is some(forecast) and forecast.jams)
     == (tale.after(move) is some(next) and next.is_jammed())
 
@@ -23,14 +32,17 @@ pub fn of(tale: Tale, move: Move) -> Forecast? {
 
 pub fn between(tale: Tale, take next: Tale) -> Forecast {
   claim result.next == next and names_every_change(result, tale)
-  claim result.jams == next.is_jammed()
+  claim result.bursts == (next.ending == :burst) and result.jams == next.is_jammed()
+  claim result.puts_out_of_reach == (next.need_if_out_of_reach() is not none)
 
   (before, after) = (ledger.beliefs(tale), ledger.beliefs(next))
   Forecast {
     next,
     gained: after.filter(held => not before.has(held)),
     lost: before.filter(held => not after.has(held)),
+    bursts: next.ending == :burst,
     jams: next.is_jammed(),
+    puts_out_of_reach: next.need_if_out_of_reach() is not none,
   }
 }
 
@@ -52,23 +64,18 @@ pub proof fn an_unmarked_move_leaves_a_way_on(tale: Tale, move: Move) {
   }
 }
 
-pub fn Forecast.bursts(self) -> Bool { @next.ending == :burst }
-
-// Whether the tale would go on, with its next encounter out of reach.
-pub fn Forecast.strands(self) -> Bool { @next.unmet_need() is not none }
-
-pub proof fn an_answer_strands_when_its_omen_would_say_so(tale: Tale, choice: Choice) {
+pub proof fn a_card_and_its_omen_agree_on_reach(tale: Tale, choice: Choice) {
   claim if of(tale, :choose(choice)) is some(foreseen) {
-    foreseen.strands()
+    foreseen.puts_out_of_reach
       == (tale.after(:choose(choice)) is some(next)
         and next.omen() is not none
-        and next.unmet_need() is not none)
+        and next.need_if_out_of_reach() is not none)
   }
 }
 
 pub fn Forecast.summary(self) -> Text {
   var text = "Stretch {@next.coil.stretch()} of {@next.membrane}."
-  if @bursts() { return "{text} This would burst you." }
+  if @bursts { return "{text} This would burst you." }
   if @next.ending is not none { return "This would end the tale." }
   if @jams { text.add(" This would jam you.") }
   if not @gained.is_empty() { text.add(" Gain {phrases(@gained)}.") }

@@ -139,7 +139,7 @@ pub fn allowed_moves(tale: Tale) -> List<Move> {
 }
 
 // The owner's words for a jam, as a slow model.
-pub fn is_dead_end(tale: Tale) -> Bool {
+pub fn is_jammed_by_model(tale: Tale) -> Bool {
   tale.ending is none
     and allowed_moves(tale).all(move => move is :let_go | :divide or tale.would_burst(move))
 }

@@ -18,10 +18,10 @@ pub fn read_tale(text: Str) -> Tale? {
   }
 
   saved = try json.try_decode<Tale>(text)
-  if is_in_reach(saved) { saved } else { none }
+  if is_near_the_start(saved) { saved } else { none }
 }
 
-fn is_in_reach(tale: Tale) -> Bool {
+fn is_near_the_start(tale: Tale) -> Bool {
   tale.coil.cells.all(lying => lying.distance(Cell {}) <= farthest)
 }
 
@@ -35,11 +35,15 @@ pub fn write_steps(tale: Tale, steps: Steps) -> Text { json.encode(Trail { tale,
 // It's none if the steps are damaged, or are some other tale's.
 pub fn read_steps(tale: Tale, text: Str) -> Steps? {
   claim if result is some(steps) {
-    every step in steps { is_in_reach(step) }
+    every step in steps { is_near_the_start(step) }
   }
 
   saved = try json.try_decode<Trail>(text)
-  if saved.tale == tale and saved.steps.all(step => is_in_reach(step)) { saved.steps } else { none }
+  if saved.tale == tale and saved.steps.all(step => is_near_the_start(step)) {
+    saved.steps
+  } else {
+    none
+  }
 }
 
 // A name that isn't an ending's is left out, so that it doesn't cost the player the rest.

@@ -152,7 +152,7 @@ pub fn Tale.omen(self) -> Encounter? {
 }
 
 // The membrane that the next encounter needs, if that's out of reach however the words are folded.
-pub fn Tale.unmet_need(self) -> Int? {
+pub fn Tale.need_if_out_of_reach(self) -> Int? {
   claim never panics
   claim if @next_encounter() is some(meeting) {
     square = 12 * (meeting.after - @gifts.size) - 3
@@ -171,7 +171,7 @@ pub fn Tale.unmet_need(self) -> Int? {
 // Only an answer puts an encounter out of reach, so no swallow or tug needs a mark for it.
 pub proof fn folding_changes_no_reach(tale: Tale, move: Move) {
   claim if tale.after(move) is some(next) and next.ending is none and move is not :choose(_) {
-    next.unmet_need() == tale.unmet_need()
+    next.need_if_out_of_reach() == tale.need_if_out_of_reach()
   }
 }
 

@@ -14,15 +14,15 @@ fn along(word: Word) -> F64 {
 // The tubes run from pink through violet to blue, which shows a coil's order at a glance.
 pub fn hue(word: Word) -> Int { 332 - word * 5 }
 
-// A word is only a blur in the rain until the amoeba can reach it.
-pub view Sign(swallowed: Int, is_in_reach: Bool) {
+// A word is only a blur in the rain until it's the amoeba's turn to swallow it.
+pub view Sign(swallowed: Int, is_next_lit: Bool) {
   live shift = layout.on_sign.x - along(min(swallowed, sentence.length - 1))
 
   <g class="sign" style.transform="translate({@shift}px, {layout.on_sign.y}px)">
     for word in sentence.span(max(swallowed - 6, 0), min(swallowed + 7, sentence.length)) {
       <g
         class.eaten={word < swallowed}
-        class.distant={word > swallowed or (word == swallowed and not is_in_reach)}
+        class.distant={word > swallowed or (word == swallowed and not is_next_lit)}
         style.--hue={hue(word)}
         transform="translate({along(word)} 0)"
       >

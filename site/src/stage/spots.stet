@@ -53,7 +53,7 @@ view SpotButton(offered: Spot, pose: Pose) {
 
   <g
     class="spot"
-    class.bursts={offered.forecast.bursts()}
+    class.bursts={offered.forecast.bursts}
     class.jams={offered.forecast.jams}
     class.gains={not offered.forecast.gained.is_empty()}
     class.beckons={@is_advised or game.current.coil.end() == 0}
@@ -89,7 +89,7 @@ view Marking(foreseen: Forecast) {
 
   if game.current.coil.end() == 0 {
     <text y="6">"Swallow"</text>
-  } else if foreseen.bursts() {
+  } else if foreseen.bursts {
     <text y="6">"BURSTS"</text>
   } else if foreseen.gained.first() is some(gained) {
     <text class="promise" y="-2">{gained.phrase}</text>

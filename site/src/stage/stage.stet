@@ -22,7 +22,7 @@ pub view Stage() {
   >
     <Layer class="shopfront" aria-hidden="true"><Shopfront/></Layer>
     <Layer aria-hidden="true">
-      <Sign swallowed={@swallowed} is_in_reach={@meeting is none and game.current.ending is none}/>
+      <Sign swallowed={@swallowed} is_next_lit={@meeting is none and game.current.ending is none}/>
       if @swallowed == sentence.length and game.current.ending is not some(:full_stop | :regulars) {
         <circle class="full-stop" cx="720" cy="114" r="8"/>
       }
