@@ -119,7 +119,7 @@ test "a card is marked as putting an encounter out of reach exactly when the ome
   )
   for count in 1..=moves.size {
     now = played(Tale(), moves[..count])
-    meeting = now.encounter() else continue
+    meeting = now.waiting_encounter() else continue
     tab = page_resumed(moves[..count])
     var marked = List<Text>()
     for choice in meeting.choices().filter(it => now.allows(:choose(it))) {

@@ -21,7 +21,7 @@ pub view Panel() {
     <div class="telling" aria-live="polite">
       if game.current.ending is some(outcome) { <Finale outcome={outcome}/> } else { <Episode/> }
     </div>
-    if game.current.omen() is some(meeting) {
+    if game.current.foretold_encounter() is some(meeting) {
       if game.current.is_full() and not game.current.is_jammed() {
         <button on.click={hand.ask_instinct(:make_room)}>"Hint: how to make room"</button>
       }
@@ -37,7 +37,7 @@ view Episode() {
   <p class="book">{verses.book(@swallowed)}</p>
   <Recital/>
   <Faith key={@swallowed} swallowed={@swallowed}/>
-  if game.current.encounter() is some(meeting) {
+  if game.current.waiting_encounter() is some(meeting) {
     <Scene meeting={meeting}/>
   } else if game.current.choices.last() is some(choice) and choice.encounter.after == @swallowed {
     <Aftermath choice={choice}/>

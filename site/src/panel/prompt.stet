@@ -53,7 +53,7 @@ fn while_holding(tale: Tale, word: Word) -> Text {
 fn next_step(tale: Tale) -> Text {
   if tale.ending is not none { return "The tale is told." }
   if tale.is_jammed() { return "" }
-  if tale.encounter() is not none {
+  if tale.waiting_encounter() is not none {
     if not tale.can_refold() { return "Give your answer. You're too taut to refold." }
     return "Give your answer, or drag words about to change what you believe."
   }

@@ -105,7 +105,7 @@ test "the prompt says to drag only if some word can be, and always if that's the
     if onward.is_empty() {
       expect says_drag == can_drag
       tugs = instinct.find_tugs(told, :make_room) else return
-      if told.encounter() is not none { return }
+      if told.waiting_encounter() is not none { return }
       told = played(told, tugs)
     } else {
       told = onward[dice.below(onward.size)]

@@ -11,7 +11,7 @@ pub view Vitals() {
   <section class="vitals" aria-label="Vital signs">
     <div class="cue">
       <Prompt/>
-      if game.current.encounter() is not none { <ShowAnswers/> }
+      if game.current.waiting_encounter() is not none { <ShowAnswers/> }
     </div>
     <Gauge/>
     <Standings/>

@@ -68,7 +68,7 @@ pub proof fn a_card_and_its_omen_agree_on_reach(tale: Tale, choice: Choice) {
   claim if of(tale, :choose(choice)) is some(foreseen) {
     foreseen.puts_out_of_reach
       == (tale.after(:choose(choice)) is some(next)
-        and next.omen() is not none
+        and next.foretold_encounter() is not none
         and next.need_if_out_of_reach() is not none)
   }
 }

@@ -13,7 +13,7 @@ test "a newborn holds six words straight, and has to fold for the seventh" {
 
 test "an encounter stops the swallowing, but not the folding, until it's answered" {
   tale = fed(to_the_toll)
-  expect tale.encounter() == :toll
+  expect tale.waiting_encounter() == :toll
   expect not tale.allows(:swallow(:left)) and tale.allows(:tug(7, :down_right))
 
   answered = played(tale, [:choose(:crown_them)])

@@ -13,7 +13,7 @@ import ./spots { Spots }
 
 pub view Stage() {
   live swallowed = game.current.coil.end()
-  live meeting = game.current.encounter()
+  live meeting = game.current.waiting_encounter()
 
   <div
     class="stage"
@@ -75,7 +75,7 @@ pub view Stage() {
 // The gutter creeps up with each word, until the flood comes and goes.
 fn water_level(tale: Tale) -> Int {
   if tale.ending == :sea { return 130 }
-  if tale.encounter() == :flood { return 365 }
+  if tale.waiting_encounter() == :flood { return 365 }
   if tale.choices.any(choice => choice.encounter == :flood) {
     785
   } else {
