@@ -1,42 +1,27 @@
-// The tale that's being played, and the endings found so far. Only this file can change them.
-import storage
+// The tale that's being played, and all that can change it. Only this file can.
 import widgets/dialog
-import ./rules/ending { Ending }
+import ./autosave { OutsideChange }
 import ./rules/ledger
-import ./rules/saves
-import ./rules/session { Session, Steps }
+import ./rules/session { Session }
 import ./rules/tale { Move, Tale }
 
-live saved_tale =
-  storage.slot("tale", Tale(), from_text: saves.read_tale, on.outside_change: follow_other_tab())
+live saved = autosave.keeper(on.outside_change: follow_other_tab(value))
 
-live saved_endings = storage.slot("endings", List<Ending>(), from_text: saves.read_endings)
-
-// Undo's steps have no slot, since a slot keeps a copy of damaged text, which could crowd out the
-// tale.
-const steps_key = "steps"
-
-live steps_watch = storage.watch(steps_key, on.outside_change: follow_other_steps())
-
-// The slot is silent if another tab's changes end where they began, and this isn't.
-live tale_watch = storage.watch("tale", on.outside_change: note_interruption())
-
-// How often another tab may have played. A return by Back counts, since anything may have been
-// missed.
+// How often this tab has heard that another may have played.
 var interruptions = 0
 
-// This is kept apart from the slot, so that the tale goes on in a browser that won't save it.
+// This is kept apart from what's saved, so that the tale goes on in a browser that won't save it.
 var playing = resumed()
 
 // This lasts until the first swallow here, saved or not, or until another tab saves a tale.
-pub var was_unreadable = @saved_tale.is_unreadable
+pub var was_unreadable = @saved.is_unreadable
 
 pub live current = @playing.tale
 pub live news = @playing.news
 pub live beliefs = ledger.beliefs(@current)
 pub live can_take_back = @playing.can_take_back()
 pub live can_put_back = not @playing.undone.is_empty()
-pub live endings_found = saves.endings_found(@saved_endings.value)
+pub live endings_found = @saved.endings_found
 
 pub action play(move: Move) {
   skip if running
@@ -120,36 +105,24 @@ fn agrees_to_forget(told: Tale) -> Bool {
   )
 }
 
-// The steps get only the room that's left once the tale and the endings have had theirs.
-fn save() {
-  _ = Storage.set(:local, steps_key, none)
-  @saved_tale.set(@current)
-  if @current.ending is some(outcome) {
-    @saved_endings.change(found => if not found.has(outcome) { found.push(outcome) })
-  }
+fn save() { @saved.save(@current, @playing.steps) }
 
-  _ = Storage.set(:local, steps_key, saves.write_steps(@current, @playing.steps))
-}
+fn resumed() -> Session { Session(@saved.tale, @saved.read_steps() else []) }
 
-fn saved_steps() -> Steps? {
-  saves.read_steps(@saved_tale.value, try Storage.get(:local, steps_key))
-}
-
-fn resumed() -> Session { Session(@saved_tale.value, saved_steps() else []) }
-
-fn follow_other_tab() {
-  @playing = resumed()
-  @was_unreadable = false
-}
-
-// Another tab's steps may come after its tale, or change while the tale stays the same.
-fn follow_other_steps() {
-  note_interruption()
-  if saved_steps() is some(steps) and steps != @playing.steps { follow_other_tab() }
-}
-
-// This leaves the tale alone, since it may have moves that there was no room to save.
-fn note_interruption() {
+// This is all that another tab, or a return by Back, can do to this one. It always costs Redo its
+// steps. But the tale is replaced only if what's saved has changed, since it may have moves that
+// there was no room to save.
+fn follow_other_tab(change: OutsideChange) {
   @interruptions += 1
   @playing.forget_undone()
+  is_outdated = match change {
+    :different_tale => true
+    :tale_written => false
+    :steps_written => @saved.read_steps() is some(steps) and steps != @playing.steps
+  }
+
+  if is_outdated {
+    @playing = resumed()
+    @was_unreadable = false
+  }
 }
