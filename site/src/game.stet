@@ -26,29 +26,14 @@ pub live endings_found = @saved.endings_found
 pub action play(move: Move) {
   skip if running
 
-  before = copy @current
-  next = before.after(move) else return
+  next = @current.after(move) else return
   if next.ending == :burst {
+    asked = Question.move(from: copy @current)
     is_willing = await agrees_to_burst(next)
-
-    // Another tab may have moved the tale on while the question was open.
-    if not is_willing or @current != before { return }
+    if not is_willing or not still_stands(asked) { return }
   }
 
   advance(move)
-}
-
-fn agrees_to_burst(next: Tale) -> Bool {
-  claim if result { dialog.confirm(title: "This will burst you") returned true }
-
-  await dialog.confirm(
-    "This will burst you",
-    detail: "That would stretch the membrane to {next.coil.stretch()},"
-      + " when it could bear only {next.membrane}.",
-    accept: "Burst anyway",
-    decline: "Hold together",
-    is_destructive: true,
-  )
 }
 
 // Every move ends up here. The claims in app.stet see to that, and say when one may burst the
@@ -71,9 +56,7 @@ pub action put_back() {
   next = copy (@playing.undone.first() else return)
   if next.ending == :burst {
     is_willing = await agrees_to_burst(next)
-
-    // It's no longer waiting if another tab changed the tale while the question was open.
-    if not is_willing or @playing.undone.first() != next { return }
+    if not is_willing or not still_stands(:redo(to: next)) { return }
   }
 
   @playing.put_back()
@@ -83,14 +66,42 @@ pub action put_back() {
 pub action start_over() {
   skip if running
 
-  (before, interruptions_before) = (copy @current, @interruptions)
-  is_sure = await agrees_to_forget(before)
-
-  // A tale that another tab has played since may look the same, and still be a different one.
-  if not is_sure or @current != before or @interruptions != interruptions_before { return }
+  told = copy @current
+  asked = Question.start_over(told, interruptions: @interruptions)
+  is_sure = await agrees_to_forget(told)
+  if not is_sure or not still_stands(asked) { return }
 
   @playing.start_over()
   save()
+}
+
+// What the player was asked about, as it was when the question opened.
+type Question = move(from: Tale) | redo(to: Tale) | start_over(told: Tale, interruptions: Int)
+
+// Another tab may play while a question is open, and this says if a yes is still good. The three
+// differ when that tab has ended up just where it began.
+fn still_stands(asked: Question) -> Bool {
+  match asked {
+    // A move's yes stands then, since it's the very same burst.
+    :move(from) => @current == from
+    // Redo's lapses, since any play in another tab leaves nothing waiting.
+    :redo(to) => @playing.undone.first() == to
+    // Start over's lapses too, since a tale may look the same and still be a different one.
+    :start_over(told, interruptions) => @current == told and @interruptions == interruptions
+  }
+}
+
+fn agrees_to_burst(next: Tale) -> Bool {
+  claim if result { dialog.confirm(title: "This will burst you") returned true }
+
+  await dialog.confirm(
+    "This will burst you",
+    detail: "That would stretch the membrane to {next.coil.stretch()},"
+      + " when it could bear only {next.membrane}.",
+    accept: "Burst anyway",
+    decline: "Hold together",
+    is_destructive: true,
+  )
 }
 
 fn agrees_to_forget(told: Tale) -> Bool {
