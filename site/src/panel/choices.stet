@@ -8,6 +8,7 @@ import ../rules/instinct { Wish }
 import ../rules/sentence
 import ../rules/tale { Move, Tale }
 import ../story/creatures
+import ../story/numerals
 import ../story/scenes
 import ./standings { Impression }
 
@@ -48,9 +49,9 @@ fn recalled(tale: Tale, meeting: Encounter) -> Text? {
 
 fn describe(outcome: Outcome) -> Text {
   match outcome {
-    :thicken(amount) => "Membrane +{amount}"
-    :thin(amount) => "Membrane −{amount}"
-    :trade(_, words, amount) => "Give {words.with_noun("word", "words")}, membrane +{amount}"
+    :thicken(amount) => "Membrane {numerals.signed(amount)}"
+    :thin(amount) => "Membrane {numerals.signed(-amount)}"
+    :trade(_, words, amount) => "Give {words.with_noun("word", "words")}, membrane {numerals.signed(amount)}"
     :end(_) => "An ending"
   }
 }

@@ -3,6 +3,7 @@ import ../game
 import ../rules/encounter { Creature }
 import ../rules/regard
 import ../story/creatures
+import ../story/numerals
 
 pub view Standings() {
   <ul class="standings" aria-label="Regard" aria-live="polite">
@@ -10,7 +11,7 @@ pub view Standings() {
       (standing, amount) = (game.current.standing(creature), game.current.regard(creature))
       <li data-standing={standing.name} aria-atomic="true">
         "{creatures.title(creature)}: "
-        <b>"{creatures.noun(creature, standing)} at {numeral(amount)}"</b>
+        <b>"{creatures.noun(creature, standing)} at {numerals.plain(amount)}"</b>
       </li>
     }
   </ul>
@@ -21,14 +22,10 @@ pub view Impression(creature: Creature, change: Int) {
   live next = regard.standing_at(game.current.regard(creature) + change)
 
   <span class="impression" data-standing={@next.name}>
-    " {creatures.title(creature)} {if change > 0 { "+" } else { "" }}{numeral(change)}"
+    " {creatures.title(creature)} {numerals.signed(change)}"
     if @next != game.current.standing(creature) {
       ", " <b>"makes {creatures.pronoun(creature)} {creatures.noun(creature, @next)}"</b>
     }
     " "
   </span>
-}
-
-fn numeral(amount: Int) -> Text {
-  if amount < 0 { "−{-amount}" } else { "{amount}" }
 }

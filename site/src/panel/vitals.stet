@@ -56,12 +56,11 @@ fn report(news: Forecast) -> Text {
 }
 
 view Gauge() {
-  live is_relieved = game.current.ending is some(:let_go | :divided)
   live stretch = game.current.coil.stretch()
 
-  <div class="gauge" class.taut={game.current.slack() <= 1 and not @is_relieved}>
+  <div class="gauge" class.taut={game.current.is_taut()}>
     <h2>"Membrane"</h2>
-    if @is_relieved {
+    if game.current.is_at_ease() {
       <p>"At ease."</p>
     } else {
       <div class="ticks" aria-hidden="true">

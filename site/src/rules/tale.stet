@@ -215,3 +215,8 @@ pub fn Tale.waiting_encounter(self) -> Encounter? {
 }
 
 pub fn Tale.slack(self) -> Int { @membrane - @coil.stretch() }
+
+// An amoeba that has let go or divided has membrane to spare, whatever its last coil took.
+pub fn Tale.is_at_ease(self) -> Bool { @ending is some(:let_go | :divided) }
+
+pub fn Tale.is_taut(self) -> Bool { not @is_at_ease() and @slack() <= 1 }

@@ -10,14 +10,13 @@ import ./neon
 import ./sign { Tube }
 
 pub view Membranes() {
-  // An amoeba that has let go or divided has membrane to spare.
-  live is_relieved = game.current.ending is some(:let_go | :divided)
-  live slack = if @is_relieved { 8 } else { game.current.slack().clamp(0, 8) }
+  live is_taut = game.current.is_taut()
+  live width = if game.current.is_at_ease() { 9 } else { 1 + game.current.slack().clamp(0, 8) }
 
   for i, skin in motion.skins key i {
-    <g class="amoeba" class.taut={@slack <= 1}>
+    <g class="amoeba" class.taut={@is_taut}>
       <path class="aura" d={skin.path(motion.seconds - 0.5)}/>
-      <path class="membrane" d={skin.path(motion.seconds)} stroke-width={1 + @slack}/>
+      <path class="membrane" d={skin.path(motion.seconds)} stroke-width={@width}/>
       <Eyes pose={skin.brow(motion.seconds)}/>
     </g>
   }

@@ -6,6 +6,7 @@ import ../rules/cell { Cell, Direction }
 import ../rules/forecast { Forecast }
 import ../rules/sentence { Word }
 import ../rules/tale { Move, Tale }
+import ../story/numerals
 import ./camera { Camera, Pose }
 
 data Spot { key direction: Direction, cell: Cell, move: Move, label: Text, forecast: Forecast }
@@ -85,7 +86,7 @@ view SpotButton(offered: Spot, pose: Pose) {
 
 // There's only room to name one belief, so a star stands for each that would be gained.
 view Marking(foreseen: Forecast) {
-  live cost = signed(game.current.slack() - foreseen.next.slack())
+  live cost = numerals.signed(game.current.slack() - foreseen.next.slack())
 
   if game.current.coil.end() == 0 {
     <text y="6">"Swallow"</text>
@@ -100,8 +101,4 @@ view Marking(foreseen: Forecast) {
   } else {
     <text y="6">{@cost}</text>
   }
-}
-
-fn signed(amount: Int) -> Text {
-  if amount < 0 { "−{-amount}" } else { "+{amount}" }
 }
