@@ -10,8 +10,8 @@ import ./rules/tale { Tale }
 // `tale_written` and `steps_written`, and `different_tale` too if that's so.
 pub type OutsideChange =
   | different_tale  // The saved tale isn't the one that this tab last read or saved.
-  | tale_written  // This comes even if the other tab's changes ended just where they began.
-  | steps_written  // These may come after their tale, or change while the tale stays the same.
+  | tale_written    // This comes even if the other tab's changes ended just where they began.
+  | steps_written   // These may come after their tale, or change while the tale stays the same.
 
 const tale_key = "tale"
 const steps_key = "steps"

@@ -5,14 +5,14 @@ import ../rules/ending { Ending }
 import ../rules/tale { belief_in_division }
 import ../story/creatures
 import ../story/epilogues
-import ./choices { Offer }
 import ./leaflet { Leaflet }
+import ./offer { Offer }
 
 pub view Exits() {
   <ul class="offers exits">
-    <Offer move={:let_go} label="Let go, with dignity" needs={none} effect="An ending"/>
+    <Offer move={:let_go}/>
     if belief_in_division.words().any(word => game.current.coil.holds(word)) {
-      <Offer move={:divide} label="Divide in two" needs={belief_in_division} effect="An ending"/>
+      <Offer move={:divide}/>
     }
   </ul>
 }

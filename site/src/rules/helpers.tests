@@ -68,6 +68,12 @@ pub const almsgiver = Walkthrough {
   answers: [:shove_through, :greet_her],
 }
 
+// The Parliament waits, and the gift would burst the giver, who then believes nothing.
+pub const martyr = Walkthrough {
+  folds: "↖↙↘→↘←←↖↖↗↗↖↖→↘↘",
+  answers: [:shove_through, :show_the_void],
+}
+
 // The Parliament waits at 15 of 15, which was just enough to reach it.
 pub const scraper = Walkthrough { folds: "→→→↘←↘←↖←↘↘→→↗↗↖", answers: [:see_the_manager, :eat_her] }
 
