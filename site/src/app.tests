@@ -1,6 +1,7 @@
 import test_tabs { css, open_blank_tab, open_tab }
 import ./helpers {
-  card, control_for, controls_of, page_fed, page_resumed, shown_prompt, shown_word_count,
+  card, control_for, controls_of, offer, page_fed, page_resumed, shown_beliefs, shown_membrane,
+  shown_prompt, shown_word_count,
 }
 import ./rules/helpers as tales {
   all_but_last, allowed_moves, is_jammed_by_model, moth_jam, played, scraper, speaker_eater,
@@ -12,6 +13,25 @@ import ./rules/walkthroughs { Walkthrough, moves_to }
 import ./story/scenes
 
 with test_tabs
+
+test "the README's first game goes just as it's shown" {
+  tab = open_tab("/")
+  expect tab.texts(css(".spot")) == ["Swallow"]
+  tab.click("Swallow YOU")
+  for word in ["ARE", "THE", "ONE"] { tab.click("Swallow {word} right") }
+  expect shown_membrane(tab) == "Stretched 9 of 14: supple"
+
+  tab.click("Swallow MILLIONTH down and left")
+  tab.click(css(".spot.gains[aria-label='Swallow CUSTOMER left']"))
+  expect shown_beliefs(tab) == ["THE CUSTOMER"]
+
+  for word in ["TO", "WIN"] { tab.click("Swallow {word} left") }
+  expect shown_beliefs(tab) == ["THE CUSTOMER", "TO YOU", "YOU WIN"]
+  expect tab.texts(css(".scene h3")) == ["The Toll of the Rotifers"]
+
+  tab.click(offer("Tell them that they win"))
+  expect shown_membrane(tab) == "Stretched 11 of 18: supple"
+}
 
 test "a place that would burst you says so, and asks before it does" {
   tab = open_tab("/")
